@@ -1,0 +1,81 @@
+// These tests run the real main on a simulated network, disk and clock.
+import tasks
+import server/scenarios {
+  checkpoint, power_loss, send_sigterm, start, write_bytes, write_bytes_until,
+}
+
+with scenarios
+
+fn with_server(scenario: fn()) {
+  scenarios.run(main, settings: ["--listen", "127.0.0.1:8090"], scenario)
+}
+
+// Sends a line on the named connection, and returns all that arrives before the next prompt.
+fn send(connection: Str, line: Str) -> Text {
+  reply = write_bytes_until(connection, "{line}\n", 20s, so_far => so_far.bytes().ends_with("\n> "))
+  reply.bytes().utf8_lossy().trim_suffix("> ").trim_end()
+}
+
+// Opens the named connection, and reads past the welcome.
+fn connect(connection: Str) {
+  expect write_bytes(connection, "", 1s).bytes().starts_with("FROM OX TO LETTER\n")
+}
+
+// Joins on a connection of the same name, and returns the line that signs in again.
+fn join(name: Str) -> Text {
+  connect(name)
+  send(name, "join {name}").lines()[1].trim()
+}
+
+test "a trader comes back with their seal, even after a power failure" {
+  with_server(() => {
+    resume = join("ann")
+    power_loss()
+    start([])
+    connect("later")
+    expect send("later", "join ann").starts_with("That name is taken.")
+    expect send("later", resume).starts_with("Welcome back, ann.")
+    expect send("later", "join bo").starts_with("You're already trading.")
+  })
+}
+
+test "another trader's seal is refused, and closes the connection" {
+  with_server(() => {
+    _ = join("ann")
+    stolen = join("bo").replace(" bo ", " ann ")
+    connect("thief")
+    reply = write_bytes("thief", "{stolen}\nhelp\n", 1s)
+    expect reply.bytes() == "That name and seal don't match.\n"
+    expect reply.is_closed()
+  })
+}
+
+test "when several players ask for a name at once, one gets it" {
+  with_server(() => {
+    for i in 0..3 { connect("client-{i}") }
+    replies = simulate(only: [], () => tasks.map_index(3, i => send("client-{i}", "join ann")))
+    expect replies.count(reply => reply.starts_with("Welcome, ann.")) == 1
+    expect replies.count(reply => reply.starts_with("That name is taken.")) == 2
+  })
+}
+
+test "a stranger's protocol is cut off, but a player's typo is forgiven" {
+  with_server(() => {
+    connect("stranger")
+    expect write_bytes("stranger", "HELO x\njoin ann\n", 1s).is_closed()
+
+    expect join("ann").starts_with("resume ann ")
+    expect send("ann", "hlep") == "That isn't a command. Type: help"
+    expect send("ann", "quit") == "Farewell."
+  })
+}
+
+test "a shutdown doesn't wait for an idle player" {
+  with_server(() => {
+    _ = join("ann")
+    since = checkpoint()
+    send_sigterm()
+    expect since.exit_codes() == [0]
+    expect checkpoint().at - since.at < 1000
+  })
+}

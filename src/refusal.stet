@@ -1,0 +1,26 @@
+// The reasons that a command is refused, and what the player is told. A refusal changes nothing.
+
+pub type Refusal =
+  | unknown_command
+  | usage(Text)
+  | bad_name
+  | name_taken
+  | town_full
+  | too_many_joins
+  | too_many_tries
+  | wrong_seal
+  | already_joined
+
+pub fn Refusal.message(self) -> Text {
+  match self {
+    :unknown_command => "That isn't a command. Type: help"
+    :usage(form) => "Write it like this: {form}"
+    :bad_name => "A name is 2 to 10 letters from a to z."
+    :name_taken => "That name is taken. If it's yours, type: resume NAME SEAL"
+    :town_full => "The town has no room for more traders."
+    :too_many_joins => "Too many traders have joined from your address. Try again later."
+    :too_many_tries => "Too many wrong seals have come from your address. Try again later."
+    :wrong_seal => "That name and seal don't match."
+    :already_joined => "You're already trading. To be someone else, connect again."
+  }
+}
