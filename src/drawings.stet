@@ -1,0 +1,80 @@
+// A drawing is the ink that strokes leave on the grid. It keeps no trace of their order.
+import server/store
+import ./strokes { Direction, grid_size, Peg, Stroke }
+
+// Ink is counted in marks, and a mark joins a peg to its neighbor. Each direction has a layer, with
+// a bit for the mark that starts at each peg.
+pub type Drawing { layers: [u32; 4] }
+
+pub Drawing is store.Row
+
+// Each row of a layer has a spare bit, so that ink that's shifted sideways stays out of the next
+// row.
+const row_bits = grid_size + 1
+
+fn bit(peg: Peg) -> u32 { u32(1) << (peg.row * row_bits + peg.column) }
+
+fn marks_of(stroke: Stroke) -> u32 {
+  var marks: u32 = 0
+  for step in 0..stroke.length { marks |= bit(stroke.peg_at(step)) }
+  marks
+}
+
+fn layer(drawn: [Stroke], direction: Direction) -> u32 {
+  var marks: u32 = 0
+  for stroke in drawn {
+    if stroke.direction == direction { marks |= marks_of(stroke) }
+  }
+
+  marks
+}
+
+pub fn Drawing.of(drawn: [Stroke]) -> Drawing {
+  Drawing {
+    layers: [
+      layer(drawn, :right),
+      layer(drawn, :down),
+      layer(drawn, :down_right),
+      layer(drawn, :down_left),
+    ],
+  }
+}
+
+// Reads paths with spaces between them, such as "a1-c3-e1 c3-c5".
+pub fn Drawing.parse(text: Str) -> Drawing? {
+  var drawn = List<Stroke>()
+  for word in text.words() { drawn.append(try strokes.parse_path(word)) }
+  Drawing.of(drawn)
+}
+
+fn Drawing.has_mark(self, start: Peg, direction: Direction) -> Bool {
+  (@layers[Int(direction)] & bit(start)) != 0
+}
+
+// The fewest strokes that leave this ink, from top to bottom. Strokes that continue or overlap one
+// another along a line come back as one.
+pub fn Drawing.strokes(self) -> List<Stroke> {
+  var found = List<Stroke>()
+  for row in 0..grid_size {
+    for column in 0..grid_size {
+      for direction in Direction.all {
+        if @stroke_from(Peg { column, row }, direction) is some(stroke) { found.push(stroke) }
+      }
+    }
+  }
+
+  found
+}
+
+fn Drawing.stroke_from(self, start: Peg, direction: Direction) -> Stroke? {
+  if not @has_mark(start, direction) { return none }
+  if start.moved(direction, -1) is some(before) and @has_mark(before, direction) { return none }
+  var end = start
+  while @has_mark(end, direction) {
+    end = end.moved(direction, 1) else panic("a mark ends on the grid")
+  }
+
+  Stroke.between(start, end)
+}
+
+pub fn Drawing.stroke_count(self) -> Size { @strokes().size }
