@@ -1,6 +1,10 @@
 // A drawing is the ink that strokes leave on the grid. It keeps no trace of their order.
 import server/store
+import ./refusal { Refusal }
 import ./strokes { Direction, grid_size, Peg, Stroke }
+
+// The most that a sign may have. Each gets one digit when it's shown.
+pub const max_strokes = 9
 
 // Ink is counted in marks, and a mark joins a peg to its neighbor. Each direction has a layer, with
 // a bit for the mark that starts at each peg.
@@ -78,3 +82,8 @@ fn Drawing.stroke_from(self, start: Peg, direction: Direction) -> Stroke? {
 }
 
 pub fn Drawing.stroke_count(self) -> Size { @strokes().size }
+
+// Fails unless this could be a sign.
+pub fn Drawing.check_size(self) {
+  if not (1 <= @stroke_count() <= max_strokes) { fail Refusal.stroke_count(1, max_strokes) }
+}

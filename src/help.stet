@@ -9,5 +9,6 @@ pub const welcome = """
 pub const commands = """
   join NAME          become a trader
   resume NAME SEAL   come back as one
+  sketch STROKES     see how strokes look, as in: sketch a1-c3-e1 c3-c5
   quit               leave
   """

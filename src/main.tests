@@ -79,3 +79,12 @@ test "a shutdown doesn't wait for an idle player" {
     expect checkpoint().at - since.at < 1000
   })
 }
+
+test "anyone can sketch a few strokes" {
+  with_server(() => {
+    connect("guest")
+    expect send("guest", "sketch e1-a1").lines()[1] == "  1 ---------     111111111     1: a1-e1"
+    expect send("guest", "sketch") == "That needs 1 to 9 strokes."
+    expect send("guest", "sketch a1-b2-c1-d2-e1-e5-d4-c5-b4-a5-a1") == "That needs 1 to 9 strokes."
+  })
+}

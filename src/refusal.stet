@@ -10,6 +10,8 @@ pub type Refusal =
   | too_many_tries
   | wrong_seal
   | already_joined
+  | bad_stroke
+  | stroke_count(least: Int, most: Int)
 
 pub fn Refusal.message(self) -> Text {
   match self {
@@ -22,5 +24,7 @@ pub fn Refusal.message(self) -> Text {
     :too_many_tries => "Too many wrong seals have come from your address. Try again later."
     :wrong_seal => "That name and seal don't match."
     :already_joined => "You're already trading. To be someone else, connect again."
+    :bad_stroke => "A stroke joins two pegs from a1 to e5, across, down or diagonally: a1-c3"
+    :stroke_count(least, most) => "That needs {least} to {most} strokes."
   }
 }

@@ -5,6 +5,7 @@ import server/auth_throttle
 import server/listener
 import server/rate
 import server/rules
+import ./art
 import ./help
 import ./protocol { Command }
 import ./refusal { Refusal }
@@ -59,6 +60,10 @@ fn Session.respond(edit self, edit connection: listener.Connection, line: Str) -
     }
     :join(name) => @join(connection, name)
     :resume(name, seal) => @resume(connection, name, seal)
+    :sketch(drawing) => {
+      drawing.check_size()
+      art.study(drawing)
+    }
   }
 }
 
