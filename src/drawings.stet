@@ -87,3 +87,32 @@ pub fn Drawing.stroke_count(self) -> Size { @strokes().size }
 pub fn Drawing.check_size(self) {
   if not (1 <= @stroke_count() <= max_strokes) { fail Refusal.stroke_count(1, max_strokes) }
 }
+
+// ## Comparing drawings
+
+pub type Percent = Int where 0 <= it <= 100
+
+// How alike two drawings look. Each mark of either one counts in full if the other has it too, and
+// counts half if the other has a parallel mark one peg away.
+pub fn likeness(a: Drawing, b: Drawing) -> Percent {
+  full_score = 2 * (a.mark_count() + b.mark_count())
+  if full_score == 0 { return 100 }
+  100 * (a.score_against(b) + b.score_against(a)) / full_score
+}
+
+fn Drawing.mark_count(self) -> Int { @layers.sum(marks => marks.count_ones()) }
+
+fn Drawing.score_against(self, other: Drawing) -> Int {
+  var score = 0
+  for i, marks in @layers {
+    score += (marks & other.layers[i]).count_ones() + (marks & blur(other.layers[i])).count_ones()
+  }
+
+  score
+}
+
+// Spreads each mark to the eight pegs around it.
+fn blur(marks: u32) -> u32 {
+  wide = marks | (marks <<% 1) | (marks >> 1)
+  wide | (wide <<% row_bits) | (wide >> row_bits)
+}

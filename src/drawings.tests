@@ -24,3 +24,52 @@ test "a drawing's strokes draw it again, and are no more than were drawn" (drawn
   expect Drawing.of(drawing.strokes()) == drawing
   expect drawing.stroke_count() <= drawn.size
 }
+
+fn likeness_of(a: Str, b: Str) -> Int? { likeness(try Drawing.parse(a), try Drawing.parse(b)) }
+
+test likeness_of {
+  "a1-e1", "e1-a1"       => 100
+  "a1-e1", "a2-e2"       => 50
+  "a1-e1", "a3-e3"       => 0
+  "a1-e1", "a1-a5"       => 0
+  "a1-e1", "a1-e1 a1-a5" => 66
+  "e1-e2", "a2-a3"       => 0
+}
+
+// A plain version of likeness, with lists of marks in place of bits.
+data Mark { column: Int, row: Int, direction: Direction }
+
+fn plain_marks(drawn: [Stroke]) -> List<Mark> {
+  var marks = List<Mark>()
+  for stroke in drawn {
+    for step in 0..stroke.length {
+      marks.push_unique(Mark {
+        column: stroke.start.column + step * stroke.direction.columns,
+        row: stroke.start.row + step * stroke.direction.rows,
+        direction: stroke.direction,
+      })
+    }
+  }
+
+  marks
+}
+
+fn plain_halves(mark: Mark, others: [Mark]) -> Int {
+  if others.has(mark) { return 2 }
+  is_near = others.any(other => {
+    other.direction == mark.direction
+      and (other.column - mark.column).abs() <= 1
+      and (other.row - mark.row).abs() <= 1
+  })
+
+  if is_near { 1 } else { 0 }
+}
+
+test "likeness agrees with a plain version" (first: Stroke, rest: List<Stroke>, b: List<Stroke>) {
+  a = rest + [first]
+  ours = plain_marks(a)
+  theirs = plain_marks(b)
+  halves =
+    ours.sum(mark => plain_halves(mark, theirs)) + theirs.sum(mark => plain_halves(mark, ours))
+  expect likeness(Drawing.of(a), Drawing.of(b)) == 50 * halves / (ours.size + theirs.size)
+}
