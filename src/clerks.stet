@@ -1,0 +1,43 @@
+// The warehouse clerks, who read a sign by comparing it with the examples that they remember.
+import server/store
+import ./drawings { Drawing, likeness }
+import ./goods { Good }
+
+// A clerk won't guess at a sign that's less like every example than this.
+const least_likeness = 50
+
+// `span` is how many examples of each good the clerk remembers.
+pub table Clerk | title: Str | span: Int {
+  abdi          | "Abdi"     | 2
+  batnoam       | "Batnoam"  | 4
+  hanno         | "Hanno"    | 6
+}
+
+// Signs are numbered from 1, in the order that they were made.
+pub type SignId = Int where it >= 1
+
+pub data Example { sign: SignId, good: Good, drawing: Drawing }
+
+// One clerk's examples, with the newest first.
+pub type Memory { pub readonly examples: List<Example> = [] }
+
+pub Memory is store.Row
+
+pub fn Memory.new() -> Memory { Memory {} }
+
+// Returns the good of the example that's most like the drawing, and the newest of those in a tie.
+pub fn Memory.reading(self, drawing: Drawing) -> Good? {
+  closest = try @examples.min_by(example => -likeness(drawing, example.drawing))
+  if likeness(drawing, closest.drawing) < least_likeness { return none }
+  closest.good
+}
+
+// Remembers an example. If that makes more than `span` of its good, the oldest is forgotten.
+pub fn Memory.remember(edit self, example: Example, span: Int) {
+  @examples.insert(0, example)
+  if @examples.count(known => known.good == example.good) > span {
+    oldest = @examples.find_last_where(known => known.good == example.good)
+      else panic("one was just added")
+    _ = @examples.remove(oldest)
+  }
+}
