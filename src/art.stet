@@ -27,6 +27,30 @@ fn background(x: Int, y: Int) -> u8 {
 
 fn rows(drawing: Drawing) -> List<Text> { paint(drawing, (_, stroke) => stroke.direction.symbol) }
 
+// A drawing with lines of text under it.
+pub data Card { drawing: Drawing, captions: List<Text> }
+
+// A row of cards fits in 80 columns.
+const cards_per_row = 6
+const card_width = 13
+
+pub fn gallery(cards: [Card]) -> Text {
+  var shelves = List<Text>()
+  for shelf in cards.chunks(cards_per_row) {
+    var lines = List<Text>()
+    for place, card in shelf {
+      for y, line in rows(card.drawing) + card.captions {
+        lines.grow_to(y + 1, "")
+        lines[y] = "{lines[y].pad_end(2 + place * card_width)}{line}".trim_end()
+      }
+    }
+
+    shelves.push(lines.join("\n"))
+  }
+
+  shelves.join("\n\n")
+}
+
 // A drawing to work from. It's shown with the pegs' names, and again with each stroke's number.
 pub fn study(drawing: Drawing) -> Text {
   require drawing.stroke_count() <= drawings.max_strokes
@@ -57,4 +81,13 @@ test "a study shows each stroke, its number, and where strokes meet" {
     `        |             3`,
     `  5 . . | . .     . . 3 . .`,
   ]
+}
+
+test "a gallery keeps each caption under its drawing, and starts a new row after six" {
+  drawing = Drawing.parse("a1-e1") else panic("it's a drawing")
+  cards = List.filled_by(7, i => Card { drawing, captions: List.filled(i % 2 + 1, "card {i}") })
+  lines = gallery(cards).lines()
+  expect lines[0] == "  ---------  ".repeat(6).trim_end()
+  expect lines[10] == "               card 1                    card 3                    card 5"
+  expect lines[11..13] == ["", "  ---------"]
 }

@@ -1,4 +1,4 @@
-fn drawn(text: Str) -> Drawing { Drawing.parse(text) else panic("a test's strokes are valid") }
+import ./helpers { drawn }
 
 // A memory of two examples for each good, which has seen these in order.
 fn after_seeing(seen: [(Good, Str)]) -> Memory {

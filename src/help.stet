@@ -10,5 +10,7 @@ pub const commands = """
   join NAME          become a trader
   resume NAME SEAL   come back as one
   sketch STROKES     see how strokes look, as in: sketch a1-c3-e1 c3-c5
+  wall               see the signs in use
+  clerk NAME         see what Abdi, Batnoam or Hanno remembers
   quit               leave
   """

@@ -6,7 +6,9 @@ import net
 import system
 import tasks
 import server/listener
+import server/rules
 import server/saved_state
+import server/saved_state_disk
 import ./state { database }
 import ./talk
 
@@ -31,7 +33,10 @@ fn main() {
   system.private_file_modes()
   options = cli.read<Options>("town")
   folder: Path = options.data?.path() else "data"
-  with saved_state.Store = database.open_in(folder) {
-    database.upkeep().run(() => serve(options.listen))
+  with saved_state.Store = saved_state_disk.open_in(database, folder) {
+    database.upkeep().run(() => {
+      database.change(rules.no_caller(), (state, _) => state.found())
+      serve(options.listen)
+    })
   }
 }

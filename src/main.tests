@@ -88,3 +88,15 @@ test "anyone can sketch a few strokes" {
     expect send("guest", "sketch a1-b2-c1-d2-e1-e5-d4-c5-b4-a5-a1") == "That needs 1 to 9 strokes."
   })
 }
+
+test "a new town shows its founders' pictures to anyone" {
+  with_server(() => {
+    connect("guest")
+    wall = send("guest", "wall")
+    expect wall.contains(
+      "  ox           door         fish         jar          tent         water\n"
+    )
+    expect wall.contains("Not yet drawn: basket camel ")
+    expect send("guest", "clerk Abdi").starts_with("Abdi remembers the last 2 signs for each good:")
+  })
+}

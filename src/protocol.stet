@@ -1,10 +1,20 @@
 // Turns a player's line into a command.
+import ./clerks { Clerk }
 import ./drawings { Drawing }
 import ./refusal { Refusal }
 import ./strokes { Stroke }
 import ./traders { Name }
 
-pub type Command = help | quit | join(Name) | resume(Name, seal: Text) | sketch(Drawing)
+// The commands that only read the town, which anyone may send.
+pub type Look = wall | clerk(Clerk)
+
+pub type Command =
+  | help
+  | quit
+  | join(Name)
+  | resume(Name, seal: Text)
+  | sketch(Drawing)
+  | look(Look)
 
 pub fn parse(line: Str) -> Command {
   lowered = line.lower_ascii()
@@ -17,6 +27,9 @@ pub fn parse(line: Str) -> Command {
     ["resume", name, seal] => :resume(parse_name(name), seal)
     ["resume", ..] => fail Refusal.usage("resume NAME SEAL")
     ["sketch", ..] => :sketch(Drawing.of(parse_strokes(words[1..])))
+    ["wall", ..] => :look(:wall)
+    ["clerk", name] if Clerk.from_name(name) is some(clerk) => :look(:clerk(clerk))
+    ["clerk", ..] => fail Refusal.usage(Clerk.all.map(clerk => "clerk {clerk.name}").join(", or "))
     else => fail Refusal.unknown_command
   }
 }

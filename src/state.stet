@@ -1,16 +1,26 @@
 // What the town saves, and the rules that every change to it has to follow.
 import server/saved_state
 import server/store
+import ./clerks { Clerk, Example, Memory, SignId }
+import ./drawings { Drawing }
+import ./goods { Good }
 import ./refusal { Refusal }
+import ./signs { Author, Sign }
 import ./traders { Name, SealHash, Trader }
 
 const max_traders = 1_000_000
 
-pub type State { pub readonly traders: store.Table<Name, Trader> = store.Table() }
+pub type State {
+  pub readonly traders: store.Table<Name, Trader> = store.Table(),
+  pub readonly signs: store.Table<SignId, Sign, store.OnDisk> = store.Table(),
+  memories: store.Table<Text, Memory> = store.Table(),  // by the clerk's name
+}
 
 pub State is store.Tables
 
 pub const database = saved_state.Database<State>.new()
+
+pub fn State.new() -> State { State {} }
 
 pub State is saved_state.Stored {
   // This runs after every change, and nothing is saved if a rule is broken.
@@ -20,8 +30,61 @@ pub State is saved_state.Stored {
       (_, was, now) => was is none or was?.seal == now?.seal,
     )
     tx.guard_rule("a name never passes to another seal", seals_are_fixed)
+
+    signs_are_fixed = after.signs.all_old_rows(before.signs, _ => false)
+    tx.guard_rule("a sign is never changed or removed", signs_are_fixed)
   }
 }
+
+// ## Clerks
+
+pub fn State.memory(self, clerk: Clerk) -> Memory { @memories.get(clerk.name) else Memory() }
+
+fn State.teach(edit self, clerk: Clerk, example: Example) {
+  var memory = @memory(clerk)
+  memory.remember(example, clerk.span)
+  @memories.put(clerk.name, memory)
+}
+
+// Every example that some clerk remembers.
+pub fn State.examples(self) -> List<Example> {
+  Clerk.all.flat_map(clerk => @memory(clerk).examples)
+}
+
+// The sign that's in use for a good is the newest that any clerk remembers.
+pub fn State.current_sign(self, good: Good) -> Example? {
+  @examples().filter(example => example.good == good).max_by(example => example.sign)
+}
+
+pub fn State.current_signs(self) -> List<Example> {
+  Good.all.filter_map(good => @current_sign(good))
+}
+
+// ## Signs
+
+fn State.add_sign(edit self, sign: Sign) -> SignId {
+  id = @signs.size() + 1
+  @signs.insert(id, sign)
+  id
+}
+
+// A first picture is shown to every clerk, beside the good itself.
+fn State.add_picture(edit self, author: Author, good: Good, drawing: Drawing) -> SignId {
+  id = @add_sign(Sign { good, drawing, author })
+  for clerk in Clerk.all { @teach(clerk, Example { sign: id, good, drawing }) }
+  id
+}
+
+// Gives a new town its founders' pictures.
+pub fn State.found(edit self) {
+  if @signs.size() > 0 { return }
+  for good in Good.all {
+    paths = good.founding_picture else continue
+    _ = @add_picture(:founders, good, Drawing.parse(paths) else panic("a founder drew badly"))
+  }
+}
+
+// ## Traders
 
 pub fn State.join(edit self, name: Name, seal: SealHash) {
   if @traders.has(name) { fail Refusal.name_taken }

@@ -5,6 +5,7 @@ import server/auth_throttle
 import server/listener
 import server/rate
 import server/rules
+import server/store
 import ./art
 import ./help
 import ./protocol { Command }
@@ -12,6 +13,7 @@ import ./refusal { Refusal }
 import ./seals
 import ./state { database }
 import ./traders { Name }
+import ./wall
 
 const max_line_size = 512
 const prompt = "> "
@@ -60,6 +62,7 @@ fn Session.respond(edit self, edit connection: listener.Connection, line: Str) -
     }
     :join(name) => @join(connection, name)
     :resume(name, seal) => @resume(connection, name, seal)
+    :look(look) => store.read_state(database.state(), state => wall.show(state, look))
     :sketch(drawing) => {
       drawing.check_size()
       art.study(drawing)
