@@ -2,7 +2,7 @@
 
 pub table Good | phrase: Str | founding_picture: Str? {
   ox           | "an ox"     | "a1-b2 e1-d2 a2-e2 b2-b4-c5-d4-d2 b4-d4"
-  door         | "a door"    | "b5-b1-d1-d5 b2-d2 c3-d3 b4-d4 a5-e5"
+  door         | "a door"    | "b5-b1-d1-d5 c3-d3 a5-e5"
   fish         | "a fish"    | "a3-b2-c2-e4-e2-c4-b4-a3"
   jar          | "a jar"     | "b1-d1-d2-e3-c5-a3-b2-b1"
   tent         | "a tent"    | "a5-a3-c1-e3-e5-a5 a3-e3 c3-c5"

@@ -12,6 +12,8 @@ pub type Refusal =
   | already_joined
   | bad_stroke
   | stroke_count(least: Int, most: Int)
+  | no_such_sign
+  | not_a_copy
 
 pub fn Refusal.message(self) -> Text {
   match self {
@@ -26,5 +28,7 @@ pub fn Refusal.message(self) -> Text {
     :already_joined => "You're already trading. To be someone else, connect again."
     :bad_stroke => "A stroke joins two pegs from a1 to e5, across, down or diagonally: a1-c3"
     :stroke_count(least, most) => "That needs {least} to {most} strokes."
+    :no_such_sign => "There's no sign with that number."
+    :not_a_copy => "That has nothing in common with the sign that you're copying."
   }
 }

@@ -5,7 +5,7 @@ import ./clerks { Clerk, Example, Memory, SignId }
 import ./drawings { Drawing }
 import ./goods { Good }
 import ./refusal { Refusal }
-import ./signs { Author, Sign }
+import ./signs { Author, Delivery, Sign }
 import ./traders { Name, SealHash, Trader }
 
 const max_traders = 1_000_000
@@ -33,6 +33,12 @@ pub State is saved_state.Stored {
 
     signs_are_fixed = after.signs.all_old_rows(before.signs, _ => false)
     tx.guard_rule("a sign is never changed or removed", signs_are_fixed)
+
+    sources_are_earlier = after.signs.all_changes(
+      before.signs,
+      (id, _, now) => now is some(sign) and after.has_valid_source(id, sign),
+    )
+    tx.guard_rule("a copy's source is an earlier sign for the same good", sources_are_earlier)
   }
 }
 
@@ -62,6 +68,16 @@ pub fn State.current_signs(self) -> List<Example> {
 
 // ## Signs
 
+fn State.has_valid_source(self, id: SignId, sign: Sign) -> Bool {
+  source = sign.source() else return true
+  source < id and @signs.get(source)?.good == sign.good
+}
+
+pub fn State.sign(self, id: SignId) -> Sign {
+  if id > @signs.size() { fail Refusal.no_such_sign }
+  @signs.get(id) else panic("signs are numbered without gaps")
+}
+
 fn State.add_sign(edit self, sign: Sign) -> SignId {
   id = @signs.size() + 1
   @signs.insert(id, sign)
@@ -70,9 +86,32 @@ fn State.add_sign(edit self, sign: Sign) -> SignId {
 
 // A first picture is shown to every clerk, beside the good itself.
 fn State.add_picture(edit self, author: Author, good: Good, drawing: Drawing) -> SignId {
-  id = @add_sign(Sign { good, drawing, author })
+  id = @add_sign(Sign { good, drawing, author, origin: :picture })
   for clerk in Clerk.all { @teach(clerk, Example { sign: id, good, drawing }) }
   id
+}
+
+// A copy of the sign `source`, and so an order for that sign's good.
+pub data Order { source: SignId, drawing: Drawing }
+
+pub data Receipt { sign: SignId, wanted: Good, delivery: Delivery }
+
+pub fn Receipt.is_right(self) -> Bool { @delivery.good == @wanted }
+
+// Hands an order to a clerk, and records it as a new sign. If the delivery is kept, the clerk
+// remembers the sign as what they read. If it comes back, they learn nothing.
+fn State.deliver(edit self, author: Author, order: Order, clerk: Clerk) -> Receipt {
+  Order { source, drawing } = order
+  original = @sign(source)
+  original.check_copy(drawing)
+
+  delivery = Delivery { clerk, good: @memory(clerk).reading(drawing) }
+  id = @add_sign(Sign { good: original.good, drawing, author, origin: :copied(source, delivery) })
+  if delivery.good is some(good) and good == original.good {
+    @teach(clerk, Example { sign: id, good, drawing })
+  }
+
+  Receipt { sign: id, wanted: original.good, delivery }
 }
 
 // Gives a new town its founders' pictures.

@@ -1,7 +1,7 @@
 import ./helpers { drawn, new_town }
 
 // Returns whether the rules allow an edit to a new town in which Ann trades.
-fn is_allowed(make_edit: fn(edit State)) -> Bool {
+fn is_allowed(make_edit: fn(edit State) fails Refusal) -> Bool {
   var before = new_town()
   before.traders.put("ann", Trader { seal: [1; 32] })
 
@@ -32,5 +32,63 @@ test "a sign can't be changed or removed" {
   expect not is_allowed(town => town.signs.remove(1))
   expect not is_allowed(town => {
     _ = town.signs.update(1, sign => { sign.good = :door })
+  })
+}
+
+fn State.hand_in(edit self, source: SignId, paths: Str, clerk: Clerk = :abdi) -> Receipt {
+  @deliver(:trader("ann"), Order { source, drawing: drawn(paths) }, clerk)
+}
+
+const hornless_ox = "a2-e2 b2-b4-c5-d4-d2 b4-d4"
+const hurried_door = "b2-d2-d4-b4-b2"
+
+test "a copy that's understood becomes the sign in use, and only its clerk learns it" {
+  var town = new_town()
+  receipt = town.hand_in(1, hornless_ox)
+  expect receipt == Receipt { sign: 7, wanted: :ox, delivery: Delivery { clerk: :abdi, good: :ox } }
+  expect town.sign(7).source() == 1
+  expect town.current_sign(:ox)?.sign == 7
+  expect town.memory(:abdi).examples[0].drawing == drawn(hornless_ox)
+  expect town.memory(:hanno).examples == new_town().memory(:hanno).examples
+}
+
+test "a hurried door fetches an ox, and is recorded but not learned" {
+  var town = new_town()
+  expect town.hand_in(2, hurried_door).delivery.good == :ox
+  expect town.sign(7).good == :door and town.sign(7).source() == 2
+  expect town.examples() == new_town().examples()
+}
+
+test "the same strokes fetch the same good, whatever was meant" {
+  var town = new_town()
+  expect town.hand_in(each(1..=6), hurried_door + " c4-d3").delivery.good == :ox
+}
+
+test "a form that's too worn for one clerk is read by another who saw it wear down" {
+  var town = new_town()
+  for paths in [hornless_ox, "a2-e2 b4-c5-d4"] { expect town.hand_in(1, paths).is_right() }
+  expect town.hand_in(1, "b4-c5-d4", :abdi).delivery.good == :ox
+  expect town.hand_in(1, "b4-c5-d4", :hanno).delivery.good is none
+}
+
+test "a copy needs a source that exists, and has to have something of it" {
+  var town = new_town()
+  expect town.hand_in(7, hornless_ox) fails :no_such_sign
+  expect town.hand_in(2, "a1-e5") fails :not_a_copy
+  expect town.hand_in(2, "") fails :stroke_count(1, 9)
+}
+
+fn State.forge_ox(edit self, id: SignId, source: SignId) {
+  origin = signs.Origin.copied(source, Delivery { clerk: :abdi, good: none })
+  @signs.put(id, Sign { good: :ox, drawing: drawn(hornless_ox), author: :founders, origin })
+}
+
+test "a source can't be missing, later, the copy itself or a sign for another good" {
+  expect is_allowed(town => town.forge_ox(7, source: 1))
+  expect not is_allowed(town => town.forge_ox(7, source: each(2, 7, 8)))
+  expect not is_allowed(town => town.forge_ox(9, source: 8))
+  expect not is_allowed(town => {
+    town.forge_ox(8, source: 1)
+    town.forge_ox(7, source: 8)
   })
 }
