@@ -1,4 +1,5 @@
 // The reasons that a command is refused, and what the player is told. A refusal changes nothing.
+import ./goods { Good }
 
 pub type Refusal =
   | unknown_command
@@ -14,6 +15,7 @@ pub type Refusal =
   | stroke_count(least: Int, most: Int)
   | no_such_sign
   | not_a_copy
+  | wrong_good(Good)
 
 pub fn Refusal.message(self) -> Text {
   match self {
@@ -30,5 +32,6 @@ pub fn Refusal.message(self) -> Text {
     :stroke_count(least, most) => "That needs {least} to {most} strokes."
     :no_such_sign => "There's no sign with that number."
     :not_a_copy => "That has nothing in common with the sign that you're copying."
+    :wrong_good(good) => "That's a sign for {good.phrase}, which isn't wanted now. Type: errand"
   }
 }

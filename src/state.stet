@@ -1,4 +1,5 @@
 // What the town saves, and the rules that every change to it has to follow.
+import random { Rng }
 import server/saved_state
 import server/store
 import ./clerks { Clerk, Example, Memory, SignId }
@@ -6,7 +7,7 @@ import ./drawings { Drawing }
 import ./goods { Good }
 import ./refusal { Refusal }
 import ./signs { Author, Delivery, Sign }
-import ./traders { Name, SealHash, Trader }
+import ./traders { Errand, Name, SealHash, Trader }
 
 const max_traders = 1_000_000
 
@@ -125,8 +126,39 @@ pub fn State.found(edit self) {
 
 // ## Traders
 
-pub fn State.join(edit self, name: Name, seal: SealHash) {
+pub fn State.join(edit self, name: Name, seal: SealHash, edit rng: Rng) {
   if @traders.has(name) { fail Refusal.name_taken }
   if @traders.size() >= max_traders { fail Refusal.town_full }
-  @traders.insert(name, Trader { seal })
+  @traders.insert(name, Trader { seal, errand: @new_errand(none, edit rng) })
+}
+
+pub fn State.trader(self, name: Name) -> Trader {
+  @traders.get(name) else panic("a trader who has joined is never removed")
+}
+
+// Customers ask only for goods that have a sign, and never for the same one twice running.
+fn State.new_errand(self, last: Good?, edit rng: Rng) -> Errand {
+  choices = @current_signs().map(example => example.good).filter(good => good != last)
+  Errand {
+    good: rng.choice(choices) else panic("the founders drew several goods"),
+    clerk: rng.choice(Clerk.all) else panic("the warehouse has clerks"),
+  }
+}
+
+// Fails unless the trader may hand in this order.
+pub fn State.check_order(self, name: Name, order: Order) {
+  original = @sign(order.source)
+  if original.good != @trader(name).errand.good { fail Refusal.wrong_good(original.good) }
+  original.check_copy(order.drawing)
+}
+
+// Whatever the clerk brings, the customer leaves and the next one comes.
+pub fn State.run_errand(edit self, name: Name, order: Order, edit rng: Rng) -> Receipt {
+  @check_order(name, order)
+  var trader = @trader(name)
+  receipt = @deliver(:trader(name), order, trader.errand.clerk)
+  if receipt.is_right() { trader.coins += traders.pay_for(order.drawing) }
+  trader.errand = @new_errand(trader.errand.good, edit rng)
+  @traders.put(name, trader)
+  receipt
 }

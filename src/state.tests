@@ -1,10 +1,19 @@
 import ./helpers { drawn, new_town }
 
+fn trader_with_seal(byte: u8) -> Trader {
+  Trader { seal: [byte; 32], errand: Errand { good: :door, clerk: :hanno } }
+}
+
+// A new town in which Ann has no coins, and has to get a door from Hanno.
+fn town_with_ann() -> State {
+  var town = new_town()
+  town.traders.put("ann", trader_with_seal(1))
+  town
+}
+
 // Returns whether the rules allow an edit to a new town in which Ann trades.
 fn is_allowed(make_edit: fn(edit State) fails Refusal) -> Bool {
-  var before = new_town()
-  before.traders.put("ann", Trader { seal: [1; 32] })
-
+  before = town_with_ann()
   var after = copy before, tx = saved_state.fake_tx("", Moment.epoch())
   make_edit(edit after)
   saved_state.run_rules(before, after, edit tx)
@@ -22,8 +31,8 @@ test "a town is founded once, and every clerk can read the founders' pictures" {
 }
 
 test "a name can't pass to another seal" {
-  expect is_allowed(town => town.traders.put("bo", Trader { seal: [2; 32] }))
-  expect not is_allowed(town => town.traders.put("ann", Trader { seal: [2; 32] }))
+  expect is_allowed(town => town.traders.put("bo", trader_with_seal(2)))
+  expect not is_allowed(town => town.traders.put("ann", trader_with_seal(2)))
   expect not is_allowed(town => town.traders.remove("ann"))
 }
 
@@ -91,4 +100,33 @@ test "a source can't be missing, later, the copy itself or a sign for another go
     town.forge_ox(8, source: 1)
     town.forge_ox(7, source: 8)
   })
+}
+
+fn State.order_as_ann(edit self, source: SignId, paths: Str, seed: Int = 0) -> Receipt {
+  var rng = random.new(seed)
+  @run_errand("ann", Order { source, drawing: drawn(paths) }, edit rng)
+}
+
+test "each stroke that's left out earns a coin, but only if the right good comes" {
+  (paths, coins) = each(
+    ("b5-b1-d1-d5 c3-d3 a5-e5", 5),
+    ("b5-b1-d1-d5 a5-e5", 6),
+    ("b5-b1-d1-d5", 7),
+    (hurried_door, 0),
+    ("c3-d3", 0),
+  )
+  var town = town_with_ann()
+  expect town.order_as_ann(2, paths).delivery.clerk == :hanno
+  expect town.trader("ann").coins == coins
+}
+
+test "the next customer wants something else that has a sign" (seed: Int) {
+  var town = town_with_ann()
+  _ = town.order_as_ann(2, hurried_door, seed)
+  expect town.trader("ann").errand.good is :ox | :fish | :jar | :tent | :water
+}
+
+test "a trader can't order what their customer didn't ask for" {
+  var town = town_with_ann()
+  expect town.order_as_ann(1, hornless_ox) fails :wrong_good(:ox)
 }

@@ -7,6 +7,7 @@ import server/rate
 import server/rules
 import server/store
 import ./art
+import ./dice
 import ./help
 import ./protocol { Command }
 import ./refusal { Refusal }
@@ -96,7 +97,11 @@ fn Session.join(edit self, connection: listener.Connection, name: Name) -> Text 
   if @trader is not none { fail Refusal.already_joined }
   if not rate.spend(joins, "{connection.source()}", 1) { fail Refusal.too_many_joins }
   seal = seals.new_seal()
-  database.change(rules.no_caller(), (state, _) => state.join(name, seals.hash(seal)))
+  database.change(rules.no_caller(), (state, _) => {
+    var rng = dice.new_rng()
+    state.join(name, seals.hash(seal), edit rng)
+  })
+
   @trader = name
   "Welcome, {name}. To come back another day, keep this line:\n  resume {name} {seal}"
 }

@@ -1,4 +1,7 @@
 // The players.
+import ./clerks { Clerk }
+import ./drawings { Drawing }
+import ./goods { Good }
 
 // Everyone sees a name, so it has only lower-case letters. It also has to fit under a picture.
 pub type Name = Text where is_name(it)
@@ -7,4 +10,12 @@ fn is_name(text: Str) -> Bool { 2 <= text.size <= 10 and text.bytes.all(c => c i
 
 pub type SealHash = [u8; 32]
 
-pub data Trader { seal: SealHash, coins: Size = 0 }
+// What a trader's customer wants, and who will read the order.
+pub data Errand { good: Good, clerk: Clerk }
+
+pub data Trader { seal: SealHash, errand: Errand, coins: Size = 0 }
+
+// A customer takes a coin off this for each stroke that they have to wait through.
+pub const full_price = drawings.max_strokes + 1
+
+pub fn pay_for(drawing: Drawing) -> Int { full_price - drawing.stroke_count() }
