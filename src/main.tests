@@ -100,3 +100,38 @@ test "a new town shows its founders' pictures to anyone" {
     expect send("guest", "clerk Abdi").starts_with("Abdi remembers the last 2 signs for each good:")
   })
 }
+
+// The number that follows `label` in a reply.
+fn number_after(reply: Str, label: Str) -> Int {
+  rest = reply.cut_text(label).1 else panic("no '{label}' in: {reply}")
+  rest[..rest.skip(0, ascii_set("0123456789"))].to_int() else panic("no number in: {reply}")
+}
+
+test "a faithful copy earns what the errand offered, and brings a new customer" {
+  with_server(() => {
+    _ = join("ann")
+    offer = number_after(send("ann", "errand"), "to earn ")
+    expect number_after(send("ann", "try copy -1"), "would earn ") == offer + 1
+
+    reply = send("ann", "copy")
+    expect reply.contains(" reads #7 and brings ") and reply.contains("A customer wants ")
+    expect number_after(reply, "You earn ") == offer
+    expect number_after(reply, "You have ") == offer
+  })
+}
+
+test "an order that's refused changes nothing" {
+  with_server(() => {
+    connect("guest")
+    expect send("guest", each("errand", "copy", "try copy")).starts_with("Only a trader can")
+
+    _ = join("ann")
+    errand = send("ann", "errand")
+    other = number_after(errand, "The wall has #") % 6 + 1
+    expect send("ann", "copy #{other}").starts_with("That's a sign for ")
+    expect send("ann", "copy #7") == "There's no sign with that number."
+    expect send("ann", "copy -9").starts_with("That sign's strokes are numbered from 1 to ")
+    expect send("ann", "draw") == "That needs 1 to 9 strokes."
+    expect send("ann", "errand") == errand
+  })
+}

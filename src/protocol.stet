@@ -1,5 +1,6 @@
 // Turns a player's line into a command.
-import ./clerks { Clerk }
+import ./clerks { Clerk, SignId }
+import ./designs { Design }
 import ./drawings { Drawing }
 import ./refusal { Refusal }
 import ./strokes { Stroke }
@@ -15,6 +16,9 @@ pub type Command =
   | resume(Name, seal: Text)
   | sketch(Drawing)
   | look(Look)
+  | errand
+  | order(Design)
+  | trial(Design)
 
 pub fn parse(line: Str) -> Command {
   lowered = line.lower_ascii()
@@ -27,6 +31,10 @@ pub fn parse(line: Str) -> Command {
     ["resume", name, seal] => :resume(parse_name(name), seal)
     ["resume", ..] => fail Refusal.usage("resume NAME SEAL")
     ["sketch", ..] => :sketch(Drawing.of(parse_strokes(words[1..])))
+    ["errand", ..] => :errand
+    ["copy" | "draw", ..] => :order(parse_design(words))
+    ["try", "copy" | "draw", ..] => :trial(parse_design(words[1..]))
+    ["try", ..] => fail Refusal.usage("try copy -1, or try draw a1-c3-e1")
     ["wall", ..] => :look(:wall)
     ["clerk", name] if Clerk.from_name(name) is some(clerk) => :look(:clerk(clerk))
     ["clerk", ..] => fail Refusal.usage(Clerk.all.map(clerk => "clerk {clerk.name}").join(", or "))
@@ -34,7 +42,37 @@ pub fn parse(line: Str) -> Command {
   }
 }
 
+// Whether the line starts with a command's word, even if the rest of it is wrong.
+pub fn is_command(line: Str) -> Bool {
+  _ = parse(line) catch reason { return reason is not :unknown_command }
+  true
+}
+
 fn parse_name(word: Str) -> Name { Name.of(word) else fail Refusal.bad_name }
+
+fn parse_sign_id(digits: Str) -> SignId {
+  SignId.of(digits.to_int() else fail Refusal.no_such_sign) else fail Refusal.no_such_sign
+}
+
+// Reads `copy [#SIGN] [-NUMBER ...] [STROKES]` or `draw [#SIGN] STROKES`.
+fn parse_design(words: [Str]) -> Design {
+  is_copy = words[0] == "copy"
+  var source: SignId? = none
+  var left_out = List<Int>(), paths = List<Str>()
+  for word in words[1..] {
+    if word.strip_prefix("#") is some(digits) {
+      if source is not none { fail Refusal.two_sources }
+      source = parse_sign_id(digits)
+    } else if is_copy and word.strip_prefix("-")?.to_int() is some(number) {
+      left_out.push(number)
+    } else {
+      paths.push(word)
+    }
+  }
+
+  kept: designs.Kept = if is_copy { :all_but(left_out) } else { :nothing }
+  Design { source, kept, added: parse_strokes(paths) }
+}
 
 fn parse_strokes(words: [Str]) -> List<Stroke> {
   var drawn = List<Stroke>()
@@ -51,3 +89,8 @@ expect parse("join ann\u{1b}") fails :bad_name
 expect parse("join") fails :usage(_)
 expect parse("dance") fails :unknown_command
 expect parse("sketch a1-b3") fails :bad_stroke
+expect parse("copy -2 #7 -1") == :order(Design { source: 7, kept: :all_but([2, 1]), added: [] })
+expect parse("try draw a1-b2-c1") is :trial(Design { source: none, kept: :nothing, .. })
+expect parse("copy #1 #2") fails :two_sources
+expect parse(each("copy #0", "copy #", "copy #99999999999999999999")) fails :no_such_sign
+expect parse(each("draw -1", "copy 1", "copy -")) fails :bad_stroke

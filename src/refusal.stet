@@ -16,6 +16,9 @@ pub type Refusal =
   | no_such_sign
   | not_a_copy
   | wrong_good(Good)
+  | no_such_stroke(count: Int)
+  | two_sources
+  | not_joined
 
 pub fn Refusal.message(self) -> Text {
   match self {
@@ -33,5 +36,8 @@ pub fn Refusal.message(self) -> Text {
     :no_such_sign => "There's no sign with that number."
     :not_a_copy => "That has nothing in common with the sign that you're copying."
     :wrong_good(good) => "That's a sign for {good.phrase}, which isn't wanted now. Type: errand"
+    :no_such_stroke(count) => "That sign's strokes are numbered from 1 to {count}."
+    :two_sources => "A copy is made from just one sign."
+    :not_joined => "Only a trader can do that. Type: join NAME"
   }
 }

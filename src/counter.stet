@@ -1,0 +1,37 @@
+// What a trader is told at the warehouse counter.
+import ./art
+import ./clerks { Example }
+import ./drawings { Drawing }
+import ./state { Receipt }
+import ./traders { Trader }
+
+fn coins(count: Int) -> Text { count.with_noun("coin", "coins") }
+
+pub fn errand(trader: Trader, model: Example) -> Text {
+  """
+    A customer wants {trader.errand.good.phrase}, and {trader.errand.clerk.title} is at the counter. The wall has #{model.sign}:
+
+    {art.study(model.drawing)}
+
+    You have {coins(trader.coins)}. Type `copy` to earn {traders.pay_for(model.drawing)}, or leave strokes out, as in `copy -1`.
+    """
+}
+
+pub fn trial(drawing: Drawing) -> Text {
+  pay = coins(traders.pay_for(drawing))
+  "{art.study(drawing)}\n\nThat would earn {pay}, if the clerk reads it as you mean it."
+}
+
+pub fn outcome(receipt: Receipt, drawing: Drawing) -> Text {
+  clerk = receipt.delivery.clerk.title
+  good = receipt.delivery.good
+    else return "{clerk} turns #{receipt.sign} this way and that, and can't read it. The customer leaves."
+
+  verdict = if receipt.is_right() {
+    "You earn {coins(traders.pay_for(drawing))}."
+  } else {
+    "The customer wanted {receipt.wanted.phrase}, and leaves."
+  }
+
+  "{clerk} reads #{receipt.sign} and brings {good.phrase}. {verdict}"
+}

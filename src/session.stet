@@ -1,0 +1,119 @@
+// Carries out one player's commands. A change gets its reply only once it's safely on disk.
+import server/auth_throttle
+import server/listener
+import server/rate
+import server/rules
+import server/store
+import ./art
+import ./clerks { SignId }
+import ./counter
+import ./designs { Design }
+import ./dice
+import ./help
+import ./protocol { Command }
+import ./refusal { Refusal }
+import ./seals
+import ./state { database, Order }
+import ./traders { Name }
+import ./wall
+
+const joins = rate.Rate { name: "joins", n: 200, per: 1h }
+
+pub type Session {
+  trader: Name? = none,
+
+  // The sign that was shown with the errand. The wall may move on while the player thinks, but
+  // their stroke numbers still refer to this one.
+  model: SignId? = none,
+  pub readonly has_quit: Bool = false,
+}
+
+pub fn Session.new() -> Session { Session {} }
+
+// Returns the reply.
+pub fn Session.run(edit self, edit connection: listener.Connection, command: Command) -> Text {
+  match command {
+    :help => help.commands
+    :quit => {
+      @has_quit = true
+      "Farewell."
+    }
+    :join(name) => @join(connection, name)
+    :resume(name, seal) => @resume(connection, name, seal)
+    :errand => @show_errand()
+    :order(design) => @place_order(design)
+    :trial(design) => counter.trial(@prepare(design).drawing)
+    :look(look) => store.read_state(database.state(), state => wall.show(state, look))
+    :sketch(drawing) => {
+      drawing.check_size()
+      art.study(drawing)
+    }
+  }
+}
+
+// ## Signing in
+
+fn Session.join(edit self, connection: listener.Connection, name: Name) -> Text {
+  if @trader is not none { fail Refusal.already_joined }
+  if not rate.spend(joins, "{connection.source()}", 1) { fail Refusal.too_many_joins }
+  seal = seals.new_seal()
+  database.change(rules.no_caller(), (state, _) => {
+    var rng = dice.new_rng()
+    state.join(name, seals.hash(seal), edit rng)
+  })
+
+  @trader = name
+  errand = @show_errand()
+  "Welcome, {name}. To come back another day, keep this line:\n  resume {name} {seal}\n\n{errand}"
+}
+
+fn Session.resume(edit self, connection: listener.Connection, name: Name, seal: Str) -> Text {
+  if @trader is not none { fail Refusal.already_joined }
+  source = auth_throttle.from_conn(connection.socket).unless_long_token_text(seal)
+  outcome = auth_throttle.attempt(source, () => {
+    trader = try database.state().traders.get(name)
+    if seals.matches(seal, trader.seal) { some(name) } else { none }
+  })
+
+  match outcome {
+    :valid(known) => @trader = known
+    :invalid => fail Refusal.wrong_seal
+    :try_later => fail Refusal.too_many_tries
+  }
+
+  "Welcome back, {name}.\n\n{@show_errand()}"
+}
+
+fn Session.name(self) -> Name { @trader else fail Refusal.not_joined }
+
+// ## Trading
+
+fn Session.show_errand(edit self) -> Text {
+  town = database.state()
+  trader = town.trader(@name())
+  model = town.current_sign(trader.errand.good) else panic("an errand's good has a sign")
+  @model = model.sign
+  counter.errand(trader, model)
+}
+
+// Works out the order that a design describes, and fails if it would be refused.
+fn Session.prepare(self, design: Design) -> Order {
+  name = @name()
+  source = design.source else (@model else panic("a trader is shown an errand on signing in"))
+  store.read_state(database.state(), state => {
+    order = Order { source, drawing: design.drawing(state.sign(source).drawing) }
+    state.check_order(name, order)
+    order
+  })
+}
+
+fn Session.place_order(edit self, design: Design) -> Text {
+  name = @name()
+  order = @prepare(design)
+  receipt = database.change(rules.no_caller(), (state, _) => {
+    var rng = dice.new_rng()
+    state.run_errand(name, order, edit rng)
+  })
+
+  "{counter.outcome(receipt, order.drawing)}\n\n{@show_errand()}"
+}
