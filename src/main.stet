@@ -9,6 +9,7 @@ import server/listener
 import server/rules
 import server/saved_state
 import server/saved_state_disk
+import ./crowd { Crowd, Market }
 import ./state { database }
 import ./talk
 
@@ -33,7 +34,7 @@ fn main() {
   system.private_file_modes()
   options = cli.read<Options>("town")
   folder: Path = options.data?.path() else "data"
-  with saved_state.Store = saved_state_disk.open_in(database, folder) {
+  with saved_state.Store = saved_state_disk.open_in(database, folder), Market = Crowd.new() {
     database.upkeep().run(() => {
       database.change(rules.no_caller(), (state, _) => state.found())
       serve(options.listen)

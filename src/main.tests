@@ -1,7 +1,7 @@
 // These tests run the real main on a simulated network, disk and clock.
 import tasks
 import server/scenarios {
-  checkpoint, power_loss, send_sigterm, start, write_bytes, write_bytes_until,
+  checkpoint, close, power_loss, send_sigterm, start, wait, write_bytes, write_bytes_until,
 }
 
 with scenarios
@@ -133,5 +133,54 @@ test "an order that's refused changes nothing" {
     expect send("ann", "copy -9").starts_with("That sign's strokes are numbered from 1 to ")
     expect send("ann", "draw") == "That needs 1 to 9 strokes."
     expect send("ann", "errand") == errand
+  })
+}
+
+test "each stroke takes a second" {
+  with_server(() => {
+    _ = join("ann")
+    since = checkpoint()
+    reply = send("ann", each("copy", "copy -1", "copy -1 -2 -3"))
+    expect (checkpoint().at - since.at) / 1000 == number_after(reply, "You write ")
+  })
+}
+
+test "a trader on several connections writes one sign at a time, but others needn't wait" {
+  with_server(() => {
+    resume = join("ann")
+    _ = join("bo")
+    connect("twin")
+    _ = send("twin", resume)
+    replies = simulate(only: [], () => tasks.map(["ann", "twin", "bo"], who => send(who, "copy")))
+    expect replies[..2].count(reply => reply.starts_with("You have only one pen")) == 1
+    expect replies[..2].count(reply => reply.contains("You earn ")) == 1
+    expect replies[2].contains("You earn ")
+  })
+}
+
+test "a trader who is cut off while writing gets their pen back" {
+  with_server(() => {
+    resume = join("ann")
+    expect write_bytes("ann", "copy\n", 1s).bytes().starts_with("You write ")
+    close("ann")
+    wait(10s)
+    connect("later")
+    _ = send("later", resume)
+    expect send("later", "copy").contains("You earn ")
+  })
+}
+
+// This runs many times, with a crash, a power loss or a bad disk at each step of the order.
+test "whatever fails, a sign and its pay are saved together, and a confirmed one is kept" {
+  with_server(() => {
+    resume = join("ann")
+    offer = number_after(send("ann", "errand"), "to earn ")
+    reply = simulate(() => send("ann", "copy"))
+
+    connect("later")
+    coins = number_after(send("later", resume), "You have ")
+    is_saved = send("later", "wall").contains("#7")
+    expect coins == if is_saved { offer } else { 0 }
+    expect is_saved or not reply.contains("You earn ")
   })
 }

@@ -19,6 +19,7 @@ pub type Refusal =
   | no_such_stroke(count: Int)
   | two_sources
   | not_joined
+  | pen_in_use
 
 pub fn Refusal.message(self) -> Text {
   match self {
@@ -38,6 +39,7 @@ pub fn Refusal.message(self) -> Text {
     :wrong_good(good) => "That's a sign for {good.phrase}, which isn't wanted now. Type: errand"
     :no_such_stroke(count) => "That sign's strokes are numbered from 1 to {count}."
     :two_sources => "A copy is made from just one sign."
+    :pen_in_use => "You have only one pen, and you're writing with it on another connection."
     :not_joined => "Only a trader can do that. Type: join NAME"
   }
 }

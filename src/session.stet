@@ -7,8 +7,10 @@ import server/store
 import ./art
 import ./clerks { SignId }
 import ./counter
+import ./crowd { Market, Pen }
 import ./designs { Design }
 import ./dice
+import ./drawings { Drawing }
 import ./help
 import ./protocol { Command }
 import ./refusal { Refusal }
@@ -41,7 +43,7 @@ pub fn Session.run(edit self, edit connection: listener.Connection, command: Com
     :join(name) => @join(connection, name)
     :resume(name, seal) => @resume(connection, name, seal)
     :errand => @show_errand()
-    :order(design) => @place_order(design)
+    :order(design) => @place_order(edit connection, design)
     :trial(design) => counter.trial(@prepare(design).drawing)
     :look(look) => store.read_state(database.state(), state => wall.show(state, look))
     :sketch(drawing) => {
@@ -107,9 +109,17 @@ fn Session.prepare(self, design: Design) -> Order {
   })
 }
 
-fn Session.place_order(edit self, design: Design) -> Text {
+fn write_with(_pen: Pen, edit connection: listener.Connection, drawing: Drawing) {
+  connection.send("You write {drawing.stroke_count().with_noun("stroke", "strokes")}...\n")
+  connection.flush()
+  if not crowd.write(drawing) { fail listener.EndReason.draining }
+}
+
+fn Session.place_order(edit self, edit connection: listener.Connection, design: Design) -> Text {
   name = @name()
+  pen = Market.take_pen(name) else fail Refusal.pen_in_use
   order = @prepare(design)
+  write_with(pen, edit connection, order.drawing)
   receipt = database.change(rules.no_caller(), (state, _) => {
     var rng = dice.new_rng()
     state.run_errand(name, order, edit rng)

@@ -34,6 +34,7 @@ pub fn handle_connection(edit connection: listener.Connection) {
         Refusal(:wrong_seal) => return connection.send("{Refusal.wrong_seal.message()}\n")
         Refusal(reason) => reason.message()
         error.Error(failure) => apologize(failure)
+        listener.EndReason(reason) => fail reason
       }
     }
 
