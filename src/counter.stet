@@ -1,7 +1,8 @@
 // What a trader is told at the warehouse counter.
 import ./art
-import ./clerks { Example }
+import ./clerks { Example, SignId }
 import ./drawings { Drawing }
+import ./pictures { Picture }
 import ./state { Receipt }
 import ./traders { Trader }
 
@@ -34,4 +35,12 @@ pub fn outcome(receipt: Receipt, drawing: Drawing) -> Text {
   }
 
   "{clerk} reads #{receipt.sign} and brings {good.phrase}. {verdict}"
+}
+
+pub fn picture_shown(id: SignId, picture: Picture) -> Text {
+  """
+    {art.study(picture.drawing)}
+
+    You show the clerks #{id} beside {picture.good.phrase}, and it goes up on the wall.
+    """
 }

@@ -1,4 +1,5 @@
 // The town's fixed texts.
+import ./pictures
 
 pub const welcome = """
   FROM OX TO LETTER
@@ -7,15 +8,18 @@ pub const welcome = """
   """
 
 pub const commands = """
-  join NAME          become a trader
-  resume NAME SEAL   come back as one
-  errand             see what your customer wants, and the sign for it
-  copy               order it by copying that sign
-  copy -2 -5 a1-c3   the same, without strokes 2 and 5, and with a new one
-  draw STROKES       order it in your own strokes. Add #12 to copy or draw from sign 12
-  try copy -2        see how a `copy` or a `draw` would look
-  sketch STROKES     see how strokes look, as in: sketch a1-c3-e1 c3-c5
-  wall               see the signs in use
-  clerk NAME         see what Abdi, Batnoam or Hanno remembers
-  quit               leave
+  join NAME              become a trader
+  resume NAME SEAL       come back as one
+  errand                 see what your customer wants, and the sign for it
+  copy                   order it by copying that sign
+  copy -2 -5 a1-c3       the same, without strokes 2 and 5, and with a new one
+  draw STROKES           order it in your own strokes
+  copy #12, draw #12 ... work from sign 12 instead
+  try copy -2            see how a `copy` or a `draw` would look
+  sketch STROKES         see how any strokes look, as in: sketch a1-c3-e1 c3-c5
+  picture GOOD STROKES   draw the first picture of a good, in {pictures.least_strokes} strokes or more
+  redraw GOOD STROKES    give a good a new first picture, for {pictures.redraw_price} coins
+  wall                   see the signs in use
+  clerk NAME             see what Abdi, Batnoam or Hanno remembers
+  quit                   leave
   """

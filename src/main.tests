@@ -184,3 +184,14 @@ test "whatever fails, a sign and its pay are saved together, and a confirmed one
     expect is_saved or not reply.contains("You earn ")
   })
 }
+
+test "when two traders draw a good at once, one picture goes up" {
+  with_server(() => {
+    for name in ["ann", "bo"] { _ = join(name) }
+    line = "picture wheel a3-c1-e3-c5-a3 a3-e3 c1-c5"
+    replies = simulate(only: [], () => tasks.map(["ann", "bo"], name => send(name, line)))
+    expect replies.count(reply => reply.contains("You show the clerks #7 beside a wheel")) == 1
+    expect replies.count(reply => reply.contains("There's a sign for that.")) == 1
+    expect send("ann", "wall").contains("\n  wheel\n  #7\n")
+  })
+}

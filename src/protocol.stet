@@ -2,6 +2,8 @@
 import ./clerks { Clerk, SignId }
 import ./designs { Design }
 import ./drawings { Drawing }
+import ./goods { Good }
+import ./pictures { Picture }
 import ./refusal { Refusal }
 import ./strokes { Stroke }
 import ./traders { Name }
@@ -19,6 +21,7 @@ pub type Command =
   | errand
   | order(Design)
   | trial(Design)
+  | picture(Picture)
 
 pub fn parse(line: Str) -> Command {
   lowered = line.lower_ascii()
@@ -35,6 +38,12 @@ pub fn parse(line: Str) -> Command {
     ["copy" | "draw", ..] => :order(parse_design(words))
     ["try", "copy" | "draw", ..] => :trial(parse_design(words[1..]))
     ["try", ..] => fail Refusal.usage("try copy -1, or try draw a1-c3-e1")
+    ["picture" | "redraw", good, ..] => :picture(Picture {
+      good: parse_good(good),
+      drawing: Drawing.of(parse_strokes(words[2..])),
+      is_redraw: words[0] == "redraw",
+    })
+    ["picture" | "redraw"] => fail Refusal.usage("{words[0]} GOOD STROKES")
     ["wall", ..] => :look(:wall)
     ["clerk", name] if Clerk.from_name(name) is some(clerk) => :look(:clerk(clerk))
     ["clerk", ..] => fail Refusal.usage(Clerk.all.map(clerk => "clerk {clerk.name}").join(", or "))
@@ -49,6 +58,8 @@ pub fn is_command(line: Str) -> Bool {
 }
 
 fn parse_name(word: Str) -> Name { Name.of(word) else fail Refusal.bad_name }
+
+fn parse_good(word: Str) -> Good { Good.from_name(word) else fail Refusal.no_such_good }
 
 fn parse_sign_id(digits: Str) -> SignId {
   SignId.of(digits.to_int() else fail Refusal.no_such_sign) else fail Refusal.no_such_sign
@@ -94,3 +105,4 @@ expect parse("try draw a1-b2-c1") is :trial(Design { source: none, kept: :nothin
 expect parse("copy #1 #2") fails :two_sources
 expect parse(each("copy #0", "copy #", "copy #99999999999999999999")) fails :no_such_sign
 expect parse(each("draw -1", "copy 1", "copy -")) fails :bad_stroke
+expect parse("picture unicorn a1-a2") fails :no_such_good

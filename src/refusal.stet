@@ -20,6 +20,11 @@ pub type Refusal =
   | two_sources
   | not_joined
   | pen_in_use
+  | no_such_good
+  | already_drawn(Good)
+  | not_drawn(Good)
+  | too_few_coins(price: Int)
+  | too_alike(Good)
 
 pub fn Refusal.message(self) -> Text {
   match self {
@@ -40,6 +45,11 @@ pub fn Refusal.message(self) -> Text {
     :no_such_stroke(count) => "That sign's strokes are numbered from 1 to {count}."
     :two_sources => "A copy is made from just one sign."
     :pen_in_use => "You have only one pen, and you're writing with it on another connection."
+    :no_such_good => "The warehouse has only: {Good.all.map(good => good.name).join(" ")}"
+    :already_drawn(good) => "There's a sign for that. To pay for a new one: redraw {good} STROKES"
+    :not_drawn(good) => "Nobody has drawn that yet. Type: picture {good} STROKES"
+    :too_few_coins(price) => "That costs {price} coins, which is more than you have."
+    :too_alike(good) => "That's too like a sign for {good.phrase}."
     :not_joined => "Only a trader can do that. Type: join NAME"
   }
 }

@@ -12,6 +12,7 @@ import ./designs { Design }
 import ./dice
 import ./drawings { Drawing }
 import ./help
+import ./pictures { Picture }
 import ./protocol { Command }
 import ./refusal { Refusal }
 import ./seals
@@ -45,6 +46,7 @@ pub fn Session.run(edit self, edit connection: listener.Connection, command: Com
     :errand => @show_errand()
     :order(design) => @place_order(edit connection, design)
     :trial(design) => counter.trial(@prepare(design).drawing)
+    :picture(picture) => @show_picture(edit connection, picture)
     :look(look) => store.read_state(database.state(), state => wall.show(state, look))
     :sketch(drawing) => {
       drawing.check_size()
@@ -126,4 +128,13 @@ fn Session.place_order(edit self, edit connection: listener.Connection, design: 
   })
 
   "{counter.outcome(receipt, order.drawing)}\n\n{@show_errand()}"
+}
+
+fn Session.show_picture(self, edit connection: listener.Connection, picture: Picture) -> Text {
+  name = @name()
+  pen = Market.take_pen(name) else fail Refusal.pen_in_use
+  database.state().check_picture(name, picture)
+  write_with(pen, edit connection, picture.drawing)
+  id = database.change(rules.no_caller(), (state, _) => state.show_picture(name, picture))
+  counter.picture_shown(id, picture)
 }

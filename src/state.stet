@@ -5,6 +5,7 @@ import server/store
 import ./clerks { Clerk, Example, Memory, SignId }
 import ./drawings { Drawing }
 import ./goods { Good }
+import ./pictures { Picture }
 import ./refusal { Refusal }
 import ./signs { Author, Delivery, Sign }
 import ./traders { Errand, Name, SealHash, Trader }
@@ -161,4 +162,16 @@ pub fn State.run_errand(edit self, name: Name, order: Order, edit rng: Rng) -> R
   trader.errand = @new_errand(trader.errand.good, edit rng)
   @traders.put(name, trader)
   receipt
+}
+
+pub fn State.check_picture(self, name: Name, picture: Picture) {
+  picture.check(@examples(), @trader(name).coins)
+}
+
+pub fn State.show_picture(edit self, name: Name, picture: Picture) -> SignId {
+  @check_picture(name, picture)
+  var trader = @trader(name)
+  trader.coins -= picture.price()
+  @traders.put(name, trader)
+  @add_picture(:trader(name), picture.good, picture.drawing)
 }

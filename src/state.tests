@@ -130,3 +130,32 @@ test "a trader can't order what their customer didn't ask for" {
   var town = town_with_ann()
   expect town.order_as_ann(1, hornless_ox) fails :wrong_good(:ox)
 }
+
+const wheel = "a3-c1-e3-c5-a3 a3-e3 c1-c5"
+
+fn State.picture_as_ann(edit self, good: Good, paths: Str, is_redraw: Bool = false) -> SignId {
+  @show_picture("ann", Picture { good, drawing: drawn(paths), is_redraw })
+}
+
+test "a good's first picture is free, and every clerk can read it at once" {
+  var town = town_with_ann()
+  expect town.picture_as_ann(:wheel, wheel) == 7
+  expect town.sign(7).source() is none
+  expect town.hand_in(7, wheel, each(Clerk.all)).delivery.good == :wheel
+}
+
+test "a sign is replaced only by someone who means to, and pays" {
+  var town = town_with_ann()
+  _ = town.traders.update("ann", ann => { ann.coins = 39 })
+  expect town.picture_as_ann(:ox, wheel) fails :already_drawn(:ox)
+  expect town.picture_as_ann(:wheel, wheel, is_redraw: true) fails :not_drawn(:wheel)
+  expect town.picture_as_ann(:ox, wheel, is_redraw: true) == 7
+  expect town.current_sign(:ox)?.sign == 7 and town.trader("ann").coins == 19
+  expect town.picture_as_ann(:ox, wheel, is_redraw: true) fails :too_few_coins(20)
+}
+
+test "a picture has to be careful, and can't take over another good's sign" {
+  var town = town_with_ann()
+  expect town.picture_as_ann(:wheel, "a3-c1-e3-c5-a3") fails :stroke_count(5, 9)
+  expect town.picture_as_ann(:wheel, hornless_ox) fails :too_alike(:ox)
+}
