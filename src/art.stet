@@ -27,8 +27,8 @@ fn background(x: Int, y: Int) -> u8 {
 
 fn rows(drawing: Drawing) -> List<Text> { paint(drawing, (_, stroke) => stroke.direction.symbol) }
 
-// A drawing with lines of text under it.
-pub data Card { drawing: Drawing, captions: List<Text> }
+// A drawing with lines of text under it. `link` goes in the gap after it, and has two characters.
+pub data Card { drawing: Drawing, captions: List<Text>, link: Text = "" }
 
 // A row of cards fits in 80 columns.
 const cards_per_row = 6
@@ -39,7 +39,9 @@ pub fn gallery(cards: [Card]) -> Text {
   for shelf in cards.chunks(cards_per_row) {
     var lines = List<Text>()
     for place, card in shelf {
-      for y, line in rows(card.drawing) + card.captions {
+      var card_lines = rows(card.drawing) + card.captions
+      card_lines[canvas_size / 2].add(" {card.link}")
+      for y, line in card_lines {
         lines.grow_to(y + 1, "")
         lines[y] = "{lines[y].pad_end(2 + place * card_width)}{line}".trim_end()
       }

@@ -93,9 +93,7 @@ test "a new town shows its founders' pictures to anyone" {
   with_server(() => {
     connect("guest")
     wall = send("guest", "wall")
-    expect wall.contains(
-      "  ox           door         fish         jar          tent         water\n"
-    )
+    expect wall.contains("  ox           uncopied     door         uncopied     fish ")
     expect wall.contains("Not yet drawn: basket camel ")
     expect send("guest", "clerk Abdi").starts_with("Abdi remembers the last 2 signs for each good:")
   })
@@ -192,6 +190,6 @@ test "when two traders draw a good at once, one picture goes up" {
     replies = simulate(only: [], () => tasks.map(["ann", "bo"], name => send(name, line)))
     expect replies.count(reply => reply.contains("You show the clerks #7 beside a wheel")) == 1
     expect replies.count(reply => reply.contains("There's a sign for that.")) == 1
-    expect send("ann", "wall").contains("\n  wheel\n  #7\n")
+    expect send("ann", "wall wheel").starts_with("#7 is a first picture of a wheel, by ")
   })
 }

@@ -9,7 +9,7 @@ import ./strokes { Stroke }
 import ./traders { Name }
 
 // The commands that only read the town, which anyone may send.
-pub type Look = wall | clerk(Clerk)
+pub type Look = wall | descent_of_good(Good) | descent_of_sign(SignId) | clerk(Clerk)
 
 pub type Command =
   | help
@@ -44,7 +44,12 @@ pub fn parse(line: Str) -> Command {
       is_redraw: words[0] == "redraw",
     })
     ["picture" | "redraw"] => fail Refusal.usage("{words[0]} GOOD STROKES")
-    ["wall", ..] => :look(:wall)
+    ["wall"] => :look(:wall)
+    ["wall", word] => match word.strip_prefix("#") {
+      some(digits) => :look(:descent_of_sign(parse_sign_id(digits)))
+      none => :look(:descent_of_good(parse_good(word)))
+    }
+    ["wall", ..] => fail Refusal.usage("wall, or wall ox, or wall #12")
     ["clerk", name] if Clerk.from_name(name) is some(clerk) => :look(:clerk(clerk))
     ["clerk", ..] => fail Refusal.usage(Clerk.all.map(clerk => "clerk {clerk.name}").join(", or "))
     else => fail Refusal.unknown_command

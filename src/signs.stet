@@ -18,14 +18,41 @@ pub fn Author.title(self) -> Text {
 // What a clerk fetched for a sign, or none if they couldn't read it.
 pub data Delivery { clerk: Clerk, good: Good? }
 
+pub fn Delivery.summary(self) -> Text {
+  good = @good else return "{@clerk.title} couldn't read it."
+  "{@clerk.title} brought {good.phrase}."
+}
+
+// Where a copy comes from. All but `source` could be found by following sources, but a line of
+// copies can be millions long.
+pub data Ancestry {
+  source: SignId,
+  picture: SignId,  // the first picture
+  copies: Size,     // how many sources lead back to it
+  form: SignId,     // the latest sign on that way that changed the drawing, which may be this one
+}
+
 // Every sign but a first picture is a copy, which was handed to a clerk as an order.
-pub type Origin = picture | copied(source: SignId, Delivery)
+pub type Origin = picture | copied(Ancestry, Delivery)
 
 // `good` is what the author meant.
 pub data Sign { good: Good, drawing: Drawing, author: Author, origin: Origin }
 
-pub fn Sign.source(self) -> SignId? {
-  if @origin is :copied(source, _) { source } else { none }
+pub fn Sign.ancestry(self) -> Ancestry? {
+  if @origin is :copied(ancestry, _) { ancestry } else { none }
+}
+
+pub fn Sign.source(self) -> SignId? { @ancestry()?.source }
+
+// The ancestry of the new sign `id`, which is copied from `original`, whose number is `source`.
+pub fn Ancestry.of_copy(id: SignId, drawing: Drawing, source: SignId, original: Sign) -> Ancestry {
+  inherited = original.ancestry()
+  Ancestry {
+    source,
+    picture: inherited?.picture else source,
+    copies: (inherited?.copies else 0) + 1,
+    form: if drawing == original.drawing { inherited?.form else source } else { id },
+  }
 }
 
 // Fails unless the drawing can count as a copy of this sign, however poor a one.

@@ -7,7 +7,7 @@ import ./drawings { Drawing }
 import ./goods { Good }
 import ./pictures { Picture }
 import ./refusal { Refusal }
-import ./signs { Author, Delivery, Sign }
+import ./signs { Ancestry, Author, Delivery, Sign }
 import ./traders { Errand, Name, SealHash, Trader }
 
 const max_traders = 1_000_000
@@ -80,15 +80,12 @@ pub fn State.sign(self, id: SignId) -> Sign {
   @signs.get(id) else panic("signs are numbered without gaps")
 }
 
-fn State.add_sign(edit self, sign: Sign) -> SignId {
-  id = @signs.size() + 1
-  @signs.insert(id, sign)
-  id
-}
+fn State.next_id(self) -> SignId { @signs.size() + 1 }
 
 // A first picture is shown to every clerk, beside the good itself.
 fn State.add_picture(edit self, author: Author, good: Good, drawing: Drawing) -> SignId {
-  id = @add_sign(Sign { good, drawing, author, origin: :picture })
+  id = @next_id()
+  @signs.insert(id, Sign { good, drawing, author, origin: :picture })
   for clerk in Clerk.all { @teach(clerk, Example { sign: id, good, drawing }) }
   id
 }
@@ -102,13 +99,15 @@ pub fn Receipt.is_right(self) -> Bool { @delivery.good == @wanted }
 
 // Hands an order to a clerk, and records it as a new sign. If the delivery is kept, the clerk
 // remembers the sign as what they read. If it comes back, they learn nothing.
-fn State.deliver(edit self, author: Author, order: Order, clerk: Clerk) -> Receipt {
+pub fn State.deliver(edit self, author: Author, order: Order, clerk: Clerk) -> Receipt {
   Order { source, drawing } = order
   original = @sign(source)
   original.check_copy(drawing)
 
   delivery = Delivery { clerk, good: @memory(clerk).reading(drawing) }
-  id = @add_sign(Sign { good: original.good, drawing, author, origin: :copied(source, delivery) })
+  id = @next_id()
+  origin = signs.Origin.copied(Ancestry.of_copy(id, drawing, source, original), delivery)
+  @signs.insert(id, Sign { good: original.good, drawing, author, origin })
   if delivery.good is some(good) and good == original.good {
     @teach(clerk, Example { sign: id, good, drawing })
   }

@@ -88,7 +88,8 @@ test "a copy needs a source that exists, and has to have something of it" {
 }
 
 fn State.forge_ox(edit self, id: SignId, source: SignId) {
-  origin = signs.Origin.copied(source, Delivery { clerk: :abdi, good: none })
+  ancestry = Ancestry { source, picture: 1, copies: 1, form: id }
+  origin = signs.Origin.copied(ancestry, Delivery { clerk: :abdi, good: none })
   @signs.put(id, Sign { good: :ox, drawing: drawn(hornless_ox), author: :founders, origin })
 }
 

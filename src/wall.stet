@@ -1,13 +1,20 @@
 // The public wall, and the other things that anyone may look at.
 import ./art { Card }
 import ./clerks { Clerk, Example }
+import ./descent
 import ./goods { Good }
 import ./protocol { Look }
+import ./refusal { Refusal }
 import ./state { State }
 
 pub fn show(state: State, look: Look) -> Text {
   match look {
     :wall => overview(state)
+    :descent_of_good(good) => {
+      current = state.current_sign(good) else fail Refusal.not_drawn(good)
+      descent.show(state, current.sign)
+    }
+    :descent_of_sign(id) => descent.show(state, id)
     :clerk(clerk) => memory_of(state, clerk)
   }
 }
@@ -16,9 +23,23 @@ fn example_card(example: Example) -> Card {
   Card { drawing: example.drawing, captions: [example.good.name, "#{example.sign}"] }
 }
 
+fn then_and_now(state: State, current: Example) -> List<Card> {
+  ancestry = state.sign(current.sign).ancestry()
+  first = ancestry?.picture else current.sign
+  age: Text = if ancestry is some(known) { "copy {known.copies}" } else { "uncopied" }
+  [
+    Card {
+      drawing: state.sign(first).drawing,
+      captions: [current.good.name, "#{first}"],
+      link: "=>",
+    },
+    Card { drawing: current.drawing, captions: [age, "#{current.sign}"] },
+  ]
+}
+
 fn overview(state: State) -> Text {
-  cards = state.current_signs().map(example => example_card(example))
-  var text = "THE WALL: the signs in use\n\n{art.gallery(cards)}"
+  cards = state.current_signs().flat_map(current => then_and_now(state, current))
+  var text = "THE WALL: each first picture => the sign in use\n\n{art.gallery(cards)}"
   undrawn = Good.all.filter(good => state.current_sign(good) is none).map(good => good.name)
   if not undrawn.is_empty() { text.add("\n\nNot yet drawn: {undrawn.join(" ")}") }
   text
