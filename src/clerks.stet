@@ -1,4 +1,5 @@
 // The warehouse clerks, who read a sign by comparing it with the examples that they remember.
+import random { Rng }
 import server/store
 import ./drawings { Drawing, likeness }
 import ./goods { Good }
@@ -11,6 +12,10 @@ pub table Clerk | title: Str | span: Int {
   abdi          | "Abdi"     | 2
   batnoam       | "Batnoam"  | 4
   hanno         | "Hanno"    | 6
+}
+
+pub fn Clerk.at_random(edit rng: Rng) -> Clerk {
+  rng.choice(Clerk.all) else panic("there are clerks")
 }
 
 // Signs are numbered from 1, in the order that they were made.

@@ -3,14 +3,16 @@ import ./clerks { Clerk, SignId }
 import ./drawings { Drawing }
 import ./goods { Good }
 import ./refusal { Refusal }
+import ./scribes { Scribe }
 import ./traders { Name }
 
-pub type Author = founders | trader(Name)
+pub type Author = founders | scribe(Scribe) | trader(Name)
 
 // Only a trader's name is all in lower case, so a trader can't pass for anyone else.
 pub fn Author.title(self) -> Text {
   match self {
     :founders => "Founders"
+    :scribe(scribe) => scribe.title
     :trader(name) => name
   }
 }

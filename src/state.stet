@@ -7,6 +7,7 @@ import ./drawings { Drawing }
 import ./goods { Good }
 import ./pictures { Picture }
 import ./refusal { Refusal }
+import ./scribes { Scribe }
 import ./signs { Ancestry, Author, Delivery, Sign }
 import ./traders { Errand, Name, SealHash, Trader }
 
@@ -124,6 +125,14 @@ pub fn State.found(edit self) {
   }
 }
 
+// ## Scribes
+
+// A scribe copies the sign that's in use for some good.
+pub fn State.scribe_order(self, scribe: Scribe, edit rng: Rng) -> Order {
+  model = rng.choice(@current_signs()) else panic("the founders drew several goods")
+  Order { source: model.sign, drawing: scribe.copy_of(model.drawing, edit rng) }
+}
+
 // ## Traders
 
 pub fn State.join(edit self, name: Name, seal: SealHash, edit rng: Rng) {
@@ -141,7 +150,7 @@ fn State.new_errand(self, last: Good?, edit rng: Rng) -> Errand {
   choices = @current_signs().map(example => example.good).filter(good => good != last)
   Errand {
     good: rng.choice(choices) else panic("the founders drew several goods"),
-    clerk: rng.choice(Clerk.all) else panic("the warehouse has clerks"),
+    clerk: Clerk.at_random(edit rng),
   }
 }
 

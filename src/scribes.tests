@@ -1,0 +1,33 @@
+import ./drawings { max_strokes }
+import ./helpers { drawn, new_town }
+import ./clerks { Clerk }
+
+expect piece_count(drawn("a1-e1 a3-e3")) == 2
+expect piece_count(drawn("a1-a3 e1-e3 a3-e3")) == 1
+
+test "a scribe only moves a sign's stroke count toward three" (
+  first: Stroke,
+  rest: List<Stroke>,
+  scribe: Scribe,
+  seed: Int,
+) {
+  original = Drawing.of(rest.first_items(max_strokes - 1) + [first])
+  var rng = random.new(seed)
+  for _ in 0..20 {
+    count = scribe.copy_of(original, edit rng).stroke_count()
+    expect min(original.stroke_count(), 3) <= count <= max(original.stroke_count(), 3)
+  }
+}
+
+test "left to the scribes, every picture wears down, and most orders still arrive" {
+  var town = new_town(), rng = random.new(each(1, 2, 3)), mistakes = 0
+  for round in 0..600 {
+    scribe = Scribe.all[round % Scribe.all.size]
+    order = town.scribe_order(scribe, edit rng)
+    receipt = town.deliver(:scribe(scribe), order, Clerk.at_random(edit rng))
+    if not receipt.is_right() { mistakes += 1 }
+  }
+
+  expect town.current_signs().all(current => 3 <= current.drawing.stroke_count() <= 4)
+  expect 1 <= mistakes <= 90
+}
