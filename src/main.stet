@@ -1,4 +1,4 @@
-// town --listen HOST:PORT [--data DIR]
+// town --listen HOST:PORT [--data DIR] [--no-scribes]
 //
 // A market town whose signs wear down as they're copied. README.md says how to play.
 import cli
@@ -10,15 +10,17 @@ import server/rules
 import server/saved_state
 import server/saved_state_disk
 import ./crowd { Crowd, Market }
+import ./scriptorium
 import ./state { database }
 import ./talk
 
 data Options is cli.Cli {
   listen: net.Address,  // where players connect
   data: cli.File?,      // the folder that holds the town (data by default)
+  no_scribes: Bool,     // leave all the copying to the players
 }
 
-fn serve(address: net.Address) {
+fn serve(address: net.Address, has_scribes: Bool) {
   has_listened = listener.serve(
     address.host,
     address.port,
@@ -26,6 +28,7 @@ fn serve(address: net.Address) {
     port => Console.line("listening on {address.line_with_port(port)}"),
     connection => talk.handle_connection(edit connection),
     talk.send_goodbye,
+    background: () => if has_scribes { scriptorium.run() },
   )
   if not has_listened { tasks.quit(1) }
 }
@@ -37,7 +40,7 @@ fn main() {
   with saved_state.Store = saved_state_disk.open_in(database, folder), Market = Crowd.new() {
     database.upkeep().run(() => {
       database.change(rules.no_caller(), (state, _) => state.found())
-      serve(options.listen)
+      serve(options.listen, has_scribes: not options.no_scribes)
     })
   }
 }

@@ -1,12 +1,18 @@
 // These tests run the real main on a simulated network, disk and clock.
 import tasks
 import server/scenarios {
-  checkpoint, close, power_loss, send_sigterm, start, wait, write_bytes, write_bytes_until,
+  checkpoint, close, power_loss, send_sigterm, set_disk_fault, start, wait, write_bytes,
+  write_bytes_until,
 }
 
 with scenarios
 
+// With no scribes, a test knows which number each sign will get.
 fn with_server(scenario: fn()) {
+  scenarios.run(main, settings: ["--listen", "127.0.0.1:8090", "--no-scribes"], scenario)
+}
+
+fn with_scribes(scenario: fn()) {
   scenarios.run(main, settings: ["--listen", "127.0.0.1:8090"], scenario)
 }
 
@@ -191,5 +197,49 @@ test "when two traders draw a good at once, one picture goes up" {
     expect replies.count(reply => reply.contains("You show the clerks #7 beside a wheel")) == 1
     expect replies.count(reply => reply.contains("There's a sign for that.")) == 1
     expect send("ann", "wall wheel").starts_with("#7 is a first picture of a wheel, by ")
+  })
+}
+
+test "the scribes work only while someone is in town" {
+  with_scribes(() => {
+    wait(2m)
+    connect("guest")
+    expect send("guest", "wall #7") == "There's no sign with that number."
+    wait(25s)
+    expect send("guest", "wall #7").starts_with("#7 was copied from #")
+    _ = send("guest", "quit")
+
+    wait(2m)
+    connect("later")
+    expect send("later", "wall #10") == "There's no sign with that number."
+  })
+}
+
+test "a trader copies the sign that they were shown, though the scribes have moved on" {
+  with_scribes(() => {
+    _ = join("ann")
+    errand = send("ann", "errand")
+    shown = number_after(errand, "The wall has #")
+    wait(5m)
+    id = number_after(send("ann", "copy"), " #")
+    expect send("ann", "wall #{id}").starts_with("#{id} was copied from #{shown} by ann, ")
+    expect id > 20
+  })
+}
+
+test "the scribes carry on after the disk was full, and don't hold up a shutdown" {
+  with_scribes(() => {
+    _ = join("ann")
+    set_disk_fault(:full)
+    wait(30s)
+    expect send("ann", "copy").ends_with("so nothing was done. Try again later.")
+    set_disk_fault(:ok)
+    wait(50s)
+    expect send("ann", "wall #7").starts_with("#7 was copied from #")
+
+    since = checkpoint()
+    send_sigterm()
+    expect since.exit_codes() == [0]
+    expect checkpoint().at - since.at < 1000
   })
 }

@@ -2,6 +2,7 @@
 import error
 import net
 import server/listener
+import ./crowd { Market }
 import ./help
 import ./protocol
 import ./refusal { Refusal }
@@ -28,6 +29,7 @@ pub fn handle_connection(edit connection: listener.Connection) {
     return connection.send("That isn't a command. Connect again, and begin with: help\n")
   }
 
+  _visit = Market.enter()
   loop {
     reply = session.run(edit connection, protocol.parse(line)) catch e {
       match e {
