@@ -19,7 +19,7 @@ pub const commands = """
   sketch STROKES         see how any strokes look, as in: sketch a1-c3-e1 c3-c5
   picture GOOD STROKES   draw the first picture of a good, in {pictures.least_strokes} strokes or more
   redraw GOOD STROKES    give a good a new first picture, for {pictures.redraw_price} coins
-  wall                   see the signs in use, beside their first pictures
+  wall                   see the signs in use, and the pairs most easily confused
   wall ox, wall #12      see how a sign came down from its first picture
   clerk NAME             see what Abdi, Batnoam or Hanno remembers
   quit                   leave

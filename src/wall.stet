@@ -1,11 +1,14 @@
 // The public wall, and the other things that anyone may look at.
 import ./art { Card }
 import ./clerks { Clerk, Example }
+import ./confusions
 import ./descent
 import ./goods { Good }
 import ./protocol { Look }
 import ./refusal { Refusal }
 import ./state { State }
+
+const pairs_shown = 3
 
 pub fn show(state: State, look: Look) -> Text {
   match look {
@@ -42,7 +45,23 @@ fn overview(state: State) -> Text {
   var text = "THE WALL: each first picture => the sign in use\n\n{art.gallery(cards)}"
   undrawn = Good.all.filter(good => state.current_sign(good) is none).map(good => good.name)
   if not undrawn.is_empty() { text.add("\n\nNot yet drawn: {undrawn.join(" ")}") }
-  text
+  "{text}\n\n{most_confused(state)}"
+}
+
+fn most_confused(state: State) -> Text {
+  var cards = List<Card>(), warnings = ""
+  for pair in confusions.ranked(state).first_items(pairs_shown) {
+    var first = example_card(pair.first)
+    first.link = "<>"
+    first.captions.push("{pair.likeness}% alike")
+    cards.append([first, example_card(pair.second)])
+    for mistake in pair.misreadings {
+      warnings.add("\n{mistake.clerk.title} would bring {mistake.brought.phrase}")
+      warnings.add(" instead of {mistake.meant.phrase}.")
+    }
+  }
+
+  "MOST EASILY CONFUSED\n\n{art.gallery(cards)}\n{warnings}".trim_end()
 }
 
 fn memory_of(state: State, clerk: Clerk) -> Text {

@@ -1,0 +1,26 @@
+import ./helpers { drawn, new_town }
+import ./state { Order }
+import ./wall
+
+test "in a new town, every pair is ranked by likeness, and none is misread" {
+  pairs = ranked(new_town())
+  expect pairs.size == 15 and pairs.map(pair => -pair.likeness).is_sorted()
+  expect pairs.all(pair => pair.likeness == likeness(pair.first.drawing, pair.second.drawing))
+  expect pairs.all(pair => pair.misreadings.is_empty())
+}
+
+test "a door that has worn toward the ox goes to the top, with the clerks who misread it" {
+  var town = new_town()
+  for paths in ["b5-b1-d1-d5", "b4-b1-d1-d4", "b4-b2-d2-d4 b1-d1", "b4-b2-d2-d4"] {
+    order = Order { source: 2, drawing: drawn(paths) }
+    expect town.deliver(:trader("ann"), order, :abdi).is_right()
+  }
+
+  top = ranked(town)[0]
+  expect (top.first.sign, top.second.sign) == (1, 10)
+  expect top.misreadings == [
+    Misreading { clerk: :batnoam, meant: :door, brought: :ox },
+    Misreading { clerk: :hanno, meant: :door, brought: :ox },
+  ]
+  expect wall.show(town, :wall).contains("\nHanno would bring an ox instead of a door.")
+}
