@@ -22,5 +22,6 @@ pub const commands = """
   wall                   see the signs in use, and the pairs most easily confused
   wall ox, wall #12      see how a sign came down from its first picture
   clerk NAME             see what Abdi, Batnoam or Hanno remembers
+  news                   see the latest orders and mix-ups, and the richest traders
   quit                   leave
   """

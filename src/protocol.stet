@@ -9,7 +9,7 @@ import ./strokes { Stroke }
 import ./traders { Name }
 
 // The commands that only read the town, which anyone may send.
-pub type Look = wall | descent_of_good(Good) | descent_of_sign(SignId) | clerk(Clerk)
+pub type Look = wall | descent_of_good(Good) | descent_of_sign(SignId) | clerk(Clerk) | news
 
 pub type Command =
   | help
@@ -50,6 +50,7 @@ pub fn parse(line: Str) -> Command {
       none => :look(:descent_of_good(parse_good(word)))
     }
     ["wall", ..] => fail Refusal.usage("wall, or wall ox, or wall #12")
+    ["news", ..] => :look(:news)
     ["clerk", name] if Clerk.from_name(name) is some(clerk) => :look(:clerk(clerk))
     ["clerk", ..] => fail Refusal.usage(Clerk.all.map(clerk => "clerk {clerk.name}").join(", or "))
     else => fail Refusal.unknown_command

@@ -9,12 +9,12 @@ import ./pictures { Picture }
 import ./refusal { Refusal }
 import ./scribes { Scribe }
 import ./signs { Ancestry, Author, Delivery, Sign }
-import ./traders { Errand, Name, SealHash, Trader }
+import ./traders { Errand, Name, SealHash, Trader, TraderIndexes }
 
 const max_traders = 1_000_000
 
 pub type State {
-  pub readonly traders: store.Table<Name, Trader> = store.Table(),
+  pub readonly traders: store.Table<Name, Trader, store.InMemory, TraderIndexes> = store.Table(),
   pub readonly signs: store.Table<SignId, Sign, store.OnDisk> = store.Table(),
   memories: store.Table<Text, Memory> = store.Table(),  // by the clerk's name
 }

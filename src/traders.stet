@@ -1,4 +1,5 @@
 // The players.
+import server/store
 import ./clerks { Clerk }
 import ./drawings { Drawing }
 import ./goods { Good }
@@ -14,6 +15,12 @@ pub type SealHash = [u8; 32]
 pub data Errand { good: Good, clerk: Clerk }
 
 pub data Trader { seal: SealHash, errand: Errand, coins: Size = 0 }
+
+pub data TraderIndexes { coins: store.Index<Int> }
+
+pub TraderIndexes is store.Indexes<Name, Trader> {
+  fn add_keys(edit self, _name: Name, trader: Trader) { @coins.add(trader.coins) }
+}
 
 // A customer takes a coin off this for each stroke that they have to wait through.
 pub const full_price = drawings.max_strokes + 1

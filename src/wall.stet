@@ -4,6 +4,7 @@ import ./clerks { Clerk, Example }
 import ./confusions
 import ./descent
 import ./goods { Good }
+import ./news
 import ./protocol { Look }
 import ./refusal { Refusal }
 import ./state { State }
@@ -19,6 +20,7 @@ pub fn show(state: State, look: Look) -> Text {
     }
     :descent_of_sign(id) => descent.show(state, id)
     :clerk(clerk) => memory_of(state, clerk)
+    :news => news.show(state)
   }
 }
 
