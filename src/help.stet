@@ -3,11 +3,18 @@ import ./pictures
 
 pub const welcome = """
   FROM OX TO LETTER
-  In this town, goods are ordered by drawing their signs, and everyone is in a hurry.
+  In this town, goods are ordered by drawing, and everyone is in a hurry.
   Type `join NAME` to trade, or `help` for the rest.
   """
 
 pub const commands = """
+  You order goods by drawing their signs. Each stroke takes a second and costs a
+  coin of your pay, so leave out what you dare. The clerk sees only the strokes,
+  and brings what they most resemble. If it's right, your sign goes on the wall.
+
+  A stroke joins two pegs, from a1 at the top left to e5, going across, down or
+  diagonally. Strokes can be chained, so a1-c3-e1 is a V.
+
   join NAME              become a trader
   resume NAME SEAL       come back as one
   errand                 see what your customer wants, and the sign for it
@@ -22,6 +29,6 @@ pub const commands = """
   wall                   see the signs in use, and the pairs most easily confused
   wall ox, wall #12      see how a sign came down from its first picture
   clerk NAME             see what Abdi, Batnoam or Hanno remembers
-  news                   see the latest orders and mix-ups, and the richest traders
+  news                   see the latest orders, and the richest traders
   quit                   leave
   """
