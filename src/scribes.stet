@@ -11,21 +11,21 @@ pub table Scribe | title: Str | haste: Int | tremor: Int {
   tabnit         | "Tabnit"   | 6          | 35
 }
 
-// No scribe takes a sign below this, and they add to one that players have.
+// No scribe takes a sign below this, and they add to one that a player has cut shorter.
 const fewest_strokes = 3
 
-// A copy differs from its original by one stroke at most.
+// A copy has one stroke added, left out or misplaced, or else it's faithful.
 pub fn Scribe.copy_of(self, original: Drawing, edit rng: Rng) -> Drawing {
   drawn = original.strokes()
   spare = drawn.size - fewest_strokes
-  candidates = if rng.below(100) < @haste * spare {
-    omissions(drawn)
-  } else if rng.below(100) >= @tremor {
-    return original
-  } else if spare < 0 {
+  candidates = if spare < 0 {
     flourishes(drawn)
-  } else {
+  } else if rng.below(100) < @haste * spare {
+    omissions(drawn)
+  } else if rng.below(100) < @tremor {
     slips(drawn)
+  } else {
+    return original
   }
 
   rng.choice(candidates.filter(candidate => looks_right(candidate, original))) else original
@@ -71,7 +71,7 @@ fn flourishes(drawn: [Stroke]) -> List<Drawing> {
       for step in [-1, 1] {
         tip = stroke.end().moved(direction, step) else continue
         tail = Stroke.between(stroke.end(), tip) else panic("neighbors can be joined")
-        found.push(Drawing.of(drawn + [tail]))
+        if direction != stroke.direction { found.push(Drawing.of(drawn + [tail])) }
       }
     }
   }

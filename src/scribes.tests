@@ -31,3 +31,9 @@ test "left to the scribes, every picture wears down, and most orders still arriv
   expect town.current_signs().all(current => 3 <= current.drawing.stroke_count() <= 4)
   expect 1 <= mistakes <= 90
 }
+
+test "a scribe adds a tail to a lone stroke" (stroke: Stroke, scribe: Scribe, seed: Int) {
+  var rng = random.new(seed)
+  original = Drawing.of([stroke])
+  expect scribe.copy_of(original, edit rng).stroke_count() == 2
+}
