@@ -21,7 +21,8 @@ pub fn Clerk.at_random(edit rng: Rng) -> Clerk {
 // Signs are numbered from 1, in the order that they were made.
 pub type SignId = Int where it >= 1
 
-pub data Example { sign: SignId, good: Good, drawing: Drawing }
+// `picture` is the first picture that the sign descends from, or the sign itself.
+pub data Example { sign: SignId, picture: SignId, good: Good, drawing: Drawing }
 
 // One clerk's examples, with the newest first.
 pub type Memory { pub readonly examples: List<Example> = [] }

@@ -4,7 +4,7 @@ import ./helpers { drawn }
 fn after_seeing(seen: [(Good, Str)]) -> Memory {
   var memory = Memory()
   for i, (good, text) in seen {
-    memory.remember(Example { sign: i + 1, good, drawing: drawn(text) }, 2)
+    memory.remember(Example { sign: i + 1, picture: 1, good, drawing: drawn(text) }, 2)
   }
 
   memory

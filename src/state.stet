@@ -60,9 +60,12 @@ pub fn State.examples(self) -> List<Example> {
   Clerk.all.flat_map(clerk => @memory(clerk).examples)
 }
 
-// The sign that's in use for a good is the newest that any clerk remembers.
+// The sign that's in use for a good is the newest that any clerk remembers, from the newest line.
+// So a late copy of the old sign doesn't take the wall back from a picture that was just paid for.
 pub fn State.current_sign(self, good: Good) -> Example? {
-  @examples().filter(example => example.good == good).max_by(example => example.sign)
+  @examples()
+    .filter(example => example.good == good)
+    .max_by(example => (example.picture, example.sign))
 }
 
 pub fn State.current_signs(self) -> List<Example> {
@@ -87,7 +90,10 @@ fn State.next_id(self) -> SignId { @signs.size() + 1 }
 fn State.add_picture(edit self, author: Author, good: Good, drawing: Drawing) -> SignId {
   id = @next_id()
   @signs.insert(id, Sign { good, drawing, author, origin: :picture })
-  for clerk in Clerk.all { @teach(clerk, Example { sign: id, good, drawing }) }
+  for clerk in Clerk.all {
+    @teach(clerk, Example { sign: id, picture: id, good, drawing })
+  }
+
   id
 }
 
@@ -107,10 +113,11 @@ pub fn State.deliver(edit self, author: Author, order: Order, clerk: Clerk) -> R
 
   delivery = Delivery { clerk, good: @memory(clerk).reading(drawing) }
   id = @next_id()
-  origin = signs.Origin.copied(Ancestry.of_copy(id, drawing, source, original), delivery)
+  ancestry = Ancestry.of_copy(id, drawing, source, original)
+  origin = signs.Origin.copied(ancestry, delivery)
   @signs.insert(id, Sign { good: original.good, drawing, author, origin })
   if delivery.good is some(good) and good == original.good {
-    @teach(clerk, Example { sign: id, good, drawing })
+    @teach(clerk, Example { sign: id, picture: ancestry.picture, good, drawing })
   }
 
   Receipt { sign: id, wanted: original.good, delivery }

@@ -160,3 +160,17 @@ test "a picture has to be careful, and can't take over another good's sign" {
   expect town.picture_as_ann(:wheel, "a3-c1-e3-c5-a3") fails :stroke_count(5, 9)
   expect town.picture_as_ann(:wheel, hornless_ox) fails :too_alike(:ox)
 }
+
+test "a new picture keeps the wall, unless the old line crowds it out of every memory" {
+  var town = town_with_ann()
+  _ = town.traders.update("ann", ann => { ann.coins = 20 })
+  picture = town.picture_as_ann(:ox, wheel, is_redraw: true)
+  for clerk in Clerk.all {
+    for _ in 0..clerk.span {
+      expect town.current_sign(:ox)?.sign == picture
+      expect town.hand_in(1, hornless_ox, clerk).is_right()
+    }
+  }
+
+  expect town.current_sign(:ox)?.picture == 1
+}

@@ -30,7 +30,7 @@ fn example_card(example: Example) -> Card {
 
 fn then_and_now(state: State, current: Example) -> List<Card> {
   ancestry = state.sign(current.sign).ancestry()
-  first = ancestry?.picture else current.sign
+  first = current.picture
   age: Text = if ancestry is some(known) { "copy {known.copies}" } else { "uncopied" }
   [
     Card {
