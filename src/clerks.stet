@@ -3,6 +3,7 @@ import random { Rng }
 import server/store
 import ./drawings { Drawing, likeness }
 import ./goods { Good }
+import ./strokes { Stroke }
 
 // A clerk won't guess at a sign that's less like every example than this.
 const least_likeness = 50
@@ -33,9 +34,31 @@ pub fn Memory.new() -> Memory { Memory {} }
 
 // Returns the good of the example that's most like the drawing, and the newest of those in a tie.
 pub fn Memory.reading(self, drawing: Drawing) -> Good? {
+  // A clerk gives up only if nothing that they remember is close enough.
+  claim (result is none)
+    == every known in @examples { likeness(drawing, known.drawing) < least_likeness }
+
+  // Otherwise they name the good of one of their own examples, and none is closer.
+  claim if result is some(good) {
+    any chosen in @examples {
+      chosen.good == good and every known in @examples {
+        likeness(drawing, known.drawing) <= likeness(drawing, chosen.drawing)
+      }
+    }
+  }
+
   closest = try @examples.min_by(example => -likeness(drawing, example.drawing))
   if likeness(drawing, closest.drawing) < least_likeness { return none }
   closest.good
+}
+
+// Drawing the same strokes in another order never changes the reading.
+pub proof fn order_never_changes_a_reading(memory: Memory, a: [Stroke], b: [Stroke]) {
+  require is_permutation(a, b)
+  claim memory.reading(Drawing.of(a)) == memory.reading(Drawing.of(b))
+
+  permutation_has_same_items(a, b)
+  drawings.order_leaves_no_trace(a, b)
 }
 
 // Remembers an example. If that makes more than `span` of its good, the oldest is forgotten.

@@ -24,9 +24,27 @@ fn marks_of(stroke: Stroke) -> u32 {
   marks
 }
 
+// Whether `marks` has all the ink that these strokes leave in one direction.
+spec fn covers(marks: u32, drawn: [Stroke], direction: Direction) -> Bool {
+  every stroke in drawn {
+    if stroke.direction == direction { (marks_of(stroke) & ~marks) == 0 }
+  }
+}
+
 fn layer(drawn: [Stroke], direction: Direction) -> u32 {
+  // It has the strokes' ink, and nothing more.
+  claim covers(result, drawn, direction)
+  claim every other: u32 {
+    if covers(other, drawn, direction) { (result & ~other) == 0 }
+  }
+
   var marks: u32 = 0
-  for stroke in drawn {
+  for at, stroke in drawn {
+    invariant covers(marks, drawn[..at], direction)
+    invariant every other: u32 {
+      if covers(other, drawn, direction) { (marks & ~other) == 0 }
+    }
+
     if stroke.direction == direction { marks |= marks_of(stroke) }
   }
 
@@ -42,6 +60,28 @@ pub fn Drawing.of(drawn: [Stroke]) -> Drawing {
       layer(drawn, :down_left),
     ],
   }
+}
+
+pub spec fn are_same_strokes(a: [Stroke], b: [Stroke]) -> Bool {
+  (every stroke in a { b.has(stroke) }) and (every stroke in b { a.has(stroke) })
+}
+
+proof fn same_layer(a: [Stroke], b: [Stroke], direction: Direction) {
+  require are_same_strokes(a, b)
+  claim layer(a, direction) == layer(b, direction)
+
+  prove covers(layer(a, direction), b, direction) and covers(layer(b, direction), a, direction)
+}
+
+// The same strokes make the same drawing, in any order and however often each is repeated.
+pub proof fn order_leaves_no_trace(a: [Stroke], b: [Stroke]) {
+  require are_same_strokes(a, b)
+  claim Drawing.of(a) == Drawing.of(b)
+
+  same_layer(a, b, :right)
+  same_layer(a, b, :down)
+  same_layer(a, b, :down_right)
+  same_layer(a, b, :down_left)
 }
 
 // Reads paths with spaces between them, such as "a1-c3-e1 c3-c5".
