@@ -32,16 +32,20 @@ pub State is saved_state.Stored {
       before.traders,
       (_, was, now) => was is none or was?.seal == now?.seal,
     )
-    tx.guard_rule("a name never passes to another seal", seals_are_fixed)
+    kept_seals_are_fixed = tx.keeps_rule("a name never passes to another seal", seals_are_fixed)
+    proved require kept_seals_are_fixed
 
     signs_are_fixed = after.signs.all_old_rows(before.signs, _ => false)
-    tx.guard_rule("a sign is never changed or removed", signs_are_fixed)
+    kept_signs_are_fixed = tx.keeps_rule("a sign is never changed or removed", signs_are_fixed)
+    proved require kept_signs_are_fixed
 
     sources_are_earlier = after.signs.all_changes(
       before.signs,
       (id, _, now) => now is some(sign) and after.has_valid_source(id, sign),
     )
-    tx.guard_rule("a copy's source is an earlier sign for the same good", sources_are_earlier)
+    kept_sources_are_earlier =
+      tx.keeps_rule("a copy's source is an earlier sign for the same good", sources_are_earlier)
+    proved require kept_sources_are_earlier
   }
 }
 
@@ -107,6 +111,19 @@ pub fn Receipt.is_right(self) -> Bool { @delivery.good == @wanted }
 // Hands an order to a clerk, and records it as a new sign. If the delivery is kept, the clerk
 // remembers the sign as what they read. If it comes back, they learn nothing.
 pub fn State.deliver(edit self, author: Author, order: Order, clerk: Clerk) -> Receipt {
+  // What's brought depends on the drawing and that clerk's memory, and on nothing else.
+  claim if succeeds {
+    result.delivery.good == (old self).memory(clerk).reading(order.drawing)
+  }
+
+  // The order is recorded as a new sign, as it was drawn, and with the source that it named.
+  claim if succeeds {
+    (old self).signs.row(result.sign) is none
+      and @signs.row(result.sign) is some(sign)
+      and sign.drawing == order.drawing
+      and sign.source() == order.source
+  }
+
   Order { source, drawing } = order
   original = @sign(source)
   original.check_copy(drawing)
@@ -127,6 +144,10 @@ pub fn State.deliver(edit self, author: Author, order: Order, clerk: Clerk) -> R
 pub fn State.found(edit self) {
   if @signs.size() > 0 { return }
   for good in Good.all {
+    invariant every id: SignId {
+      @signs.row(id) == (old self).signs.row(id) or @signs.row(id)?.origin == :picture
+    }
+
     paths = good.founding_picture else continue
     _ = @add_picture(:founders, good, Drawing.parse(paths) else panic("a founder drew badly"))
   }
@@ -170,6 +191,30 @@ pub fn State.check_order(self, name: Name, order: Order) {
 
 // Whatever the clerk brings, the customer leaves and the next one comes.
 pub fn State.run_errand(edit self, name: Name, order: Order, edit rng: Rng) -> Receipt {
+  // The errand's clerk reads the order without regard to what the customer wants.
+  claim if succeeds and (old self).traders.row(name) is some(before) {
+    result.delivery.good == (old self).memory(before.errand.clerk).reading(order.drawing)
+  }
+
+  // A trader earns ten coins less one for each stroke if the customer's good comes, or else
+  // nothing.
+  claim if succeeds and (old self).traders.row(name) is some(before) {
+    earned = if result.delivery.good == before.errand.good {
+      10 - order.drawing.stroke_count()
+    } else {
+      0
+    }
+
+    @traders.row(name)?.coins == before.coins + earned
+  }
+
+  // An order never costs a trader coins, or touches anyone else's.
+  claim if succeeds and (old self).traders.row(name) is some(before) {
+    @traders.row(name) is some(after) and after.coins >= before.coins
+  }
+
+  claim @traders.differs_only_at(old @traders, name)
+
   @check_order(name, order)
   var trader = @trader(name)
   receipt = @deliver(:trader(name), order, trader.errand.clerk)
@@ -184,6 +229,13 @@ pub fn State.check_picture(self, name: Name, picture: Picture) {
 }
 
 pub fn State.show_picture(edit self, name: Name, picture: Picture) -> SignId {
+  // Only a trader who asked to replace a sign pays for a picture.
+  claim if succeeds and (old self).traders.row(name) is some(before) {
+    @traders.row(name)?.coins == before.coins - (if picture.is_redraw { 20 } else { 0 })
+  }
+
+  claim @traders.differs_only_at(old @traders, name)
+
   @check_picture(name, picture)
   var trader = @trader(name)
   trader.coins -= picture.price()
