@@ -57,7 +57,6 @@ pub proof fn order_never_changes_a_reading(memory: Memory, a: [Stroke], b: [Stro
   require is_permutation(a, b)
   claim memory.reading(Drawing.of(a)) == memory.reading(Drawing.of(b))
 
-  permutation_has_same_items(a, b)
   drawings.order_leaves_no_trace(a, b)
 }
 

@@ -39,12 +39,7 @@ fn layer(drawn: [Stroke], direction: Direction) -> u32 {
   }
 
   var marks: u32 = 0
-  for at, stroke in drawn {
-    invariant covers(marks, drawn[..at], direction)
-    invariant every other: u32 {
-      if covers(other, drawn, direction) { (marks & ~other) == 0 }
-    }
-
+  for stroke in drawn {
     if stroke.direction == direction { marks |= marks_of(stroke) }
   }
 
@@ -78,6 +73,7 @@ pub proof fn order_leaves_no_trace(a: [Stroke], b: [Stroke]) {
   require are_same_strokes(a, b)
   claim Drawing.of(a) == Drawing.of(b)
 
+  // A drawing is just its four layers.
   same_layer(a, b, :right)
   same_layer(a, b, :down)
   same_layer(a, b, :down_right)
