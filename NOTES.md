@@ -11,3 +11,16 @@
 4. History is never rewritten: once I'm told that my sign was made, it stays as I drew it.
 5. Every stroke takes time, and I can't get around that by writing two signs at once.
 6. I'm paid only when the right good arrives, and nobody else can spend my coins or sign my name.
+
+## Other rules
+- Strokes that continue or overlap one another along a line count as one.
+- Likeness counts each step of ink in full if the other drawing has it too, and half if that has a parallel one a peg away. A clerk brings nothing if no example is at least 50% alike, and prefers the newer example in a tie.
+- Abdi, Batnoam and Hanno remember the last 2, 4 and 6 examples of each good.
+- The sign on the wall is the newest that any clerk remembers, from the newest first picture that any remembers a sign of.
+- A copy's source is the sign that was shown with the errand, even if the wall has moved on, unless the player names another sign for that good. A drawing with no likeness at all to its source is refused.
+- A misread order is still recorded as a sign. It earns nothing, and the next customer comes. Two customers in a row never want the same good.
+- A first picture has 5 to 9 strokes, and is refused if it's at least 80% like a remembered example of another good.
+- The wall shows three confused pairs: first those that the most clerks would misread now, and then the most alike.
+- Scribes work only while someone is connected and has sent a command. They never cut a sign below three strokes, and they add a stroke to one that's shorter.
+- A name is 2 to 10 letters. Its seal is shown once, and a lost one can't be replaced. One address may try to join 200 times an hour, and the town has room for a million traders.
+- A connection is closed after a wrong seal, a line of over 512 bytes, half an hour of silence, or a first line that isn't a command. Later typos are forgiven.
