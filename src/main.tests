@@ -140,6 +140,36 @@ test "an order that's refused changes nothing" {
   })
 }
 
+// The strokes that a reply lists beside its first drawing, each as two pegs, such as "a1-c3".
+fn listed_strokes(reply: Str) -> List<Text> {
+  rest = reply.cut_text("    a b c d e\n").1 else panic("no drawing in: {reply}")
+  legend = rest.lines().first_items(9).filter(line => line.contains(": "))
+  legend.map(line => "{line.last_bytes(5)}")
+}
+
+// Has a trader copy faithfully until they can pay for a redraw.
+fn earn_20_coins(connection: Str) {
+  while number_after(send(connection, "copy"), "You have ") < 20 {}
+}
+
+// The commands that make a sign.
+type Writing = copying | drawing | picturing | redrawing
+
+// A line that the trader on this connection could send now, if they have 20 coins.
+fn Writing.line(self, connection: Str) -> Text {
+  match self {
+    :copying => "copy"
+    :drawing => "draw {listed_strokes(send(connection, "errand")).join(" ")}"
+    :picturing => "picture wheel a3-c1-e3-c5-a3 a3-e3 c1-c5"
+    :redrawing => "redraw ox a2-e2 a4-e4 a1-a5 c1-c5 e1-e5"
+  }
+}
+
+fn newest_sign(connection: Str) -> Int {
+  signs = send(connection, "news").lines().filter(line => line.starts_with("  #"))
+  number_after(signs[signs.size - 1], "#")
+}
+
 test "each stroke takes a second" {
   with_server(() => {
     _ = join("ann")
@@ -159,6 +189,94 @@ test "a trader on several connections writes one sign at a time, but others need
     expect replies[..2].count(reply => reply.starts_with("You have only one pen")) == 1
     expect replies[..2].count(reply => reply.contains("You earn ")) == 1
     expect replies[2].contains("You earn ")
+  })
+}
+
+test "however a trader makes a sign, it goes up only after a second for each stroke" {
+  with_server(() => {
+    _ = join("ann")
+    earn_20_coins("ann")
+    connect("guest")
+    id = newest_sign("guest") + 1
+    line = each(Writing.all).line("ann")
+
+    since = checkpoint()
+    _ = write_bytes("ann", "{line}\n", 1s)
+    count = listed_strokes(wait_for_sign("guest", id)).size
+    expect count >= 4 and (checkpoint().at - since.at) / 1000 == count
+  })
+}
+
+// Watches the wall until a sign is there, and returns its page.
+fn wait_for_sign(connection: Str, id: Int) -> Text {
+  for _ in 0..300 {
+    page = send(connection, "wall #{id}")
+    if page.starts_with("#{id} ") { return page }
+  }
+
+  panic("#{id} never went up")
+}
+
+test "a scribe's sign goes up only after a rest, and a second for each stroke" {
+  with_scribes(() => {
+    since = checkpoint()
+    connect("guest")
+    for id in 7..=9 {
+      count = listed_strokes(wait_for_sign("guest", id)).size
+      expect count >= 4 and (checkpoint().at - since.at) / 1000 == 15 + count
+    }
+  })
+}
+
+test "while a trader writes any sign, they can't begin another on a second connection" {
+  with_server(() => {
+    resume = join("ann")
+    earn_20_coins("ann")
+    connect("twin")
+    _ = send("twin", resume)
+    id = newest_sign("twin") + 1
+    first = each(Writing.all).line("ann")
+    seconds = Writing.all.map(writing => writing.line("twin"))
+
+    count = number_after(write_bytes("ann", "{first}\n", 1s).bytes().utf8_lossy(), "You write ")
+    wait(1s * (count - 1))
+    for second in seconds {
+      expect send("twin", second).starts_with("You have only one pen")
+    }
+
+    wait(20s)
+    expect newest_sign("twin") == id
+    _ = send("twin", "errand")
+    expect send("twin", "copy").starts_with("You write ")
+  })
+}
+
+test "lines that are sent together are written one after another" {
+  with_server(() => {
+    _ = join("ann")
+    since = checkpoint()
+    replies = write_bytes_until("ann", "copy\ncopy\nquit\n", 30s, so_far => so_far.is_closed())
+    counts = replies.bytes()
+      .utf8_lossy()
+      .split_text("You write ")
+      .list()[1..]
+      .map(reply => number_after(reply, ""))
+    expect counts.size == 2 and (checkpoint().at - since.at) / 1000 == counts.sum()
+  })
+}
+
+test "a sign that a shutdown cuts short isn't saved" {
+  with_server(() => {
+    _ = join("ann")
+    earn_20_coins("ann")
+    id = newest_sign("ann")
+    line = each(Writing.all).line("ann")
+    expect write_bytes("ann", "{line}\n", 1s).bytes().starts_with("You write ")
+    send_sigterm()
+
+    start([])
+    connect("later")
+    expect newest_sign("later") == id
   })
 }
 
