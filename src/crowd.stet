@@ -27,12 +27,31 @@ fn Crowd.is_empty(self) -> Bool { @visitors.is_empty() }
 pub unique type Pen { owner: Text } cleanup Market.return_pen(owner)
 
 fn Crowd.take_pen(edit self, owner: Str) -> Pen? {
+  // A pen is handed out just when it isn't out already, and then it's out.
+  claim (result is some(pen) and pen.owner == owner) == not (old @writers).has(owner)
+  claim (result is none) == (old @writers).has(owner)
+  claim every name: Text {
+    @writers.has(name) == (name == owner or (old @writers).has(name))
+  }
+
   if @writers.add(owner) { Pen { owner } } else { none }
 }
 
-fn Crowd.return_pen(edit self, owner: Str) { @writers.swap_remove(owner) }
+fn Crowd.return_pen(edit self, owner: Str) {
+  claim every name: Text {
+    @writers.has(name) == (name != owner and (old @writers).has(name))
+  }
+
+  @writers.swap_remove(owner)
+}
 
 // Waits as long as a drawing takes to write. Returns false if a shutdown cuts that short.
 pub fn write(drawing: Drawing) -> Bool {
-  tasks.sleep(stroke_time * drawing.stroke_count()) is :woke
+  // It's finished only after a whole pause of a second for each stroke.
+  claim result == any pause(time) returned true { time == 1s * drawing.stroke_count() }
+
+  pause(stroke_time * drawing.stroke_count())
 }
+
+// A claim can't name `tasks.sleep` itself.
+fn pause(time: Duration) -> Bool { tasks.sleep(time) is :woke }

@@ -11,8 +11,22 @@ import server/saved_state
 import server/saved_state_disk
 import ./crowd { Crowd, Market }
 import ./scriptorium
-import ./state { database }
+import ./session
+import ./state { database, State }
 import ./talk
+
+// No sign is made until the whole of it has been written, in that same command or scribe's order.
+claim before State.deliver(_, _, order) inside session.Session.run, scriptorium.place_order {
+  crowd.write(order.drawing) returned true
+}
+
+claim before State.show_picture(_, _, picture) inside session.Session.run {
+  crowd.write(picture.drawing) returned true
+}
+
+// There's no other way to make a sign. So a trader's signs need the pen too (Session.run).
+claim never uses State.deliver except [State.run_errand, scriptorium.place_order]
+claim never uses State.add_picture except [State.show_picture, State.found]
 
 data Options is cli.Cli {
   listen: net.Address,  // where players connect

@@ -3,6 +3,7 @@ import server/auth_throttle
 import server/listener
 import server/rate
 import server/rules
+import server/saved_state
 import server/store
 import ./art
 import ./clerks { SignId }
@@ -16,7 +17,7 @@ import ./pictures { Picture }
 import ./protocol { Command }
 import ./refusal { Refusal }
 import ./seals
-import ./state { database, Order }
+import ./state { database, Order, State }
 import ./traders { Name }
 import ./wall
 
@@ -33,8 +34,24 @@ pub type Session {
 
 pub fn Session.new() -> Session { Session {} }
 
+spec fn holds_pen(trader: Name?) -> Bool {
+  (any Market.take_pen(owner) returned some(_) { trader == owner })
+    and Market.return_pen never called
+}
+
 // Returns the reply.
 pub fn Session.run(edit self, edit connection: listener.Connection, command: Command) -> Text {
+  // A trader holds their own pen from before the first stroke until the sign is made.
+  claim before crowd.write(_) { holds_pen(old @trader) }
+  claim before saved_state.Database.change(_) { command is :join(_) or holds_pen(old @trader) }
+
+  // Signs are made and paid for only in the name of the trader who is signed in.
+  claim before State.run_errand(_, name) { command is :order(_) and name == old @trader }
+  claim before State.show_picture(_, name) { command is :picture(_) and name == old @trader }
+
+  // One wait can't serve for two signs.
+  claim saved_state.Database.change.calls.size <= 1
+
   match command {
     :help => help.commands
     :quit => {
