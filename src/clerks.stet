@@ -34,16 +34,20 @@ pub fn Memory.new() -> Memory { Memory {} }
 
 // Returns the good of the example that's most like the drawing, and the newest of those in a tie.
 pub fn Memory.reading(self, drawing: Drawing) -> Good? {
-  // A clerk gives up only if nothing that they remember is close enough.
-  claim (result is none)
-    == every known in @examples { likeness(drawing, known.drawing) < least_likeness }
+  // A clerk gives up only if nothing that they remember is at least 50% alike.
+  claim (result is none) == every known in @examples { likeness(drawing, known.drawing) < 50 }
 
-  // Otherwise they name the good of one of their own examples, and none is closer.
+  // Otherwise they name the good of one of their own examples. None is closer, and no newer one is
+  // as close.
   claim if result is some(good) {
-    any chosen in @examples {
-      chosen.good == good and every known in @examples {
-        likeness(drawing, known.drawing) <= likeness(drawing, chosen.drawing)
-      }
+    any at, chosen in @examples {
+      chosen.good == good
+        and (every known in @examples {
+          likeness(drawing, known.drawing) <= likeness(drawing, chosen.drawing)
+        })
+        and every newer in @examples[..at] {
+          likeness(drawing, newer.drawing) < likeness(drawing, chosen.drawing)
+        }
     }
   }
 

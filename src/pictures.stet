@@ -23,6 +23,15 @@ pub fn Picture.price(self) -> Int {
 
 // Fails unless a trader with `coins` may show this to clerks who remember `examples`.
 pub fn Picture.check(self, examples: [Example], coins: Int) {
+  // The numbers are written out, so that a change to a constant can't pass unnoticed.
+  claim succeeds
+    == (5 <= @drawing.stroke_count() <= 9
+      and @is_redraw == (any example in examples { example.good == @good })
+      and coins >= (if @is_redraw { 20 } else { 0 })
+      and every example in examples {
+        example.good == @good or likeness(@drawing, example.drawing) < 80
+      })
+
   if not (least_strokes <= @drawing.stroke_count() <= max_strokes) {
     fail Refusal.stroke_count(least_strokes, max_strokes)
   }

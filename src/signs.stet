@@ -59,6 +59,8 @@ pub fn Ancestry.of_copy(id: SignId, drawing: Drawing, source: SignId, original: 
 
 // Fails unless the drawing can count as a copy of this sign, however poor a one.
 pub fn Sign.check_copy(self, drawing: Drawing) {
+  claim succeeds == (1 <= drawing.stroke_count() <= 9 and drawings.likeness(drawing, @drawing) > 0)
+
   drawing.check_size()
   if drawings.likeness(drawing, @drawing) == 0 { fail Refusal.not_a_copy }
 }

@@ -161,6 +161,32 @@ test "a picture has to be careful, and can't take over another good's sign" {
   expect town.picture_as_ann(:wheel, hornless_ox) fails :too_alike(:ox)
 }
 
+const just_apart = "b5-b1-d1-d5 a5-e5 a1-d4 a3-c5 e1-e4"  // from the founders' door
+
+test "a picture is refused at 80% like another good's sign, and accepted at 79%" {
+  var town = town_with_ann()
+  too_close = "b5-b1-d1-d5 a5-e5 a1-c3 e1-c3 a3-c5"
+  door = town.sign(2).drawing
+  expect [too_close, just_apart].map(paths => drawings.likeness(drawn(paths), door)) == [80, 79]
+  expect town.picture_as_ann(:wheel, too_close) fails :too_alike(:door)
+  expect town.picture_as_ann(:wheel, just_apart) == 7
+}
+
+test "a picture can't take over a form that only one clerk remembers" {
+  var town = town_with_ann()
+  expect town.hand_in(2, just_apart, each(Clerk.all)).is_right()
+  expect town.picture_as_ann(:wheel, just_apart) fails :too_alike(:door)
+}
+
+test "Abdi, Batnoam and Hanno remember the last 2, 4 and 6 examples of each good" {
+  (clerk, kept) =
+    each((Clerk.abdi, "13 12"), (Clerk.batnoam, "13 12 11 10"), (Clerk.hanno, "13 12 11 10 9 8"))
+  var town = new_town()
+  for _ in 7..=13 { expect town.hand_in(1, hornless_ox, clerk).is_right() }
+  expect town.memory(clerk).examples.map(example => "{example.sign}").join(" ")
+    == "{kept} 6 5 4 3 2"
+}
+
 test "a new picture keeps the wall, unless the old line crowds it out of every memory" {
   var town = town_with_ann()
   _ = town.traders.update("ann", ann => { ann.coins = 20 })
