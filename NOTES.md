@@ -23,4 +23,4 @@
 - The wall shows three confused pairs: first those that the most clerks would misread now, and then the most alike.
 - Scribes work only while someone is connected and has sent a command. They never cut a sign below three strokes, and they add a stroke to one that's shorter.
 - A name is 2 to 10 letters. Its seal is shown once, and a lost one can't be replaced. One address may try to join 200 times an hour, and the town has room for a million traders.
-- A connection is closed after a wrong seal, a line of over 512 bytes, half an hour of silence, or a first line that isn't a command. Later typos are forgiven.
+- A connection is closed after a wrong seal, a line of over 512 bytes, half an hour of silence, a line that takes over five minutes to arrive, or a first line that isn't a command. Later typos are forgiven.

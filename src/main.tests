@@ -76,6 +76,67 @@ test "a stranger's protocol is cut off, but a player's typo is forgiven" {
   })
 }
 
+test "an address may try to join 200 times an hour, on however many connections" {
+  with_server(() => {
+    resume = join("ann")
+    connect("pest")
+    tries =
+      write_bytes_until("pest", "join ann\n".repeat(198) + "quit\n", 20s, it => it.is_closed())
+    expect tries.bytes().utf8_lossy().count("That name is taken.") == 198
+    expect join("bo").starts_with("resume bo ")
+
+    connect("cy")
+    expect send("cy", "join cy").starts_with("Too many traders have joined from your address.")
+    expect send("cy", resume).starts_with("Welcome back, ann.")
+
+    wait(59m, jumps: 2)
+    connect("di")
+    expect send("di", "join di").starts_with("Too many traders have joined from your address.")
+    wait(10m, jumps: 2)
+    expect send("di", "join di").starts_with("Welcome, di.")
+  })
+}
+
+test "a connection is closed after half an hour of silence, and no sooner" {
+  with_server(() => {
+    if each(true, false) { _ = join("ann") } else { connect("ann") }
+    wait(30m - 5s, jumps: 2)
+    expect not write_bytes("ann", "", 1s).is_closed()
+
+    goodbye = write_bytes_until("ann", "", 10s, so_far => so_far.is_closed())
+    expect goodbye.is_closed() and goodbye.bytes() == "\nYou doze off, and are shown to the gate.\n"
+  })
+}
+
+test "a player who keeps talking can stay for longer than that" {
+  with_server(() => {
+    _ = join("ann")
+    for _ in 0..3 {
+      wait(29m, jumps: 2)
+      expect send("ann", "errand").starts_with("A customer wants ")
+    }
+  })
+}
+
+test "a line that has been begun has to be finished in five minutes" {
+  with_server(() => {
+    _ = join("ann")
+    _ = write_bytes("ann", "wa", 1s)
+    wait(5m - 5s)
+    expect not write_bytes("ann", "l", 1s).is_closed()
+    expect write_bytes_until("ann", "", 10s, so_far => so_far.is_closed()).is_closed()
+  })
+}
+
+test "a line may have 512 bytes, and a longer one closes the connection" {
+  with_server(() => {
+    _ = join("ann")
+    expect send("ann", "errand".pad_end(512)).starts_with("A customer wants ")
+    reply = write_bytes("ann", "errand".pad_end(513) + "\n", 1s)
+    expect reply.is_closed() and reply.bytes() == "That line is too long.\n"
+  })
+}
+
 test "a shutdown doesn't wait for an idle player" {
   with_server(() => {
     _ = join("ann")

@@ -101,7 +101,8 @@ fn parse_strokes(words: [Str]) -> List<Stroke> {
 }
 
 expect parse("  JOIN Ann ") == :join("ann")
-expect parse("join a") fails :bad_name
+expect parse("join {"a".repeat(each(2, 10))}") is :join(_)
+expect parse(each("join a", "join abcdefghijk", "join ann2")) fails :bad_name
 expect parse("join ann\u{1b}") fails :bad_name
 expect parse("join") fails :usage(_)
 expect parse("dance") fails :unknown_command

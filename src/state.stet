@@ -164,6 +164,14 @@ pub fn State.scribe_order(self, scribe: Scribe, edit rng: Rng) -> Order {
 // ## Traders
 
 pub fn State.join(edit self, name: Name, seal: SealHash, edit rng: Rng) {
+  // Anyone can have a free name, until there are a million traders. They start with no coins.
+  claim succeeds == ((old self).traders.row(name) is none and (old self).traders.size() < 1_000_000)
+  claim if succeeds {
+    @traders.row(name) is some(joined) and joined.seal == seal and joined.coins == 0
+  }
+
+  claim @traders.differs_only_at(old @traders, name)
+
   if @traders.has(name) { fail Refusal.name_taken }
   if @traders.size() >= max_traders { fail Refusal.town_full }
   @traders.insert(name, Trader { seal, errand: @new_errand(none, edit rng) })
