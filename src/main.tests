@@ -4,6 +4,9 @@ import server/scenarios {
   checkpoint, close, power_loss, send_sigterm, set_disk_fault, start, wait, write_bytes,
   write_bytes_until,
 }
+import ./clerks { Clerk }
+import ./helpers { drawn, new_town }
+import ./signs { Delivery }
 
 with scenarios
 
@@ -206,6 +209,46 @@ fn listed_strokes(reply: Str) -> List<Text> {
   rest = reply.cut_text("    a b c d e\n").1 else panic("no drawing in: {reply}")
   legend = rest.lines().first_items(9).filter(line => line.contains(": "))
   legend.map(line => "{line.last_bytes(5)}")
+}
+
+test "the same strokes fetch an ox, however they're typed and whatever the customer wants" {
+  paths = each(
+    "b2-d2-d4-b4-b2 c4-d3",
+    "c4-d3 b4-b2 d4-b4 d2-d4 b2-d2",
+    "d3-c4 b2-b4-d4-d2-b2",
+    "c4-d3-d2-b2-b4-d4-d3",
+    "D4-D2 b2-c2 c2-d2 d3-c4-b4-b2 d4-b4",
+  )
+  with_server(() => {
+    _ = join("ann")
+    for id in 7..=8 {
+      expect send("ann", "draw {paths}").contains(" reads #{id} and brings an ox. ")
+      expect listed_strokes(send("ann", "wall #{id}"))
+        == ["b2-d2", "b2-b4", "d2-d4", "d3-c4", "b4-d4"]
+    }
+  })
+}
+
+test "a copy is read as the strokes that were kept and added, however it's typed" {
+  line = each(
+    "copy -2 -4 a1-c3-e1",
+    "copy e1-c3-a1 -4 -2",
+    "copy -4 c3-e1 -2 c3-a1 -4",
+    "copy a1-b2 -2 e1-d2-c3-b2 -4",
+  )
+  with_server(() => {
+    _ = join("ann")
+    errand = send("ann", "errand")
+    shown = listed_strokes(errand)
+    meant = drawn(([shown[0], shown[2], "a1-c3", "c3-e1"] + shown[4..]).join(" "))
+    clerk = Clerk.all.first_where(it => errand.contains(it.title)) else panic("someone is there")
+    delivery = Delivery { clerk, good: new_town().memory(clerk).reading(meant) }
+
+    _ = send("ann", line)
+    page = send("ann", "wall #7")
+    expect page.lines()[0].ends_with(delivery.summary())
+    expect listed_strokes(page) == meant.strokes().map(stroke => stroke.label())
+  })
 }
 
 // Has a trader copy faithfully until they can pay for a redraw.
