@@ -1,5 +1,5 @@
 // Turns a player's line into a command.
-import ./clerks { Clerk, SignId }
+import ./clerks { Clerk, Memory, SignId }
 import ./designs { Design }
 import ./drawings { Drawing }
 import ./goods { Good }
@@ -24,6 +24,12 @@ pub type Command =
   | picture(Picture)
 
 pub fn parse(line: Str) -> Command {
+  // An order has the source, the strokes and the omissions that the line gives, and no others.
+  claim if succeeds and result is :order(design) {
+    typed = words_of(line)
+    typed.size > 0 and describes(typed[1..], typed[0] == "copy", design)
+  }
+
   lowered = line.lower_ascii()
   words = lowered.words().list()
   match words {
@@ -57,6 +63,39 @@ pub fn parse(line: Str) -> Command {
   }
 }
 
+spec fn words_of(line: Str) -> [[u8]] { line.lower_ascii().word_list() }
+
+// Whether two lines have one command, and give the same numbers and strokes. Those may come in any
+// order, and a stroke may be typed from either end, and anywhere in any chain.
+spec fn say_the_same(a: [[u8]], b: [[u8]]) -> Bool {
+  a.size > 0
+    and b.size > 0
+    and a[0] == b[0]
+    and (every number: Int {
+      gives_number(a[1..], '#', number) == gives_number(b[1..], '#', number)
+    })
+    and (every number: Int {
+      gives_number(a[1..], '-', number) == gives_number(b[1..], '-', number)
+    })
+    and every stroke: Stroke { gives_stroke(a[1..], stroke) == gives_stroke(b[1..], stroke) }
+}
+
+// Two such `copy` or `draw` lines get the same reading, if both are accepted.
+pub proof fn typing_never_changes_a_reading(a: Str, b: Str, original: Drawing, memory: Memory) {
+  require say_the_same(words_of(a), words_of(b))
+  claim if original.strokes() returns _
+      and parse(a) returns :order(first)
+      and parse(b) returns :order(second)
+      and first.drawing(original) returns x
+      and second.drawing(original) returns y {
+    first.source == second.source and memory.reading(x) == memory.reading(y)
+  }
+
+  if parse(a) returns :order(first) and parse(b) returns :order(second) {
+    designs.order_leaves_no_trace(first, second, original)
+  }
+}
+
 // Whether the line starts with a command's word, even if the rest of it is wrong.
 pub fn is_command(line: Str) -> Bool {
   _ = parse(line) catch reason { return reason is not :unknown_command }
@@ -71,12 +110,44 @@ fn parse_sign_id(digits: Str) -> SignId {
   SignId.of(digits.to_int() else fail Refusal.no_such_sign) else fail Refusal.no_such_sign
 }
 
+// Whether some word is this number after this mark, as in #12 or -3.
+spec fn gives_number(words: [[u8]], mark: u8, number: Int) -> Bool {
+  any word in words {
+    word.size > 0 and word[0] == mark and parsed_int(word[1..]) == number
+  }
+}
+
+spec fn gives_stroke(words: [[u8]], stroke: Stroke) -> Bool {
+  any word in words { stroke.is_in(word) }
+}
+
+// Whether a design is just what these words ask for. Nothing here depends on their order.
+spec fn describes(words: [[u8]], is_copy: Bool, design: Design) -> Bool {
+  (every id: SignId { (design.source == id) == gives_number(words, '#', id) })
+    and (every stroke: Stroke { design.added.has(stroke) == gives_stroke(words, stroke) })
+    and match design.kept {
+      :nothing => not is_copy
+      :all_but(left_out) => is_copy
+        and every number: Int { left_out.has(number) == gives_number(words, '-', number) }
+    }
+}
+
 // Reads `copy [#SIGN] [-NUMBER ...] [STROKES]` or `draw [#SIGN] STROKES`.
 fn parse_design(words: [Str]) -> Design {
+  claim if succeeds { describes(words[1..], words[0] == "copy", result) }
+
   is_copy = words[0] == "copy"
   var source: SignId? = none
   var left_out = List<Int>(), paths = List<Str>()
-  for word in words[1..] {
+  for at, word in words[1..] {
+    spec done = words[1..][..at]
+
+    invariant every id: SignId { (source == id) == gives_number(done, '#', id) }
+    invariant every stroke: Stroke { gives_stroke(paths, stroke) == gives_stroke(done, stroke) }
+    invariant if is_copy {
+      every number: Int { left_out.has(number) == gives_number(done, '-', number) }
+    }
+
     if word.strip_prefix("#") is some(digits) {
       if source is not none { fail Refusal.two_sources }
       source = parse_sign_id(digits)
@@ -92,6 +163,10 @@ fn parse_design(words: [Str]) -> Design {
 }
 
 fn parse_strokes(words: [Str]) -> List<Stroke> {
+  claim if succeeds {
+    every stroke: Stroke { result.has(stroke) == gives_stroke(words, stroke) }
+  }
+
   var drawn = List<Stroke>()
   for word in words {
     drawn.append(strokes.parse_path(word) else fail Refusal.bad_stroke)
