@@ -396,6 +396,50 @@ test "a trader who is cut off while writing gets their pen back" {
   })
 }
 
+// Has a trader copy until they're shown a sign that's itself a copy, and returns that errand.
+fn errand_with_a_copy(connection: Str) -> Text {
+  loop {
+    _ = send(connection, "copy -1")
+    errand = send(connection, "errand")
+    if number_after(errand, "The wall has #") > 6 { return errand }
+  }
+}
+
+test "a copy of a sign that the player names has that source, and not the one that was shown" {
+  with_server(() => {
+    _ = join("ann")
+    errand = errand_with_a_copy("ann")
+    shown = number_after(errand, "The wall has #")
+    named = number_after(send("ann", "wall #{shown}"), "was copied from #")
+    strokes = listed_strokes(send("ann", "wall #{named}"))
+    expect named != shown and strokes != listed_strokes(errand)
+    expect listed_strokes(send("ann", "try copy #{named}")) == strokes
+
+    id = newest_sign("ann") + 1
+    paths = strokes.join(" ")
+    _ = send("ann", each("copy #{named}", "draw #{named} {paths}", "draw {paths} #{named}"))
+    power_loss()
+    start([])
+    connect("later")
+    page = send("later", "wall #{id}")
+    expect page.starts_with("#{id} was copied from #{named} by ann, ")
+    expect listed_strokes(page) == strokes
+  })
+}
+
+test "a sign that's only tried doesn't become the source of the next copy" {
+  with_server(() => {
+    _ = join("ann")
+    errand = errand_with_a_copy("ann")
+    shown = number_after(errand, "The wall has #")
+    _ = send("ann", "try copy #{number_after(send("ann", "wall #{shown}"), "was copied from #")}")
+
+    id = newest_sign("ann") + 1
+    _ = send("ann", each("copy", "draw {listed_strokes(errand).join(" ")}"))
+    expect send("ann", "wall #{id}").starts_with("#{id} was copied from #{shown} by ann, ")
+  })
+}
+
 // This runs many times, with a crash, a power loss or a bad disk at each step of the order.
 test "whatever fails, a sign and its pay are saved together, and a confirmed one is kept" {
   with_server(() => {

@@ -49,6 +49,16 @@ pub fn Session.run(edit self, edit connection: listener.Connection, command: Com
   claim before State.run_errand(_, name) { command is :order(_) and name == old @trader }
   claim before State.show_picture(_, name) { command is :picture(_) and name == old @trader }
 
+  // An order's source is the sign that the player named, or else the one that they were last shown.
+  // Its drawing is what their design makes of that same sign.
+  claim before State.run_errand(_, _, order) {
+    command is :order(design)
+      and order.source == (design.source else old @model)
+      and any State.sign(_, id) returned original {
+        id == order.source and Design.drawing(design, original.drawing) returned order.drawing
+      }
+  }
+
   // One wait can't serve for two signs.
   claim saved_state.Database.change.calls.size <= 1
 
