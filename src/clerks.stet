@@ -64,8 +64,25 @@ pub proof fn order_never_changes_a_reading(memory: Memory, a: [Stroke], b: [Stro
   drawings.order_leaves_no_trace(a, b)
 }
 
+// Whether this is `before` with one more example, which is now the newest. If `span` of its good
+// were known already, the oldest of those has gone. Everything else is as it was.
+pub spec fn Memory.has_learned(self, before: Memory, example: Example, span: Int) -> Bool {
+  known = before.examples
+  if known.count(it => it.good == example.good) < span {
+    @examples == [example] + known
+  } else {
+    any oldest, forgotten in known {
+      forgotten.good == example.good
+        and (every older in known[oldest + 1..] { older.good != example.good })
+        and @examples == [example] + known.without(oldest)
+    }
+  }
+}
+
 // Remembers an example. If that makes more than `span` of its good, the oldest is forgotten.
 pub fn Memory.remember(edit self, example: Example, span: Int) {
+  claim if span >= 1 { @has_learned(old self, example, span) }
+
   @examples.insert(0, example)
   if @examples.count(known => known.good == example.good) > span {
     oldest = @examples.find_last_where(known => known.good == example.good)

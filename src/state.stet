@@ -53,7 +53,21 @@ pub State is saved_state.Stored {
 
 pub fn State.memory(self, clerk: Clerk) -> Memory { @memories.get(clerk.name) else Memory() }
 
+// Whether a clerk has learned just this since `before`, and forgotten only what it crowds out.
+spec fn State.has_taught(self, before: State, clerk: Clerk, example: Example) -> Bool {
+  span = match clerk {
+    :abdi => 2
+    :batnoam => 4
+    :hanno => 6
+  }
+
+  @memory(clerk).has_learned(before.memory(clerk), example, span)
+}
+
 fn State.teach(edit self, clerk: Clerk, example: Example) {
+  claim @has_taught(old self, clerk, example)
+  claim every other: Clerk { other == clerk or @memory(other) == (old self).memory(other) }
+
   var memory = @memory(clerk)
   memory.remember(example, clerk.span)
   @memories.put(clerk.name, memory)
@@ -92,6 +106,10 @@ fn State.next_id(self) -> SignId { @signs.size() + 1 }
 
 // A first picture is shown to every clerk, beside the good itself.
 fn State.add_picture(edit self, author: Author, good: Good, drawing: Drawing) -> SignId {
+  claim every clerk: Clerk {
+    @has_taught(old self, clerk, Example { sign: result, picture: result, good, drawing })
+  }
+
   id = @next_id()
   @signs.insert(id, Sign { good, drawing, author, origin: :picture })
   for clerk in Clerk.all {
@@ -122,6 +140,27 @@ pub fn State.deliver(edit self, author: Author, order: Order, clerk: Clerk) -> R
       and @signs.row(result.sign) is some(sign)
       and sign.drawing == order.drawing
       and sign.source() == order.source
+  }
+
+  // If the delivery is kept, its clerk learns the drawing as what they read. Nobody else learns or
+  // forgets anything, and nor does a clerk whose delivery comes back.
+  claim if succeeds
+      and @signs.row(result.sign) is some(sign)
+      and sign.ancestry() is some(ancestry) {
+    every other: Clerk {
+      if other == clerk
+          and result.delivery.good is some(brought)
+          and (old self).signs.row(order.source)?.good == brought {
+        @has_taught(old self, clerk, Example {
+          sign: result.sign,
+          picture: ancestry.picture,
+          good: brought,
+          drawing: order.drawing,
+        })
+      } else {
+        @memory(other) == (old self).memory(other)
+      }
+    }
   }
 
   Order { source, drawing } = order
