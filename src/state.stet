@@ -1,4 +1,6 @@
 // What the town saves, and the rules that every change to it has to follow.
+part changes
+
 import random { Rng }
 import server/saved_state
 import server/store
@@ -46,6 +48,12 @@ pub State is saved_state.Stored {
     kept_sources_are_earlier =
       tx.keeps_rule("a copy's source is an earlier sign for the same good", sources_are_earlier)
     proved require kept_sources_are_earlier
+
+    // These are only proved, so they cost nothing at run time. Only a test can skip them.
+    if not tx.skips_proof {
+      proved require after.readings_are_blind(before)
+      proved require after.clerks_learn_unaided(before)
+    }
   }
 }
 
@@ -186,6 +194,8 @@ pub fn State.found(edit self) {
     invariant every id: SignId {
       @signs.row(id) == (old self).signs.row(id) or @signs.row(id)?.origin == :picture
     }
+
+    invariant @clerks_learn_unaided(old self)
 
     paths = good.founding_picture else continue
     _ = @add_picture(:founders, good, Drawing.parse(paths) else panic("a founder drew badly"))
