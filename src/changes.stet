@@ -32,3 +32,40 @@ spec fn shows(sign: Sign, clerk: Clerk, example: Example) -> Bool {
     :copied(_, delivery) => delivery.clerk == clerk and delivery.good == example.good
   }
 }
+
+// A copy's line goes back to the same first picture as its source's, and is one copy longer.
+spec fn State.lines_follow_sources(self, before: State) -> Bool {
+  every id: SignId {
+    if @new_sign(before, id)?.ancestry() is some(line) {
+      @signs.row(line.source) is some(source) and match source.origin {
+        :picture => line.picture == line.source and line.copies == 1
+        :copied(inherited, _) =>
+          line.picture == inherited.picture and line.copies == inherited.copies + 1
+      }
+    }
+  }
+}
+
+// Traders start with no coins, and each change to a purse is for a new sign in its owner's name.
+spec fn State.coins_follow_signs(self, before: State) -> Bool {
+  every name: Name {
+    if @traders.row(name) is some(now) {
+      match before.traders.row(name) {
+        none => now.coins == 0
+        some(was) => now.coins == was.coins or any id: SignId {
+          @new_sign(before, id) is some(sign)
+            and sign.author == :trader(name)
+            and accounts_for(sign, was, now)
+        }
+      }
+    }
+  }
+}
+
+spec fn accounts_for(sign: Sign, was: Trader, now: Trader) -> Bool {
+  match sign.origin {
+    :picture => now.coins == was.coins - 20
+    :copied(_, delivery) =>
+      delivery.good == was.errand.good and now.coins == was.coins + 10 - sign.drawing.stroke_count()
+  }
+}

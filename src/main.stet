@@ -28,6 +28,10 @@ claim before State.show_picture(_, _, picture) inside session.Session.run {
 claim never uses State.deliver except [State.run_errand, scriptorium.place_order]
 claim never uses State.add_picture except [State.show_picture, State.found]
 
+// Nothing but a trader's own command can sign their name or touch their coins (Session.run).
+claim never uses State.run_errand except [session.Session.run]
+claim never uses State.show_picture except [session.Session.run]
+
 data Options is cli.Cli {
   listen: net.Address,  // where players connect
   data: cli.File?,      // the folder that holds the town (data by default)

@@ -6,7 +6,7 @@ import ./clerks { Clerk }
 import ./crowd { Market }
 import ./dice
 import ./scribes { Scribe }
-import ./state { database }
+import ./state { database, State }
 
 const rest_between_orders = 15s
 
@@ -20,6 +20,9 @@ fn work(scribe: Scribe) {
 }
 
 fn place_order(scribe: Scribe) {
+  // A scribe signs only their own name.
+  claim before State.deliver(_, author) { author == :scribe(scribe) }
+
   var rng = dice.new_rng()
   order = database.state().scribe_order(scribe, edit rng)
   clerk = Clerk.at_random(edit rng)

@@ -53,6 +53,8 @@ pub State is saved_state.Stored {
     if not tx.skips_proof {
       proved require after.readings_are_blind(before)
       proved require after.clerks_learn_unaided(before)
+      proved require after.lines_follow_sources(before)
+      proved require after.coins_follow_signs(before)
     }
   }
 }
@@ -272,6 +274,14 @@ pub fn State.run_errand(edit self, name: Name, order: Order, edit rng: Rng) -> R
 
   claim @traders.differs_only_at(old @traders, name)
 
+  // The sign is in that trader's name, with the drawing and the source that they handed in.
+  claim if succeeds {
+    @signs.row(result.sign) is some(sign)
+      and sign.author == :trader(name)
+      and sign.drawing == order.drawing
+      and sign.source() == order.source
+  }
+
   @check_order(name, order)
   var trader = @trader(name)
   receipt = @deliver(:trader(name), order, trader.errand.clerk)
@@ -292,6 +302,16 @@ pub fn State.show_picture(edit self, name: Name, picture: Picture) -> SignId {
   }
 
   claim @traders.differs_only_at(old @traders, name)
+
+  // It's saved as it was drawn, in that trader's name.
+  claim if succeeds {
+    @signs.row(result) == Sign {
+      good: picture.good,
+      drawing: picture.drawing,
+      author: :trader(name),
+      origin: :picture,
+    }
+  }
 
   @check_picture(name, picture)
   var trader = @trader(name)
