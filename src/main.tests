@@ -59,6 +59,16 @@ test "another trader's seal is refused, and closes the connection" {
   })
 }
 
+test "a seal has to be whole, and for a name that has joined" {
+  with_server(() => {
+    resume = join("ann")
+    connect("thief")
+    line = each(resume.first_bytes(resume.size - 1), resume + "0", resume.replace(" ann ", " bo "))
+    reply = write_bytes("thief", "{line}\ncopy\n", 1s)
+    expect reply.bytes() == "That name and seal don't match.\n" and reply.is_closed()
+  })
+}
+
 test "when several players ask for a name at once, one gets it" {
   with_server(() => {
     for i in 0..3 { connect("client-{i}") }

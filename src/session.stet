@@ -59,6 +59,14 @@ pub fn Session.run(edit self, edit connection: listener.Connection, command: Com
       }
   }
 
+  // A connection becomes a trader's only once, by joining or by showing the seal for that name.
+  claim @trader == old @trader
+    or (old @trader is none and match command {
+      :join(name) => @trader == name and State.join(_, name) returned _
+      :resume(name, seal) => @trader == name and State.is_seal_of(_, name, seal) returned true
+      else => false
+    })
+
   // One wait can't serve for two signs.
   claim saved_state.Database.change.calls.size <= 1
 
@@ -102,8 +110,7 @@ fn Session.resume(edit self, connection: listener.Connection, name: Name, seal: 
   if @trader is not none { fail Refusal.already_joined }
   source = auth_throttle.from_conn(connection.socket).unless_long_token_text(seal)
   outcome = auth_throttle.attempt(source, () => {
-    trader = try database.state().traders.get(name)
-    if seals.matches(seal, trader.seal) { some(name) } else { none }
+    if database.state().is_seal_of(name, seal) { some(name) } else { none }
   })
 
   match outcome {

@@ -2,6 +2,7 @@
 part changes
 
 import random { Rng }
+import sha256
 import server/saved_state
 import server/store
 import ./clerks { Clerk, Example, Memory, SignId }
@@ -10,6 +11,7 @@ import ./goods { Good }
 import ./pictures { Picture }
 import ./refusal { Refusal }
 import ./scribes { Scribe }
+import ./seals
 import ./signs { Ancestry, Author, Delivery, Sign }
 import ./traders { Errand, Name, SealHash, Trader, TraderIndexes }
 
@@ -226,6 +228,12 @@ pub fn State.join(edit self, name: Name, seal: SealHash, edit rng: Rng) {
   if @traders.has(name) { fail Refusal.name_taken }
   if @traders.size() >= max_traders { fail Refusal.town_full }
   @traders.insert(name, Trader { seal, errand: @new_errand(none, edit rng) })
+}
+
+pub fn State.is_seal_of(self, name: Name, seal: Str) -> Bool {
+  claim result == (@traders.row(name)?.seal == sha256.sha256(seal))
+
+  @traders.get(name) is some(trader) and seals.matches(seal, trader.seal)
 }
 
 pub fn State.trader(self, name: Name) -> Trader {
