@@ -1,8 +1,10 @@
 // These tests run the real main on a simulated network, disk and clock.
+import codec
+import sha256
 import tasks
 import server/scenarios {
-  checkpoint, close, power_loss, send_sigterm, set_disk_fault, start, wait, write_bytes,
-  write_bytes_until,
+  checkpoint, close, count_writes_containing, power_loss, send_sigterm, set_disk_fault, start, wait,
+  write_bytes, write_bytes_until,
 }
 import ./clerks { Clerk }
 import ./helpers { drawn, new_town }
@@ -56,6 +58,84 @@ test "another trader's seal is refused, and closes the connection" {
     reply = write_bytes("thief", "{stolen}\nhelp\n", 1s)
     expect reply.bytes() == "That name and seal don't match.\n"
     expect reply.is_closed()
+  })
+}
+
+// Every command and most refusals, as a guest and then as another trader might try them on Ann.
+const prying: List<Text> = [
+  "help",
+  "wall",
+  "wall ox",
+  "wall #7",
+  "wall #8",
+  "wall #99",
+  "news",
+  "clerk abdi",
+  "clerk ann",
+  "sketch a1-e5",
+  "errand",
+  "copy",
+  "join ann",
+  "resume ann",
+  "join bo",
+  "join ann",
+  "resume ann 0",
+  "try copy",
+  "copy #8",
+  "copy -9",
+  "picture wheel a1-e1-e3-a3-a5-e5",
+  "redraw wheel a1-e1-e3-a3-a5-e5",
+  "picture hook a3-c1-e3-c5-a3 a3-e3 c1-c5",
+  "copy",
+  "news",
+  "wall",
+  "quit",
+]
+
+// Whether a text has any eight digits in a row from a seal, or from its hash.
+fn has_part_of(text: Str, seal: Str) -> Bool {
+  ["{seal}", codec.hex(sha256.sha256(seal))].any(secret => {
+    any at in 0..=secret.size - 8 { text.lower_ascii().contains(secret[at..at + 8]) }
+  })
+}
+
+test "nobody else is sent any part of a trader's seal" {
+  with_server(() => {
+    resume = join("ann")
+    seal = resume.last_bytes(32)
+    expect has_part_of(resume, seal)
+    _ = send("ann", "copy")
+    _ = send("ann", "picture wheel a3-c1-e3-c5-a3 a3-e3 c1-c5")
+    connect("twin")
+    expect send("twin", resume).starts_with("Welcome back, ann.")
+
+    connect("spy")
+    for line in prying { expect not has_part_of(send("spy", line), seal) }
+    connect("thief")
+    expect send("thief", "resume ann {seal[..31]}x") == "That name and seal don't match."
+  })
+}
+
+test "a seal is shown once, and is never logged or saved" {
+  with_server(() => {
+    since = checkpoint()
+    resume = join("ann")
+    seal = resume.last_bytes(32)
+    for line in ["errand", "copy", "news", resume, "join ann", seal] {
+      expect not has_part_of(send("ann", line), seal)
+    }
+
+    set_disk_fault(:full)
+    connect("twin")
+    expect not has_part_of(send("twin", resume), seal)
+    expect send("twin", "copy").ends_with("Try again later.")
+    set_disk_fault(:ok)
+    connect("thief")
+    expect send("thief", "resume bo {seal}") == "That name and seal don't match."
+
+    wait(10s)
+    expect since.places_reached("the store failed") == [:log] and since.places_reached(seal) == []
+    expect count_writes_containing("ann") > 0 and count_writes_containing(seal) == 0
   })
 }
 

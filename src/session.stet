@@ -1,4 +1,5 @@
 // Carries out one player's commands. A change gets its reply only once it's safely on disk.
+import sha256
 import server/auth_throttle
 import server/listener
 import server/rate
@@ -93,6 +94,13 @@ pub fn Session.run(edit self, edit connection: listener.Connection, command: Com
 // ## Signing in
 
 fn Session.join(edit self, connection: listener.Connection, name: Name) -> Text {
+  // All that the town is given of a seal is its hash.
+  claim before State.join(_, _, stored) {
+    any seals.new_seal() returned made { stored == sha256.sha256(made) }
+  }
+
+  claim never uses Market
+
   if @trader is not none { fail Refusal.already_joined }
   if not rate.spend(joins, "{connection.source()}", 1) { fail Refusal.too_many_joins }
   seal = seals.new_seal()
@@ -107,6 +115,10 @@ fn Session.join(edit self, connection: listener.Connection, name: Name) -> Text 
 }
 
 fn Session.resume(edit self, connection: listener.Connection, name: Name, seal: Str) -> Text {
+  // A seal that's shown isn't kept where another connection could read it.
+  claim saved_state.Database.change never called
+  claim never uses Market
+
   if @trader is not none { fail Refusal.already_joined }
   source = auth_throttle.from_conn(connection.socket).unless_long_token_text(seal)
   outcome = auth_throttle.attempt(source, () => {
