@@ -1,4 +1,4 @@
-import ./helpers { drawn, new_town }
+import ./helpers { drawn, new_town, worn_town }
 import ./state { Order }
 import ./wall
 
@@ -23,4 +23,25 @@ test "a door that has worn toward the ox goes to the top, with the clerks who mi
     Misreading { clerk: :hanno, meant: :door, brought: :ox },
   ]
   expect wall.show(town, :wall).contains("\nHanno would bring an ox instead of a door.")
+}
+
+test "in a worn town, the pairs that are misread come first, and then the most alike" {
+  town = worn_town(each(0..20))
+  pairs = ranked(town)
+  expect pairs.size == 15
+  expect pairs.map(pair => (-pair.misreadings.size, -pair.likeness)).is_sorted()
+  for pair in pairs {
+    var scores = List<Int>(), mistakes = 0
+    for (sign, other) in [(pair.first, pair.second.good), (pair.second, pair.first.good)] {
+      for clerk in Clerk.all {
+        memory = town.memory(clerk)
+        if memory.reading(sign.drawing) == other { mistakes += 1 }
+        for known in memory.examples {
+          if known.good == other { scores.push(likeness(sign.drawing, known.drawing)) }
+        }
+      }
+    }
+
+    expect pair.misreadings.size == mistakes and scores.max() == pair.likeness
+  }
 }

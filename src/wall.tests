@@ -1,6 +1,6 @@
 import random
 import ./counter
-import ./helpers { new_town }
+import ./helpers { new_town, worn_town }
 import ./state { Order }
 import ./traders { Name, SealHash }
 
@@ -26,4 +26,29 @@ fn sights(anns_seal: SealHash, seed: Int) -> List<Text> {
 
 test "nothing that the town shows depends on a seal" (a: SealHash, b: SealHash, seed: Int) {
   expect sights(a, seed) == sights(b, seed)
+}
+
+// The signs that a page names, in order.
+fn numbers_in(page: Str) -> List<Int> {
+  page.words().filter_map(word => word.strip_prefix("#")?.to_int())
+}
+
+test "the wall has each sign beside the picture that it came from, and then three pairs" {
+  town = worn_town(each(1, 2, 3))
+  var expected = List<Int>()
+  for current in town.current_signs() {
+    var first = current.sign
+    while town.sign(first).source() is some(source) { first = source }
+    expected.append([first, current.sign])
+  }
+
+  for pair in confusions.ranked(town)[..3] { expected.append([pair.first.sign, pair.second.sign]) }
+  expect numbers_in(show(town, :wall)) == expected
+}
+
+test "a clerk's page has just what that clerk remembers" {
+  town = worn_town(1)
+  clerk = each(Clerk.all)
+  expect numbers_in(show(town, :clerk(clerk))).sorted()
+    == town.memory(clerk).examples.map(example => Int(example.sign)).sorted()
 }
