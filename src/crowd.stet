@@ -55,3 +55,10 @@ pub fn write(drawing: Drawing) -> Bool {
 
 // A claim can't name `tasks.sleep` itself.
 fn pause(time: Duration) -> Bool { tasks.sleep(time) is :woke }
+
+test "writing that's cut short isn't finished" {
+  drawing = Drawing.parse("a1-e1-e5-a5") else panic("it's a drawing")
+  expect not tasks.limit_waits(2900ms, () => write(drawing))
+  expect not tasks.cancel_when(() => write(drawing), () => { _ = tasks.sleep(2900ms) })
+  expect tasks.limit_waits(3100ms, () => write(drawing))
+}

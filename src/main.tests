@@ -558,6 +558,7 @@ test "when two traders draw a good at once, one picture goes up" {
 
 test "the scribes work only while someone is in town" {
   with_scribes(() => {
+    connect("lurker")  // Connecting isn't enough, until they send a command.
     wait(2m)
     connect("guest")
     expect send("guest", "wall #7") == "There's no sign with that number."

@@ -1,5 +1,5 @@
 import ./drawings { max_strokes }
-import ./helpers { drawn, new_town }
+import ./helpers { drawn, new_town, worn_town }
 import ./clerks { Clerk }
 
 expect piece_count(drawn("a1-e1 a3-e3")) == 2
@@ -36,4 +36,18 @@ test "a scribe adds a tail to a lone stroke" (stroke: Stroke, scribe: Scribe, se
   var rng = random.new(seed)
   original = Drawing.of([stroke])
   expect scribe.copy_of(original, edit rng).stroke_count() == 2
+}
+
+test "a scribe's source is the sign in use, and their copy changes at most one of its strokes" {
+  town = worn_town(each(1, 2, 3))
+  scribe = each(Scribe.all)
+  var rng = random.new(0)
+  for _ in 0..50 {
+    order = town.scribe_order(scribe, edit rng)
+    source = town.sign(order.source)
+    expect town.current_sign(source.good)?.sign == order.source
+    ink = order.drawing.strokes()
+    expect source.drawing.strokes().count(stroke => Drawing.of(ink + [stroke]) != order.drawing)
+      <= 1
+  }
 }

@@ -139,6 +139,11 @@ fn Session.name(self) -> Name { @trader else fail Refusal.not_joined }
 // ## Trading
 
 fn Session.show_errand(edit self) -> Text {
+  // The sign that's remembered for the next copy is the one in the reply.
+  claim if succeeds {
+    any counter.errand(_, shown) returned reply { reply == result and @model == shown.sign }
+  }
+
   town = database.state()
   trader = town.trader(@name())
   model = town.current_sign(trader.errand.good) else panic("an errand's good has a sign")

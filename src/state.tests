@@ -145,6 +145,15 @@ test "a good's first picture is free, and every clerk can read it at once" {
   expect town.hand_in(7, wheel, each(Clerk.all)).delivery.good == :wheel
 }
 
+test "customers come to ask for a good that a player has drawn, and at every counter" {
+  var town = town_with_ann(), rng = random.new(0)
+  _ = town.picture_as_ann(:wheel, wheel)
+  errands = List.filled_by(200, _ => town.new_errand(:door, edit rng))
+  expect Set.of(errands.map(errand => errand.good.name))
+    == Set.of(["ox", "fish", "jar", "tent", "water", "wheel"])
+  expect Clerk.all.all(clerk => errands.any(errand => errand.clerk == clerk))
+}
+
 test "a sign is replaced only by someone who means to, and pays" {
   var town = town_with_ann()
   _ = town.traders.update("ann", ann => { ann.coins = 39 })
