@@ -48,7 +48,9 @@ pub fn Session.run(edit self, edit connection: listener.Connection, command: Com
 
   // Signs are made and paid for only in the name of the trader who is signed in.
   claim before State.run_errand(_, name) { command is :order(_) and name == old @trader }
-  claim before State.show_picture(_, name) { command is :picture(_) and name == old @trader }
+  claim before State.show_picture(_, name, picture) {
+    command == :picture(picture) and name == old @trader
+  }
 
   // An order's source is the sign that the player named, or else the one that they were last shown.
   // Its drawing is what their design makes of that same sign.
@@ -68,7 +70,7 @@ pub fn Session.run(edit self, edit connection: listener.Connection, command: Com
       else => false
     })
 
-  // One wait can't serve for two signs.
+  // A command saves at most once.
   claim saved_state.Database.change.calls.size <= 1
 
   match command {
