@@ -142,6 +142,7 @@ fn parse_design(words: [Str]) -> Design {
   for at, word in words[1..] {
     spec done = words[1..][..at]
 
+    // What has been gathered so far is what the words so far give.
     invariant every id: SignId { (source == id) == gives_number(done, '#', id) }
     invariant every stroke: Stroke { gives_stroke(paths, stroke) == gives_stroke(done, stroke) }
     invariant if is_copy {

@@ -103,8 +103,8 @@ pub fn parse_path(word: Str) -> List<Stroke>? {
   var pegs = List<Peg>(), path = List<Stroke>()
   for part in word.split('-') { pegs.push(try Peg.parse(part)) }
   if pegs.size < 2 { return none }
+
   spec labels = word.parts('-')
-  prove pegs.size == labels.size
   prove every i in 0..pegs.size { is_label(labels[i], pegs[i].column, pegs[i].row) }
   prove word.size > 0 and word[0] >= 'a'
   for i in 1..pegs.size {
