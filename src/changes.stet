@@ -16,7 +16,8 @@ spec fn State.readings_are_blind(self, before: State) -> Bool {
 }
 
 // A writer's meaning can't be slipped into a memory. All that a clerk ever gains is a new first
-// picture, or a new sign that they read themselves, as the good that they took it for.
+// picture, or a new sign that they read themselves, as the good that they took it for, if that
+// delivery was kept.
 spec fn State.clerks_learn_unaided(self, before: State) -> Bool {
   every clerk: Clerk {
     every example in @memory(clerk).examples {
@@ -29,7 +30,18 @@ spec fn State.clerks_learn_unaided(self, before: State) -> Bool {
 spec fn shows(sign: Sign, clerk: Clerk, example: Example) -> Bool {
   sign.drawing == example.drawing and match sign.origin {
     :picture => example.good == sign.good
-    :copied(_, delivery) => delivery.clerk == clerk and delivery.good == example.good
+    :copied(_, delivery) =>
+      delivery.clerk == clerk and delivery.good == example.good and delivery.good == sign.good
+  }
+}
+
+// A clerk forgets an example only while they have their fill of that good.
+spec fn State.clerks_forget_only_when_full(self, before: State) -> Bool {
+  every clerk: Clerk {
+    every example in before.memory(clerk).examples {
+      @memory(clerk).examples.has(example)
+        or @memory(clerk).examples.count(it => it.good == example.good) >= clerk.span
+    }
   }
 }
 

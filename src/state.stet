@@ -55,6 +55,7 @@ pub State is saved_state.Stored {
     if not tx.skips_proof {
       proved require after.readings_are_blind(before)
       proved require after.clerks_learn_unaided(before)
+      proved require after.clerks_forget_only_when_full(before)
       proved require after.lines_follow_sources(before)
       proved require after.coins_follow_signs(before)
     }
@@ -200,6 +201,7 @@ pub fn State.found(edit self) {
     }
 
     invariant @clerks_learn_unaided(old self)
+    invariant @clerks_forget_only_when_full(old self)
 
     paths = good.founding_picture else continue
     _ = @add_picture(:founders, good, Drawing.parse(paths) else panic("a founder drew badly"))
@@ -310,6 +312,11 @@ pub fn State.show_picture(edit self, name: Name, picture: Picture) -> SignId {
   }
 
   claim @traders.differs_only_at(old @traders, name)
+
+  // It goes up just when it passes the rules for a picture.
+  claim if (old self).traders.row(name) is some(before) {
+    succeeds == (picture.check((old self).examples(), before.coins) succeeds)
+  }
 
   // It's saved as it was drawn, in that trader's name.
   claim if succeeds {
