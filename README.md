@@ -33,19 +33,43 @@ The clerk at the counter compares your strokes with the examples that they remem
 Six goods start with a picture, and ten wait for a player to draw them. For 20 coins, `redraw` starts a good again from a picture of your own. `wall` shows every sign beside its first picture, and the pairs most easily confused. `wall ox` shows each change in between, and who made it.
 
 ## What's proved
-- What a clerk brings depends only on the drawing and that clerk's memory. It's the good of an example that no other is closer to, or nothing if none is close enough. The measure of closeness, ties, and what a clerk learns and forgets are only tested.
-- The same strokes in another order get the same reading. Turning a typed line into strokes is only tested.
-- An order is recorded as it was drawn, with the one source that it named. That source is an earlier sign for the same good, and no saved sign is ever changed or removed.
-- An order earns 10 coins less one for each stroke if the customer's good arrives, and otherwise nothing. A redraw costs 20, and any other picture is free. None of these touches another trader's coins. Counting the strokes is only tested.
-- A name never passes to another seal. Checking the seal at sign-in is only tested.
+**Reading**
+- What a clerk brings depends only on the drawing and that clerk's memory. It's the good of the closest example, and the newest in a tie, or nothing if none is 50% alike. The measure of likeness is only tested, against a plain version.
+- The same strokes in another order get the same reading. So do two accepted `copy` lines, or two `draw` lines, that give the same strokes and numbers, however the strokes are ordered, reversed or chained. It's only tested that a long stroke may be typed in pieces, that such lines are accepted alike, and that a `picture` or `redraw` line is as free.
 
-The rules about sources, saved signs and names are also checked before each save. The proofs take the library's store on trust.
+**Learning**
+- Every clerk learns a first picture. A copy is learned only by the clerk who read it, as the good that they read, and only if the delivery is kept. No change to the town can put anything else in a memory.
+- When a clerk learns a sign, it pushes out the oldest example of that good if Abdi already has 2, Batnoam 4 or Hanno 6. No change to the town makes a clerk forget an example unless they're left with that many of its good.
 
-Everything else is only tested. That includes the time that strokes take, the scribes, the wall, players who act at once, and that a confirmed sign survives a crash.
+**Sources and history**
+- An order is recorded as it was drawn, with one source: the sign that the line named, or else the one that the connection remembers. Showing an errand makes it remember that errand's sign. It's only tested that nothing else does, and which sign a scribe copies.
+- A source is an earlier sign for the same good, and a copy has the same first picture as its source. No saved sign is ever changed or removed.
+- A picture is accepted just when it has 5 to 9 strokes, is less than 80% like every remembered example of another good, and is either a good's first or a redraw that the trader can pay for. Gathering those examples from the three clerks is only tested.
+
+**Time**
+- A trader's or a scribe's order, a picture and a redraw are each saved only after a pause of a second for each stroke. A trader holds their pen from before that pause until they save, and a pen that's out isn't handed out again.
+- It's only tested that the pause really sleeps, and that the pen comes back. The proof covers today's two functions that make signs, whoever calls them, and wouldn't cover a third that wrote to the table itself.
+
+**Coins and names**
+- An order earns 10 coins less one for each stroke if the customer's good arrives, and otherwise nothing. A redraw costs 20, and any other picture is free. No change to the town moves a trader's coins except for such a sign in their own name.
+- A connection orders and draws only in the name that it signed in with, and a scribe only in their own. Signing in takes a new name, or a seal whose hash is the one that was saved. A name never passes to another seal.
+- Joining saves only a seal's hash. Within the limit on an address's joins, the town takes any free name until it has a million traders.
+
+Counting a drawing's strokes is only tested, wherever a rule above counts them. The proofs take the library's store and SHA-256 on trust, and don't rule out a panic.
+
+Three rules are also checked before each save: that a source is an earlier sign for the same good, that saved signs don't change, and that a name keeps its seal.
+
+## What's only tested
+- A seal is shown once, and reaches no other player, the log or the disk. Towns that differ in one seal show the same wall, news and errands.
+- The limits on joins, silence and the length of a line.
+- The scribes, the customers, the wall and the wording of each reply.
+- Valid commands are accepted, players can act at once, and a confirmed sign survives a crash.
+
+The library slows down a public address that sends many wrong seals. No test here reaches that.
 
 ## The code
 All of it is in src/.
 - **Ink:** strokes and drawings, and art, which shows them as text.
-- **Rules, which never wait:** goods, clerks, signs, pictures, traders and scribes. state joins them up, and is what's saved.
+- **Rules, which never wait:** goods, clerks, signs, pictures, traders and scribes. state joins them up, and is what's saved. Its part changes has what's proved of every change.
 - **What players read:** counter, wall, descent, confusions, news, help and refusal.
 - **The server:** main starts it, talk runs a connection, protocol and designs read a line, and session carries it out, with seals and dice. scriptorium runs the scribes, and crowd knows who is in town.

@@ -24,11 +24,11 @@ claim before State.show_picture(_, _, picture) inside session.Session.run {
   crowd.write(picture.drawing) returned true
 }
 
-// There's no other way to make a sign. So a trader's signs need the pen too (Session.run).
+// Nothing goes round those two, apart from the founding. Session.run has the rules about the pen.
 claim never uses State.deliver except [State.run_errand, scriptorium.place_order]
 claim never uses State.add_picture except [State.show_picture, State.found]
 
-// Nothing but a trader's own command can sign their name or touch their coins (Session.run).
+// Only a command acts for a trader, and Session.run says whose it has to be.
 claim never uses State.run_errand except [session.Session.run]
 claim never uses State.show_picture except [session.Session.run]
 
