@@ -532,6 +532,7 @@ test "a sign that's only tried doesn't become the source of the next copy" {
 
 // This runs many times, with a crash, a power loss or a bad disk at each step of the order.
 test "whatever fails, a sign and its pay are saved together, and a confirmed one is kept" {
+  set_time_limit(120s)
   with_server(() => {
     resume = join("ann")
     offer = number_after(send("ann", "errand"), "to earn ")
