@@ -45,3 +45,29 @@ test "in a worn town, the pairs that are misread come first, and then the most a
     expect pair.misreadings.size == mistakes and scores.max() == pair.likeness
   }
 }
+
+test "a pair that two clerks misread comes before one that a single clerk misreads both ways" {
+  var town = new_town()
+  orders: List<(Int, Text, Clerk)> = [
+    (2, "a5-e5 b5-b1-d1 c3-d3", :abdi),
+    (2, "b5-b1", :abdi),
+    (1, "a1-b2-b4 b1-d1 c3-d3 e3-c5", :abdi),
+    (2, "b5-b1 d4-d2", :abdi),
+    (2, "b5-b1-d1 c1-e3 c3-d3", :hanno),
+    (1, "a1-b2-b4-c5 d4-d2-e1", :hanno),
+    (5, "a3-a5-e5 c3-c5 d1-d2-e1", :abdi),
+  ]
+  for (source, paths, clerk) in orders {
+    expect town.deliver(:trader("ann"), Order { source, drawing: drawn(paths) }, clerk).is_right()
+  }
+
+  pairs = ranked(town)
+  expect pairs[0].misreadings == [
+    Misreading { clerk: :batnoam, meant: :tent, brought: :door },
+    Misreading { clerk: :hanno, meant: :tent, brought: :door },
+  ]
+  expect pairs[1].misreadings == [
+    Misreading { clerk: :abdi, meant: :ox, brought: :door },
+    Misreading { clerk: :abdi, meant: :door, brought: :ox },
+  ]
+}
