@@ -1,3 +1,5 @@
+import random { Rng }
+import ./drawings { Drawing }
 import ./helpers { drawn, new_town, worn_town }
 import ./state { Order }
 import ./wall
@@ -29,7 +31,7 @@ test "in a worn town, the pairs that are misread come first, and then the most a
   town = worn_town(each(0..20))
   pairs = ranked(town)
   expect pairs.size == 15
-  expect pairs.map(pair => (-pair.misreadings.size, -pair.likeness)).is_sorted()
+  expect pairs.map(pair => (-town.clerks_fooled_by(pair), -pair.likeness)).is_sorted()
   for pair in pairs {
     var scores = List<Int>(), mistakes = 0
     for (sign, other) in [(pair.first, pair.second.good), (pair.second, pair.first.good)] {
@@ -70,4 +72,36 @@ test "a pair that two clerks misread comes before one that a single clerk misrea
     Misreading { clerk: :abdi, meant: :ox, brought: :door },
     Misreading { clerk: :abdi, meant: :door, brought: :ox },
   ]
+}
+
+// A trader leaves a stroke out of a sign that the clerk knows, and may borrow one from another.
+fn State.order_recklessly(edit self, edit rng: Rng) {
+  clerk = Clerk.at_random(edit rng)
+  known = copy @memory(clerk).examples
+  model = rng.choice(known) else panic("a clerk knows every good")
+  var kept = model.drawing.strokes()
+  _ = kept.remove(rng.below(kept.size))
+  if rng.below(2) == 0 {
+    kept.push(rng.choice(known.flat_map(it => it.drawing.strokes())) else panic("signs have ink"))
+  }
+
+  order = Order { source: model.sign, drawing: Drawing.of(kept) }
+  if likeness(order.drawing, model.drawing) > 0 { _ = @deliver(:trader("ann"), order, clerk) }
+}
+
+// Asks each clerk to read both signs, and counts those who take either for the other.
+fn State.clerks_fooled_by(self, pair: Confusion) -> Int {
+  Clerk.all.count(clerk => {
+    @memory(clerk).reading(pair.first.drawing) == pair.second.good
+      or @memory(clerk).reading(pair.second.drawing) == pair.first.good
+  })
+}
+
+test "however recklessly traders write, the pairs that fool the most clerks come first" {
+  set_time_limit(120s)
+  var town = new_town(), rng = random.new(each(0..20))
+  for _ in 0..150 {
+    town.order_recklessly(edit rng)
+    expect ranked(town).map(pair => (-town.clerks_fooled_by(pair), -pair.likeness)).is_sorted()
+  }
 }
