@@ -15,6 +15,11 @@ pub data Confusion {
   misreadings: List<Misreading>,
 }
 
+// A clerk who takes each sign for the other is still just one clerk.
+fn Confusion.clerk_count(self) -> Int {
+  Clerk.all.count(clerk => @misreadings.any(mistake => mistake.clerk == clerk))
+}
+
 // Every pair of signs in use. Those that the most clerks misread come first, and then the most
 // alike.
 pub fn ranked(state: State) -> List<Confusion> {
@@ -36,7 +41,7 @@ pub fn ranked(state: State) -> List<Confusion> {
     }
   }
 
-  pairs.sorted_by(pair => (-pair.misreadings.size, -pair.likeness))
+  pairs.sorted_by(pair => (-pair.clerk_count(), -pair.likeness))
 }
 
 fn closest(sign: Example, other: Good, examples: [Example]) -> Percent {
