@@ -51,3 +51,8 @@ test "a scribe's source is the sign in use, and their copy changes at most one o
       <= 1
   }
 }
+
+test "a scribe adds a third stroke to a corner" {
+  var rng = random.new(each(0..20))
+  expect Scribe.mago.copy_of(drawn("a1-e1-e5"), edit rng).stroke_count() == 3
+}
