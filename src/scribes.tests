@@ -56,3 +56,18 @@ test "a scribe adds a third stroke to a corner" {
   var rng = random.new(each(0..20))
   expect Scribe.mago.copy_of(drawn("a1-e1-e5"), edit rng).stroke_count() == 3
 }
+
+test "a scribe keeps all of any sign that's too short, and adds one stroke" (
+  first: Stroke,
+  second: Stroke,
+  scribe: Scribe,
+  seed: Int,
+) {
+  var rng = random.new(seed)
+  original = Drawing.of([first, second])
+  for _ in 0..20 {
+    copied = scribe.copy_of(original, edit rng)
+    expect copied.stroke_count() == original.stroke_count() + 1
+    expect Drawing.of(copied.strokes() + [first, second]) == copied
+  }
+}
