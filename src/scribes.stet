@@ -63,7 +63,8 @@ fn slips(drawn: [Stroke]) -> List<Drawing> {
   found
 }
 
-// Each way to add a short tail at the end of a stroke.
+// Each way to add a short tail at the end of a stroke. One that continues or overlaps any stroke
+// wouldn't count as a new one.
 fn flourishes(drawn: [Stroke]) -> List<Drawing> {
   var found = List<Drawing>()
   for stroke in drawn {
@@ -71,7 +72,8 @@ fn flourishes(drawn: [Stroke]) -> List<Drawing> {
       for step in [-1, 1] {
         tip = stroke.end().moved(direction, step) else continue
         tail = Stroke.between(stroke.end(), tip) else panic("neighbors can be joined")
-        if direction != stroke.direction { found.push(Drawing.of(drawn + [tail])) }
+        grown = Drawing.of(drawn + [tail])
+        if grown.stroke_count() > drawn.size { found.push(grown) }
       }
     }
   }
