@@ -9,12 +9,14 @@ import ./traders { Trader }
 fn coins(count: Int) -> Text { count.with_noun("coin", "coins") }
 
 pub fn errand(trader: Trader, model: Example) -> Text {
+  can_spare = model.drawing.stroke_count() > 1
+  shortcut = if can_spare { ", or leave strokes out, as in `copy -1`" } else { "" }
   """
     A customer wants {trader.errand.good.phrase}, and {trader.errand.clerk.title} is at the counter. The wall has #{model.sign}:
 
     {art.study(model.drawing)}
 
-    You have {coins(trader.coins)}. Type `copy` to earn {traders.pay_for(model.drawing)}, or leave strokes out, as in `copy -1`.
+    You have {coins(trader.coins)}. Type `copy` to earn {traders.pay_for(model.drawing)}{shortcut}.
     """
 }
 
