@@ -474,6 +474,20 @@ test "a sign that a shutdown cuts short isn't saved" {
   })
 }
 
+// All that a connection is sent from now until it's closed.
+fn last_words(connection: Str) -> Text {
+  write_bytes_until(connection, "", 20s, so_far => so_far.is_closed()).bytes().utf8_lossy()
+}
+
+test "a trader whose sign is cut short is told that the market is closing" {
+  with_server(() => {
+    _ = join("ann")
+    expect write_bytes("ann", "copy\n", 1s).bytes().starts_with("You write ")
+    send_sigterm()
+    expect last_words("ann") == "\nThe market is closing.\n"
+  })
+}
+
 test "a trader who is cut off while writing gets their pen back" {
   with_server(() => {
     resume = join("ann")
