@@ -488,6 +488,25 @@ test "a trader whose sign is cut short is told that the market is closing" {
   })
 }
 
+test "whenever a shutdown comes, a writer hears of any sign that's saved, and then a goodbye" {
+  set_time_limit(120s)
+  with_server(() => {
+    _ = join("ann")
+    earn_20_coins("ann")
+    id = newest_sign("ann") + 1
+    line = each(Writing.all).line("ann")
+    expect write_bytes("ann", "{line}\n", 1s).bytes().starts_with("You write ")
+    wait(1s * each(0..10))
+    send_sigterm()
+    heard = last_words("ann")
+    expect heard.ends_with("\nThe market is closing.\n")
+
+    start([])
+    connect("later")
+    expect (newest_sign("later") == id) == heard.contains("#{id} ")
+  })
+}
+
 test "a trader who is cut off while writing gets their pen back" {
   with_server(() => {
     resume = join("ann")
