@@ -167,7 +167,10 @@ fn Session.prepare(self, design: Design) -> Order {
 fn write_with(_pen: Pen, edit connection: listener.Connection, drawing: Drawing) {
   connection.send("You write {drawing.stroke_count().with_noun("stroke", "strokes")}...\n")
   connection.flush()
-  if not crowd.write(drawing) { fail listener.EndReason.draining }
+  if not crowd.write(drawing) {
+    connection.mark_idle()  // In the middle of a reply, the listener would reset with no goodbye.
+    fail listener.EndReason.draining
+  }
 }
 
 fn Session.place_order(edit self, edit connection: listener.Connection, design: Design) -> Text {
