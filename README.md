@@ -30,7 +30,7 @@ A customer asks you for a good, and you order it by copying its sign. A sign is 
 
 The clerk at the counter compares your strokes with the examples that they remember, and brings whatever is closest. If it's right, they remember your sign, and it goes on the wall for the next person to copy. The three clerks see different orders, so a shortcut that Abdi has got used to may fetch an ox from Hanno. `clerk hanno` shows what he knows. Three town scribes order goods too, and are no more patient than you.
 
-Six goods start with a picture, and ten wait for a player to draw them. For 20 coins, `redraw` starts a good again from a picture of your own. `wall` shows every sign beside its first picture, and the pairs most easily confused. `wall ox` shows each change in between, and who made it.
+Six goods start with a picture, and ten wait for a player to draw them. For 20 coins, `redraw` starts a good again from a picture of your own. Copies of the old sign then stay off the wall, unless they crowd the new one out of every clerk's memory. `wall` shows every sign beside its first picture, and the pairs most easily confused. `wall ox` shows each change in between, and who made it.
 
 ## What's proved
 **Reading**
@@ -38,7 +38,7 @@ Six goods start with a picture, and ten wait for a player to draw them. For 20 c
 - The same strokes in another order get the same reading. So do two accepted `copy` lines, or two `draw` lines, that give the same strokes and numbers, however the strokes are ordered, reversed or chained. It's only tested that a long stroke may be typed in pieces, that such lines are accepted alike, and that a `picture` or `redraw` line is as free.
 
 **Learning**
-- Every clerk learns a first picture. A copy is learned only by the clerk who read it, as the good that they read, and only if the delivery is kept. No change to the town can put anything else in a memory.
+- Every clerk learns a first picture. A copy is learned only by the clerk who read it, as the good that they read, and only if the delivery is kept. No change to the town can put anything else in a memory. The order of a memory, which settles ties, is proved only for the step that learns a sign.
 - When a clerk learns a sign, it pushes out the oldest example of that good if Abdi already has 2, Batnoam 4 or Hanno 6. No change to the town makes a clerk forget an example unless they're left with that many of its good.
 
 **Sources and history**
@@ -55,7 +55,7 @@ Six goods start with a picture, and ten wait for a player to draw them. For 20 c
 - A connection orders and draws only in the name that it signed in with, and a scribe only in their own. Signing in takes a new name, or a seal whose hash is the one that was saved. A name never passes to another seal.
 - Joining saves only a seal's hash. Within the limit on an address's joins, the town takes any free name until it has a million traders.
 
-Counting a drawing's strokes is only tested, wherever a rule above counts them. The proofs take the library's store and SHA-256 on trust, and don't rule out a panic.
+Counting and numbering a drawing's strokes are only tested, wherever a rule above relies on them. The proofs take the library's store and SHA-256 on trust, and don't rule out a panic.
 
 Three rules are also checked before each save: that a source is an earlier sign for the same good, that saved signs don't change, and that a name keeps its seal.
 
@@ -64,8 +64,9 @@ Three rules are also checked before each save: that a source is an earlier sign 
 - The limits on joins, silence and the length of a line.
 - The scribes, the customers, the wall and the wording of each reply.
 - Valid commands are accepted, players can act at once, and a confirmed sign survives a crash.
+- At a shutdown, a trader who is writing hears of their sign if it was saved, and then that the market is closing.
 
-The library slows down a public address that sends many wrong seals. No test here reaches that.
+A seal is hard to guess only because it's 128 random bits, which no proof or test checks. Guesses of the right length aren't slowed down.
 
 ## The code
 All of it is in src/.
