@@ -3,12 +3,13 @@ import codec
 import sha256
 import tasks
 import server/scenarios {
-  checkpoint, close, count_writes_containing, power_loss, send_sigterm, set_disk_fault, start, wait,
-  write_bytes, write_bytes_until,
+  checkpoint, close, count_writes_containing, main_host, power_loss, send_sigterm, set_disk_fault,
+  start, wait, write_bytes, write_bytes_until,
 }
 import ./clerks { Clerk }
 import ./helpers { drawn, new_town }
 import ./signs { Delivery }
+import ./traders { Errand, Name }
 
 with scenarios
 
@@ -632,5 +633,54 @@ test "the scribes carry on after the disk was full, and don't hold up a shutdown
     send_sigterm()
     expect since.exit_codes() == [0]
     expect checkpoint().at - since.at < 1000
+  })
+}
+
+// ## Redraws
+
+// A trader whose customer wants an ox.
+data Seat { name: Name, clerk: Clerk = :abdi, coins: Size = 0 }
+
+// Runs a new town that has these traders already, so that they can have coins before there's a #7.
+// Each is signed in on a connection of their own name, and has been shown the founders' ox.
+fn with_traders(seats: [Seat], scenario: fn()) {
+  settings: [Str] = ["--listen", "127.0.0.1:8090", "--no-scribes"]
+  scenarios.run(main, autostart: false, settings: settings, () => {
+    main_host().run_function(() => save_traders(seats))
+    start([])
+    for seat in seats { sign_in(seat.name) }
+    scenario()
+  })
+}
+
+fn save_traders(seats: [Seat]) {
+  with saved_state.Store = saved_state_disk.open_in(database, "data") {
+    database.upkeep().run(() => database.change(rules.no_caller(), (town, _) => {
+      for seat in seats {
+        state.seat_trader(edit town, seat.name, Errand { good: :ox, clerk: seat.clerk }, seat.coins)
+      }
+    }))
+  }
+}
+
+fn sign_in(name: Str) {
+  connect(name)
+  expect send(name, "resume {name} {name}").starts_with("Welcome back, {name}.")
+}
+
+// As many traders at each counter as its clerk remembers oxen.
+fn copyists() -> List<Seat> {
+  Clerk.all.flat_map(clerk => List.filled_by(clerk.span, i => {
+    Seat { name: "{clerk.name}{Char(u8('a' + i))}", clerk }
+  }))
+}
+
+const new_ox = "redraw ox a1-a5 c1-c5 e1-e5 a1-e1 a3-e3"
+
+test "a redraw stays on the wall when traders copy the old sign from their errands" {
+  with_traders([Seat { name: "ann", coins: 20 }] + copyists(), () => {
+    expect send("ann", new_ox).contains("You show the clerks #7 beside an ox")
+    for seat in copyists() { expect send(seat.name, "copy").contains("You earn 2 coins.") }
+    expect send("ann", "wall ox").starts_with("#7 is a first picture of an ox, by ann.")
   })
 }

@@ -11,6 +11,11 @@ fn town_with_ann() -> State {
   town
 }
 
+// Adds a trader with any errand and purse, as no command could. Their seal is their name.
+pub fn seat_trader(edit town: State, name: Name, errand: Errand, coins: Size) {
+  town.traders.put(name, Trader { seal: seals.hash(name), errand, coins })
+}
+
 // Returns whether the rules allow an edit to a new town in which Ann trades.
 fn is_allowed(make_edit: fn(edit State) fails Refusal) -> Bool {
   before = town_with_ann()
