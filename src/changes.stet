@@ -29,9 +29,11 @@ spec fn State.clerks_learn_unaided(self, before: State) -> Bool {
 
 spec fn shows(sign: Sign, clerk: Clerk, example: Example) -> Bool {
   sign.drawing == example.drawing and match sign.origin {
-    :picture => example.good == sign.good
-    :copied(_, delivery) =>
-      delivery.clerk == clerk and delivery.good == example.good and delivery.good == sign.good
+    :picture => example.good == sign.good and example.picture == example.sign
+    :copied(line, delivery) => delivery.clerk == clerk
+      and delivery.good == example.good
+      and delivery.good == sign.good
+      and example.picture == line.picture
   }
 }
 
@@ -56,6 +58,41 @@ spec fn State.lines_follow_sources(self, before: State) -> Bool {
       }
     }
   }
+}
+
+// No copy or example names a first picture that's still to be made.
+spec fn State.is_numbered_in_order(self) -> Bool {
+  newest = @signs.count_in(:all)
+  (every id: SignId {
+    if @signs.row(id)?.ancestry() is some(line) { line.picture <= newest }
+  })
+    and every clerk: Clerk {
+      every example in @memory(clerk).examples { example.picture <= newest }
+    }
+}
+
+pub proof fn new_town_is_numbered_in_order() { claim State.new().is_numbered_in_order() }
+
+// Whether some clerk remembers a sign for this good from this first picture, or from a later one.
+spec fn State.remembers_line(self, good: Good, picture: Int) -> Bool {
+  any clerk: Clerk {
+    any example in @memory(clerk).examples { example.good == good and example.picture >= picture }
+  }
+}
+
+// The wall shows the newest line that's remembered. So a new first picture goes up, and from then
+// on the wall never goes back to an earlier one.
+spec fn State.pictures_stay_up(self, before: State) -> Bool {
+  (every id: SignId {
+    if @new_sign(before, id) is some(sign) and sign.origin is :picture {
+      @remembers_line(sign.good, id)
+    }
+  })
+    and every clerk: Clerk {
+      every example in before.memory(clerk).examples {
+        @remembers_line(example.good, example.picture)
+      }
+    }
 }
 
 // Traders start with no coins, and each change to a purse is for a new sign in its owner's name.

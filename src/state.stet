@@ -58,6 +58,10 @@ pub State is saved_state.Stored {
       proved require after.clerks_forget_only_when_full(before)
       proved require after.lines_follow_sources(before)
       proved require after.coins_follow_signs(before)
+
+      // These rest on how signs are numbered, which holds in a new town and after every change.
+      proved require if before.is_numbered_in_order() { after.is_numbered_in_order() }
+      proved require if before.is_numbered_in_order() { after.pictures_stay_up(before) }
     }
   }
 }
@@ -88,12 +92,27 @@ fn State.teach(edit self, clerk: Clerk, example: Example) {
 
 // Every example that some clerk remembers.
 pub fn State.examples(self) -> List<Example> {
+  claim every example: Example {
+    result.has(example) == any clerk: Clerk { @memory(clerk).examples.has(example) }
+  }
+
   Clerk.all.flat_map(clerk => @memory(clerk).examples)
 }
 
 // The sign that's in use for a good is the newest that any clerk remembers, from the newest line.
 // So a late copy of the old sign doesn't take the wall back from a picture that was just paid for.
 pub fn State.current_sign(self, good: Good) -> Example? {
+  // It's one of that good's examples, and no clerk knows one from a later first picture.
+  claim if result is some(shown) {
+    shown.good == good and any clerk: Clerk { @memory(clerk).examples.has(shown) }
+  }
+
+  claim every clerk: Clerk {
+    every known in @memory(clerk).examples {
+      if known.good == good { result is some(shown) and known.picture <= shown.picture }
+    }
+  }
+
   @examples()
     .filter(example => example.good == good)
     .max_by(example => (example.picture, example.sign))
@@ -194,6 +213,11 @@ pub fn State.deliver(edit self, author: Author, order: Order, clerk: Clerk) -> R
 
 // Gives a new town its founders' pictures.
 pub fn State.found(edit self) {
+  claim @clerks_learn_unaided(old self) and @clerks_forget_only_when_full(old self)
+  claim if (old self).is_numbered_in_order() {
+    @is_numbered_in_order() and @pictures_stay_up(old self)
+  }
+
   if @signs.size() > 0 { return }
   for good in Good.all {
     invariant every id: SignId {
@@ -202,6 +226,9 @@ pub fn State.found(edit self) {
 
     invariant @clerks_learn_unaided(old self)
     invariant @clerks_forget_only_when_full(old self)
+    invariant if (old self).is_numbered_in_order() {
+      @is_numbered_in_order() and @pictures_stay_up(old self)
+    }
 
     paths = good.founding_picture else continue
     _ = @add_picture(:founders, good, Drawing.parse(paths) else panic("a founder drew badly"))

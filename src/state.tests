@@ -214,3 +214,51 @@ test "a new picture keeps the wall, unless the old line crowds it out of every m
 
   expect town.current_sign(:ox)?.picture == 1
 }
+
+const new_ox = "a1-a5 c1-c5 e1-e5 a1-e1 a3-e3"
+const new_door = "a1-e5 e1-a5 a1-e1 a5-e5 c1-c5"
+
+// Ann is given just enough coins for this.
+fn State.redraw_as_ann(edit self, good: Good, paths: Str) -> SignId {
+  _ = @traders.update("ann", ann => { ann.coins = 20 })
+  @picture_as_ann(good, paths, is_redraw: true)
+}
+
+// Follows a sign's sources, one at a time.
+fn State.first_picture_of(self, id: SignId) -> SignId {
+  var first = id
+  while @sign(first).source() is some(source) { first = source }
+  first
+}
+
+// A scribe's copy of any sign for an ox or a door, however old.
+fn State.any_order(self, edit rng: Rng) -> Order {
+  loop {
+    source: SignId = rng.below(@signs.size()) + 1
+    original = @sign(source)
+    if original.good is not :ox | :door { continue }
+    drawing = Scribe.mago.copy_of(original.drawing, edit rng)
+    if drawings.likeness(drawing, original.drawing) > 0 { return Order { source, drawing } }
+  }
+}
+
+// Now and then Ann redraws the ox or the door, unless that's refused. Returns her new picture.
+fn State.maybe_redraw(edit self, edit rng: Rng) -> SignId? {
+  if rng.below(30) > 0 { return none }
+  good = rng.choice([Good.ox, :door]) else panic("there are two")
+  paths = rng.choice([new_ox, new_door, wheel]) else panic("there are three")
+  some(@redraw_as_ann(good, paths)) catch :too_alike(_) { none }
+}
+
+test "whatever is copied, the wall's sign descends from its good's latest picture" (seed: Int) {
+  var town = town_with_ann(), rng = random.new(seed)
+  var latest = Map.of(town.current_signs(), first => (first.good.name, first.sign))
+  for _ in 0..200 {
+    if town.maybe_redraw(edit rng) is some(id) { latest[town.sign(id).good.name] = id }
+    author = rng.choice([Author.trader("ann"), :scribe(:mago)]) else panic("there are two")
+    _ = town.deliver(author, town.any_order(edit rng), Clerk.at_random(edit rng))
+    for shown in town.current_signs() {
+      expect latest.get(shown.good.name) == town.first_picture_of(shown.sign)
+    }
+  }
+}
