@@ -3,23 +3,26 @@
 ## Open questions
 - SPEC.md doesn't say how a clerk learns what a sign means. Here a clerk is shown each first picture beside its good. After that, they remember a sign as the good that they themselves read, unless the delivery comes back. They're never told what a misread sign meant. But whether a delivery is kept depends on what was meant, so that can affect their later readings. The alternative is that they remember every reading, right or wrong.
 - SPEC.md doesn't say whether a first picture has a source. Here it isn't a copy, so it has none.
-- Should a paid redraw be protected? Here the next redraw replaces it, even a second later, and as few as twelve copies of the old sign can push it out of every memory. Traders whose errands still show the old sign do that by accident. There's no refund. The alternative is that clerks stop learning a line once it has been replaced.
 - Should a name be freed if its seal never arrived? Here a connection that drops during `join` can leave the name taken for good. The alternative is to save a name only once the player has typed their seal back.
 - Should history have a limit? Here every sign is kept, and each name that an address has joined under can add one a second, until the disk is full. The alternative is a quota for each address, which a school or an office would share.
 
 ## What must always hold
-1. A clerk goes by my strokes and their own memory, and never by what I meant.
+1. A clerk goes by my strokes and their own memory, and never by what I meant or which sign I copied.
 2. The same strokes get the same reading, in whatever order I draw them.
 3. Every copy has exactly one source, which is an earlier sign for the same good. So every sign leads back to one first picture.
 4. History is never rewritten: once I'm told that my sign was made, it stays as I drew it.
 5. Every stroke takes time, and I can't get around that by writing two signs at once.
 6. I'm paid only when the right good arrives, and nobody else can spend my coins or sign my name.
+7. Once I'm told that my picture is up, the wall's sign for that good is my picture or descends from it, until someone pays for another redraw.
 
 ## Other rules
 - Strokes that continue or overlap one another along a line count as one.
 - Likeness counts each step of ink in full if the other drawing has it too, and half if that has a parallel one a peg away. It's rounded down to a whole percent. A clerk brings nothing if no example is at least 50% alike, and prefers the newer example in a tie.
 - Abdi, Batnoam and Hanno remember the last 2, 4 and 6 examples of each good.
 - The sign on the wall is the newest that any clerk remembers, from the newest first picture that any remembers a sign of.
+- A copy is outdated if, when the clerk reads it, its first picture is older than that of the wall's sign for its good. It's read, recorded and paid like any other, but no clerk learns it or forgets anything for it, even if it's a scribe's. A trader is told so if it fetches the right good.
+- A redraw erases no memory. Old examples stay until newer ones push them out.
+- A saved town opens with the wall and memories that it had. If its wall shows an older line than a good's latest picture, neither line is outdated, so a kept copy of the later one takes the wall.
 - A copy's source is the sign that was shown with the errand, even if the wall has moved on, unless the player names another sign for that good. A drawing with no likeness at all to its source is refused.
 - A misread order is still recorded as a sign. It earns nothing, and the next customer comes. Two customers in a row never want the same good.
 - A first picture has 5 to 9 strokes, and is refused if it's at least 80% like a remembered example of another good.

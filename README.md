@@ -28,9 +28,9 @@ Then connect, as with `nc 127.0.0.1 7000`. The town is saved in ./data, or in th
 
 A customer asks you for a good, and you order it by copying its sign. A sign is 1 to 9 straight strokes between the pegs of a five by five grid. Each stroke takes a second, and the customer pays 10 coins less one for each. So `copy -1 -2`, which leaves two strokes out, is quicker and pays better, as long as the right good arrives.
 
-The clerk at the counter compares your strokes with the examples that they remember, and brings whatever is closest. If it's right, they remember your sign, and it goes on the wall for the next person to copy. The three clerks see different orders, so a shortcut that Abdi has got used to may fetch an ox from Hanno. `clerk hanno` shows what he knows. Three town scribes order goods too, and are no more patient than you.
+The clerk at the counter compares your strokes with the examples that they remember, and brings whatever is closest. If it's right, and the sign that you copied hasn't been replaced, they remember yours, and it goes on the wall for the next person to copy. The three clerks see different orders, so a shortcut that Abdi has got used to may fetch an ox from Hanno. `clerk hanno` shows what he knows. Three town scribes order goods too, and are no more patient than you.
 
-Six goods start with a picture, and ten wait for a player to draw them. For 20 coins, `redraw` starts a good again from a picture of your own. Copies of the old sign then stay off the wall, unless they crowd the new one out of every clerk's memory. `wall` shows every sign beside its first picture, and the pairs most easily confused. `wall ox` shows each change in between, and who made it.
+Six goods start with a picture, and ten wait for a player to draw them. For 20 coins, `redraw` starts a good again from a picture of your own. Copies of the old sign are then outdated: they're still read and paid for, but no clerk learns them, so your picture's line keeps the wall until the next redraw. `wall` shows every sign beside its first picture, and the pairs most easily confused. `wall ox` shows each change in between, and who made it.
 
 ## What's proved
 **Reading**
@@ -38,13 +38,17 @@ Six goods start with a picture, and ten wait for a player to draw them. For 20 c
 - The same strokes in another order get the same reading. So do two accepted `copy` lines, or two `draw` lines, that give the same strokes and numbers, however the strokes are ordered, reversed or chained. It's only tested that a long stroke may be typed in pieces, that such lines are accepted alike, and that a `picture` or `redraw` line is as free.
 
 **Learning**
-- Every clerk learns a first picture. A copy is learned only by the clerk who read it, as the good that they read, and only if the delivery is kept. No change to the town can put anything else in a memory. The order of a memory, which settles ties, is proved only for the step that learns a sign.
+- Every clerk learns a first picture. A copy is learned only by the clerk who read it, as the good that they read, and only if the delivery is kept. No change to the town can put anything else in a memory. An outdated copy leaves every memory as it was. The order of a memory, which settles ties, is proved only for the step that learns a sign.
 - When a clerk learns a sign, it pushes out the oldest example of that good if Abdi already has 2, Batnoam 4 or Hanno 6. No change to the town makes a clerk forget an example unless they're left with that many of its good.
+
+**The wall**
+- A good's sign is a remembered example from the latest first picture that any clerk remembers a sign of. It's only tested that it's the newest of those, and that the pages show it.
+- A new first picture goes on the wall, and no change to the town takes the wall back to an earlier one's line.
 
 **Sources and history**
 - An order is recorded as it was drawn, with one source: the sign that the line named, or else the one that the connection remembers. Showing an errand makes it remember that errand's sign. It's only tested that nothing else does, and which sign a scribe copies.
 - A source is an earlier sign for the same good, and a copy has the same first picture as its source. No saved sign is ever changed or removed.
-- A picture is accepted just when it has 5 to 9 strokes, is less than 80% like every remembered example of another good, and is either a good's first or a redraw that the trader can pay for. Gathering those examples from the three clerks is only tested.
+- A picture is accepted just when it has 5 to 9 strokes, is less than 80% like every remembered example of another good, and is either a good's first or a redraw that the trader can pay for.
 
 **Time**
 - A trader's or a scribe's order, a picture and a redraw are each saved only after a pause of a second for each stroke. A trader holds their pen from before that pause until they save, and a pen that's out isn't handed out again.

@@ -36,7 +36,9 @@ pub fn outcome(receipt: Receipt, drawing: Drawing) -> Text {
     "The customer wanted {receipt.wanted.phrase}, and leaves."
   }
 
-  "{clerk} reads #{receipt.sign} and brings {good.phrase}. {verdict}"
+  reply = "{clerk} reads #{receipt.sign} and brings {good.phrase}. {verdict}"
+  if not (receipt.is_right() and receipt.is_outdated) { return reply }
+  "{reply} That sign has been replaced, so {clerk} won't remember it."
 }
 
 pub fn picture_shown(id: SignId, picture: Picture) -> Text {

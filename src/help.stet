@@ -10,7 +10,8 @@ pub const welcome = """
 pub const commands = """
   You order goods by drawing their signs. Each stroke takes a second and costs a
   coin of your pay, so leave out what you dare. The clerk sees only the strokes,
-  and brings what they most resemble. If it's right, your sign goes on the wall.
+  and brings what they most resemble. If it's right, your sign goes on the wall,
+  unless the sign that you copied has been replaced by a redraw.
 
   A stroke joins two pegs, from a1 at the top left to e5, going across, down or
   diagonally. Strokes can be chained, so a1-c3-e1 is a V.

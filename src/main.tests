@@ -23,8 +23,10 @@ fn with_scribes(scenario: fn()) {
 }
 
 // Sends a line on the named connection, and returns all that arrives before the next prompt.
-fn send(connection: Str, line: Str) -> Text {
-  reply = write_bytes_until(connection, "{line}\n", 20s, so_far => so_far.bytes().ends_with("\n> "))
+fn send(connection: Str, line: Str) -> Text { reply_to(connection, "{line}\n") }
+
+fn reply_to(connection: Str, text: Str) -> Text {
+  reply = write_bytes_until(connection, text, 20s, so_far => so_far.bytes().ends_with("\n> "))
   reply.bytes().utf8_lossy().trim_suffix("> ").trim_end()
 }
 
@@ -677,10 +679,70 @@ fn copyists() -> List<Seat> {
 
 const new_ox = "redraw ox a1-a5 c1-c5 e1-e5 a1-e1 a3-e3"
 
+// What the trader hears from the clerk, between the writing and the next errand.
+fn verdict(reply: Str) -> Text {
+  reply.lines().first_where(line => line.contains(" reads #")) else panic("no reading in: {reply}")
+}
+
+// The numbers of the oxen on a clerk's page, which come first and fill at most a row.
+fn oxen_of(clerk: Clerk) -> List<Text> {
+  lines = send("ann", "clerk {clerk.name}").lines().map(line => line.words().map(word => "{word}"))
+  at = lines.find_where(words => words.first() == "ox") else panic("a clerk knows an ox")
+  lines[at + 1][..lines[at].count(word => word == "ox")]
+}
+
 test "a redraw stays on the wall when traders copy the old sign from their errands" {
-  with_traders([Seat { name: "ann", coins: 20 }] + copyists(), () => {
+  others = [
+    Seat { name: "ann", coins: 20 },
+    Seat { name: "bob" },
+    Seat { name: "cy" },
+    Seat { name: "di", clerk: :hanno },
+  ]
+  with_traders(copyists() + others, () => {
     expect send("ann", new_ox).contains("You show the clerks #7 beside an ox")
-    for seat in copyists() { expect send(seat.name, "copy").contains("You earn 2 coins.") }
+    for i, seat in copyists() {
+      clerk = seat.clerk.title
+      reply = send(seat.name, "copy")
+      expect verdict(reply)
+        == "{clerk} reads #{8 + i} and brings an ox. You earn 2 coins. "
+          + "That sign has been replaced, so {clerk} won't remember it."
+      expect number_after(reply, "You have ") == 2
+      expect send("ann", "wall #{8 + i}")
+        .starts_with("#{8 + i} was copied from #1 by {seat.name}, ")
+    }
+
     expect send("ann", "wall ox").starts_with("#7 is a first picture of an ox, by ann.")
+    for clerk in Clerk.all { expect oxen_of(clerk) == ["#7", "#1"] }
+
+    // The new line is learned as ever, and pushes the old example out.
+    expect verdict(send("bob", "copy #7")) == "Abdi reads #20 and brings an ox. You earn 5 coins."
+    expect send("ann", "wall ox").starts_with("#20 was copied from #7 by bob, ")
+    expect oxen_of(:abdi) == ["#20", "#7"]
+    expect verdict(send("cy", "copy"))
+      == "Abdi reads #21 and brings a door. The customer wanted an ox, and leaves."
+    expect verdict(send("di", "copy"))
+      == "Hanno reads #22 and brings an ox. You earn 2 coins. "
+        + "That sign has been replaced, so Hanno won't remember it."
+  })
+}
+
+// Sends a line that makes a sign, and returns a second later, while it's still being written.
+fn begin_writing(connection: Str, line: Str) {
+  expect write_bytes(connection, "{line}\n", 1s).bytes().starts_with("You write ")
+  wait(900ms)
+}
+
+// Waits for the rest of the reply.
+fn finish_writing(connection: Str) -> Text { reply_to(connection, "") }
+
+test "a copy is outdated by a redraw that goes up while it's being written" {
+  with_traders([Seat { name: "ann", coins: 20 }, Seat { name: "bob" }], () => {
+    begin_writing("bob", "copy")
+    expect send("ann", new_ox).contains("You show the clerks #7 beside an ox")
+    expect verdict(finish_writing("bob"))
+      == "Abdi reads #8 and brings an ox. You earn 2 coins. "
+        + "That sign has been replaced, so Abdi won't remember it."
+    for clerk in Clerk.all { expect oxen_of(clerk) == ["#7", "#1"] }
+    expect send("bob", "wall #8").starts_with("#8 was copied from #1 by bob, ")
   })
 }

@@ -100,7 +100,6 @@ pub fn State.examples(self) -> List<Example> {
 }
 
 // The sign that's in use for a good is the newest that any clerk remembers, from the newest line.
-// So a late copy of the old sign doesn't take the wall back from a picture that was just paid for.
 pub fn State.current_sign(self, good: Good) -> Example? {
   // It's one of that good's examples, and no clerk knows one from a later first picture.
   claim if result is some(shown) {
@@ -154,12 +153,13 @@ fn State.add_picture(edit self, author: Author, good: Good, drawing: Drawing) ->
 // A copy of the sign `source`, and so an order for that sign's good.
 pub data Order { source: SignId, drawing: Drawing }
 
-pub data Receipt { sign: SignId, wanted: Good, delivery: Delivery }
+// A copy is outdated if its first picture is older than that of the wall's sign for its good.
+pub data Receipt { sign: SignId, wanted: Good, delivery: Delivery, is_outdated: Bool }
 
 pub fn Receipt.is_right(self) -> Bool { @delivery.good == @wanted }
 
 // Hands an order to a clerk, and records it as a new sign. If the delivery is kept, the clerk
-// remembers the sign as what they read. If it comes back, they learn nothing.
+// remembers the sign as what they read. If it comes back or is outdated, they learn nothing.
 pub fn State.deliver(edit self, author: Author, order: Order, clerk: Clerk) -> Receipt {
   // What's brought depends on the drawing and that clerk's memory, and on nothing else.
   claim if succeeds {
@@ -174,13 +174,21 @@ pub fn State.deliver(edit self, author: Author, order: Order, clerk: Clerk) -> R
       and sign.source() == order.source
   }
 
+  // It's outdated just when some clerk knew that good's sign from a later first picture.
+  claim if succeeds
+      and @signs.row(result.sign) is some(sign)
+      and sign.ancestry() is some(ancestry) {
+    result.is_outdated == (old self).remembers_line(sign.good, ancestry.picture + 1)
+  }
+
   // If the delivery is kept, its clerk learns the drawing as what they read. Nobody else learns or
-  // forgets anything, and nor does a clerk whose delivery comes back.
+  // forgets anything, and nor does a clerk whose delivery comes back, or whose copy is outdated.
   claim if succeeds
       and @signs.row(result.sign) is some(sign)
       and sign.ancestry() is some(ancestry) {
     every other: Clerk {
       if other == clerk
+          and not result.is_outdated
           and result.delivery.good is some(brought)
           and (old self).signs.row(order.source)?.good == brought {
         @has_taught(old self, clerk, Example {
@@ -204,11 +212,12 @@ pub fn State.deliver(edit self, author: Author, order: Order, clerk: Clerk) -> R
   ancestry = Ancestry.of_copy(id, drawing, source, original)
   origin = signs.Origin.copied(ancestry, delivery)
   @signs.insert(id, Sign { good: original.good, drawing, author, origin })
-  if delivery.good is some(good) and good == original.good {
+  is_outdated = @current_sign(original.good) is some(shown) and ancestry.picture < shown.picture
+  if delivery.good is some(good) and good == original.good and not is_outdated {
     @teach(clerk, Example { sign: id, picture: ancestry.picture, good, drawing })
   }
 
-  Receipt { sign: id, wanted: original.good, delivery }
+  Receipt { sign: id, wanted: original.good, delivery, is_outdated }
 }
 
 // Gives a new town its founders' pictures.

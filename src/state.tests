@@ -59,7 +59,8 @@ const hurried_door = "b2-d2-d4-b4-b2"
 test "a copy that's understood becomes the sign in use, and only its clerk learns it" {
   var town = new_town()
   receipt = town.hand_in(1, hornless_ox)
-  expect receipt == Receipt { sign: 7, wanted: :ox, delivery: Delivery { clerk: :abdi, good: :ox } }
+  delivery = Delivery { clerk: :abdi, good: :ox }
+  expect receipt == Receipt { sign: 7, wanted: :ox, delivery, is_outdated: false }
   expect town.sign(7).source() == 1
   expect town.current_sign(:ox)?.sign == 7
   expect town.memory(:abdi).examples[0].drawing == drawn(hornless_ox)
@@ -201,20 +202,6 @@ test "Abdi, Batnoam and Hanno remember the last 2, 4 and 6 examples of each good
     == "{kept} 6 5 4 3 2"
 }
 
-test "a new picture keeps the wall, unless the old line crowds it out of every memory" {
-  var town = town_with_ann()
-  _ = town.traders.update("ann", ann => { ann.coins = 20 })
-  picture = town.picture_as_ann(:ox, wheel, is_redraw: true)
-  for clerk in Clerk.all {
-    for _ in 0..clerk.span {
-      expect town.current_sign(:ox)?.sign == picture
-      expect town.hand_in(1, hornless_ox, clerk).is_right()
-    }
-  }
-
-  expect town.current_sign(:ox)?.picture == 1
-}
-
 const new_ox = "a1-a5 c1-c5 e1-e5 a1-e1 a3-e3"
 const new_door = "a1-e5 e1-a5 a1-e1 a5-e5 c1-c5"
 
@@ -222,6 +209,39 @@ const new_door = "a1-e5 e1-a5 a1-e1 a5-e5 c1-c5"
 fn State.redraw_as_ann(edit self, good: Good, paths: Str) -> SignId {
   _ = @traders.update("ann", ann => { ann.coins = 20 })
   @picture_as_ann(good, paths, is_redraw: true)
+}
+
+test "an outdated copy leaves every memory as it was, whoever wrote it" {
+  var town = town_with_ann()
+  expect town.hand_in(1, hornless_ox).sign == 7
+  expect town.redraw_as_ann(:ox, new_ox) == 8
+  known = town.examples()
+  order = Order { source: each(1, 7), drawing: drawn(hornless_ox) }
+  receipt = town.deliver(each(Author.trader("ann"), :scribe(:mago)), order, each(Clerk.all))
+  expect receipt.is_right() and receipt.is_outdated
+  expect town.sign(9).source() == order.source and town.examples() == known
+}
+
+test "the same strokes get the same reading, whether or not their source has been replaced" {
+  var town = town_with_ann()
+  _ = town.redraw_as_ann(:ox, new_ox)
+  (paths, good) = each((new_ox, Good.ox), (hornless_ox, Good.ox), ("b5-b1-d1-d5 a5-e5", :door))
+  expect town.hand_in(each(1, 7), paths, each(Clerk.all)).delivery.good == good
+}
+
+test "a town whose wall lost a redraw before it was saved goes on learning the line that it shows" {
+  var town = town_with_ann()
+  town.signs.insert(7, Sign {
+    good: :ox,
+    drawing: drawn(new_ox),
+    author: :trader("ann"),
+    origin: :picture,
+  })
+
+  town.found()
+  expect town.current_sign(:ox)?.sign == 1
+  expect not town.hand_in(1, hornless_ox).is_outdated
+  expect town.current_sign(:ox)?.sign == 8
 }
 
 // Follows a sign's sources, one at a time.
