@@ -746,3 +746,35 @@ test "a copy is outdated by a redraw that goes up while it's being written" {
     expect send("bob", "wall #8").starts_with("#8 was copied from #1 by bob, ")
   })
 }
+
+const anns_door = "redraw door a1-e5 e1-a5 a1-e1 a5-e5 c1-c5"
+const diamond = "c1-e3-c5-a3-c1 a3-e3"
+
+// Each has just enough for one redraw.
+fn redrawers(names: [Name]) -> List<Seat> { names.map(name => Seat { name, coins: 20 }) }
+
+fn coins_of(connection: Str) -> Int { number_after(send(connection, "errand"), "You have ") }
+
+test "a redraw is refused, for free, if another of that good goes up while it's being written" {
+  with_traders(redrawers(["ann", "bob"]), () => {
+    begin_writing("ann", anns_door)
+    expect send("bob", "redraw door {diamond}")
+      == "You write 5 strokes...\nSomeone has just redrawn that. Look at it first: wall door"
+    expect finish_writing("ann").contains("You show the clerks #7 beside a door")
+    expect coins_of("ann") == 0 and coins_of("bob") == 20
+    expect send("bob", "wall #8") == "There's no sign with that number."
+
+    expect send("bob", "redraw door {diamond}").contains("You show the clerks #8 beside a door")
+    expect coins_of("bob") == 0
+    expect send("ann", "wall door").starts_with("#8 is a first picture of a door, by bob.")
+  })
+}
+
+test "redraws of two goods can be written at once" {
+  with_traders(redrawers(["ann", "bob"]), () => {
+    begin_writing("ann", anns_door)
+    expect send("bob", "redraw fish {diamond}").contains("You show the clerks #8 beside a fish")
+    expect finish_writing("ann").contains("You show the clerks #7 beside a door")
+    expect coins_of("ann") == 0 and coins_of("bob") == 0
+  })
+}
