@@ -778,3 +778,64 @@ test "redraws of two goods can be written at once" {
     expect coins_of("ann") == 0 and coins_of("bob") == 0
   })
 }
+
+table Redraw | good: Str | paths: Str                      | seconds: Int {
+  quick_ox   | "ox"      | "a1-a5 c1-c5 e1-e5 a1-e1 a3-e3" | 5
+  slow_ox    | "ox"      | "a1-a5 c1-c5 e1-e5 a1-e1 a3-e3 a5-e5 b1-b2 d1-d2 b4-b5" | 9
+  door       | "door"    | "c1-e3-c5-a3-c1 a3-e3"          | 5
+}
+
+data Attempt { redraw: Redraw, delay: Delay }
+type Delay = Int where 0 <= it <= 10
+
+// Each trader starts at their own part of a second, so that no two things happen at once.
+test "of redraws at any times, just those that no other overtook go up and are paid for" (
+  anns: Attempt,
+  bobs: Attempt,
+  cys: Attempt,
+) {
+  set_time_limit(120s)
+  names: List<Name> = ["ann", "bob", "cy"]
+  redraws = [anns, bobs, cys].map(attempt => attempt.redraw)
+  starts = [1s * anns.delay, 1s * bobs.delay + 300ms, 1s * cys.delay + 600ms]
+  ends = List.filled_by(3, i => starts[i] + 1s * redraws[i].seconds)
+
+  var winners = List<Int>()
+  for i in List.filled_by(3, at => at).sorted_by(at => ends[at]) {
+    is_overtaken =
+      winners.any(other => redraws[other].good == redraws[i].good and ends[other] > starts[i])
+    if not is_overtaken { winners.push(i) }
+  }
+
+  with_traders(redrawers(names), () => {
+    replies = tasks.map_index(3, i => {
+      wait(starts[i])
+      send(names[i], "redraw {redraws[i].good} {redraws[i].paths}")
+    })
+
+    for i, name in names {
+      expect coins_of(name) == if winners.has(i) { 0 } else { 20 }
+      if winners.find(i) is some(place) {
+        expect replies[i].contains("You show the clerks #{7 + place} ")
+      } else {
+        expect replies[i].ends_with("Look at it first: wall {redraws[i].good}")
+      }
+    }
+
+    expect newest_sign("ann") == 6 + winners.size
+  })
+}
+
+test "of redraws that are begun together, one goes up, however slow the disk is" {
+  names: List<Name> = ["ann", "bob", "cy"]
+  with_traders(redrawers(names), () => {
+    if each(false, true) { set_disk_fault(:slow(1s)) }
+    replies = simulate(only: [], () => tasks.map(names, name => send(name, new_ox)))
+    for i, name in names {
+      expect coins_of(name) == if replies[i].contains("You show the clerks #7 ") { 0 } else { 20 }
+    }
+
+    expect replies.count(reply => reply.contains("Someone has just redrawn that.")) == 2
+    expect newest_sign("ann") == 7
+  })
+}
