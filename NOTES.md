@@ -14,6 +14,7 @@
 5. Every stroke takes time, and I can't get around that by writing two signs at once.
 6. I'm paid only when the right good arrives, and nobody else can spend my coins or sign my name.
 7. Once I'm told that my picture is up, the wall's sign for that good is my picture or descends from it, until someone pays for another redraw.
+8. A redraw that's refused costs me nothing.
 
 ## Other rules
 - Strokes that continue or overlap one another along a line count as one.
@@ -21,6 +22,7 @@
 - Abdi, Batnoam and Hanno remember the last 2, 4 and 6 examples of each good.
 - The sign on the wall is the newest that any clerk remembers, from the newest first picture that any remembers a sign of.
 - A copy is outdated if, when the clerk reads it, its first picture is older than that of the wall's sign for its good. It's read, recorded and paid like any other, but no clerk learns it or forgets anything for it, even if it's a scribe's. A trader is told so if it fetches the right good.
+- If a good gets a new first picture while a trader is writing a redraw of it, theirs is refused when the writing ends, ahead of any other reason. It saves no sign. One that's begun after the other is up is accepted.
 - A redraw erases no memory. Old examples stay until newer ones push them out.
 - A saved town opens with the wall and memories that it had. If its wall shows an older line than a good's latest picture, neither line is outdated, so a kept copy of the later one takes the wall.
 - A copy's source is the sign that was shown with the errand, even if the wall has moved on, unless the player names another sign for that good. A drawing with no likeness at all to its source is refused.

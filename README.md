@@ -30,7 +30,7 @@ A customer asks you for a good, and you order it by copying its sign. A sign is 
 
 The clerk at the counter compares your strokes with the examples that they remember, and brings whatever is closest. If it's right, and the sign that you copied hasn't been replaced, they remember yours, and it goes on the wall for the next person to copy. The three clerks see different orders, so a shortcut that Abdi has got used to may fetch an ox from Hanno. `clerk hanno` shows what he knows. Three town scribes order goods too, and are no more patient than you.
 
-Six goods start with a picture, and ten wait for a player to draw them. For 20 coins, `redraw` starts a good again from a picture of your own. Copies of the old sign are then outdated: they're still read and paid for, but no clerk learns them, so your picture's line keeps the wall until the next redraw. `wall` shows every sign beside its first picture, and the pairs most easily confused. `wall ox` shows each change in between, and who made it.
+Six goods start with a picture, and ten wait for a player to draw them. For 20 coins, `redraw` starts a good again from a picture of your own. Copies of the old sign are then outdated: they're still read and paid for, but no clerk learns them, so your picture's line keeps the wall until the next redraw. If someone else's redraw of that good goes up while you're writing yours, yours is refused and costs nothing. `wall` shows every sign beside its first picture, and the pairs most easily confused. `wall ox` shows each change in between, and who made it.
 
 ## What's proved
 **Reading**
@@ -48,7 +48,7 @@ Six goods start with a picture, and ten wait for a player to draw them. For 20 c
 **Sources and history**
 - An order is recorded as it was drawn, with one source: the sign that the line named, or else the one that the connection remembers. Showing an errand makes it remember that errand's sign. It's only tested that nothing else does, and which sign a scribe copies.
 - A source is an earlier sign for the same good, and a copy has the same first picture as its source. No saved sign is ever changed or removed.
-- A picture is accepted just when it has 5 to 9 strokes, is less than 80% like every remembered example of another good, and is either a good's first or a redraw that the trader can pay for.
+- A picture is accepted just when it has 5 to 9 strokes, is less than 80% like every remembered example of another good, and is either a good's first or a redraw that the trader can pay for and that no other picture of that good has overtaken. It's only tested that this is counted from when the writing began. A picture that's refused changes nothing.
 
 **Time**
 - A trader's or a scribe's order, a picture and a redraw are each saved only after a pause of a second for each stroke. A trader holds their pen from before that pause until they save, and a pen that's out isn't handed out again.

@@ -23,6 +23,7 @@ pub type Refusal =
   | no_such_good
   | already_drawn(Good)
   | not_drawn(Good)
+  | just_redrawn(Good)
   | too_few_coins(price: Int)
   | too_alike(Good)
 
@@ -48,6 +49,7 @@ pub fn Refusal.message(self) -> Text {
     :no_such_good => "The warehouse has only: {Good.all.map(good => good.name).join(" ")}"
     :already_drawn(good) => "There's a sign for that. To pay for a new one: redraw {good} STROKES"
     :not_drawn(good) => "Nobody has drawn that yet. Type: picture {good} STROKES"
+    :just_redrawn(good) => "Someone has just redrawn that. Look at it first: wall {good}"
     :too_few_coins(price) => "That costs {price} coins, which is more than you have."
     :too_alike(good) => "That's too like a sign for {good.phrase}."
     :not_joined => "Only a trader can do that. Type: join NAME"

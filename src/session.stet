@@ -189,8 +189,15 @@ fn Session.place_order(edit self, edit connection: listener.Connection, design: 
 fn Session.show_picture(self, edit connection: listener.Connection, picture: Picture) -> Text {
   name = @name()
   pen = Market.take_pen(name) else fail Refusal.pen_in_use
-  database.state().check_picture(name, picture)
+  signs_seen = store.read_state(database.state(), state => {
+    state.check_picture(name, picture)
+    state.signs.size()
+  })
+
   write_with(pen, edit connection, picture.drawing)
-  id = database.change(rules.no_caller(), (state, _) => state.show_picture(name, picture))
+  id = database.change(
+    rules.no_caller(),
+    (state, _) => state.show_picture(name, picture, signs_seen),
+  )
   counter.picture_shown(id, picture)
 }

@@ -341,7 +341,8 @@ pub fn State.check_picture(self, name: Name, picture: Picture) {
   picture.check(@examples(), @trader(name).coins)
 }
 
-pub fn State.show_picture(edit self, name: Name, picture: Picture) -> SignId {
+// `signs_seen` is how many signs there were when the trader began to write the picture.
+pub fn State.show_picture(edit self, name: Name, picture: Picture, signs_seen: Size) -> SignId {
   // Only a trader who asked to replace a sign pays for a picture.
   claim if succeeds and (old self).traders.row(name) is some(before) {
     @traders.row(name)?.coins == before.coins - (if picture.is_redraw { 20 } else { 0 })
@@ -349,10 +350,15 @@ pub fn State.show_picture(edit self, name: Name, picture: Picture) -> SignId {
 
   claim @traders.differs_only_at(old @traders, name)
 
-  // It goes up just when it passes the rules for a picture.
+  // It goes up just when it passes the rules for a picture, and wouldn't replace one that went up
+  // while it was being written.
   claim if (old self).traders.row(name) is some(before) {
-    succeeds == (picture.check((old self).examples(), before.coins) succeeds)
+    is_overtaken = picture.is_redraw and (old self).remembers_line(picture.good, signs_seen + 1)
+    succeeds == (not is_overtaken and picture.check((old self).examples(), before.coins) succeeds)
   }
+
+  // One that's refused costs nothing, and saves no sign.
+  claim if fails { identical(self, old self) }
 
   // It's saved as it was drawn, in that trader's name.
   claim if succeeds {
@@ -362,6 +368,12 @@ pub fn State.show_picture(edit self, name: Name, picture: Picture) -> SignId {
       author: :trader(name),
       origin: :picture,
     }
+  }
+
+  if picture.is_redraw
+      and @current_sign(picture.good) is some(shown)
+      and shown.picture > signs_seen {
+    fail Refusal.just_redrawn(picture.good)
   }
 
   @check_picture(name, picture)

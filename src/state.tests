@@ -141,7 +141,7 @@ test "a trader can't order what their customer didn't ask for" {
 const wheel = "a3-c1-e3-c5-a3 a3-e3 c1-c5"
 
 fn State.picture_as_ann(edit self, good: Good, paths: Str, is_redraw: Bool = false) -> SignId {
-  @show_picture("ann", Picture { good, drawing: drawn(paths), is_redraw })
+  @show_picture("ann", Picture { good, drawing: drawn(paths), is_redraw }, @signs.size())
 }
 
 test "a good's first picture is free, and every clerk can read it at once" {
@@ -229,7 +229,8 @@ test "the same strokes get the same reading, whether or not their source has bee
   expect town.hand_in(each(1, 7), paths, each(Clerk.all)).delivery.good == good
 }
 
-test "a town whose wall lost a redraw before it was saved goes on learning the line that it shows" {
+// As a town may have been saved: the ox was redrawn as #7, and no clerk remembers that.
+fn town_with_lost_redraw() -> State {
   var town = town_with_ann()
   town.signs.insert(7, Sign {
     good: :ox,
@@ -238,10 +239,37 @@ test "a town whose wall lost a redraw before it was saved goes on learning the l
     origin: :picture,
   })
 
+  town
+}
+
+test "a town whose wall lost a redraw before it was saved goes on learning the line that it shows" {
+  var town = town_with_lost_redraw()
   town.found()
   expect town.current_sign(:ox)?.sign == 1
   expect not town.hand_in(1, hornless_ox).is_outdated
   expect town.current_sign(:ox)?.sign == 8
+}
+
+test "a redraw isn't refused for a copy that went up while it was being written" {
+  var town = town_with_lost_redraw()
+  _ = town.traders.update("ann", ann => { ann.coins = 20 })
+  _ = town.hand_in(each(1, 7), hornless_ox)
+  expect town.current_sign(:ox)?.sign == 8
+  expect town.show_picture(
+    "ann",
+    Picture { good: :ox, drawing: drawn(wheel), is_redraw: true },
+    signs_seen: 7,
+  ) == 9
+}
+
+test "a redraw that was overtaken is refused for that, even if it has also become too like a sign" {
+  var town = town_with_ann()
+  _ = town.redraw_as_ann(:ox, new_ox)
+  _ = town.picture_as_ann(:wheel, wheel)
+  _ = town.traders.update("ann", ann => { ann.coins = 20 })
+  late = Picture { good: :ox, drawing: drawn(wheel), is_redraw: true }
+  expect town.show_picture("ann", late, signs_seen: 6) fails :just_redrawn(:ox)
+  expect town.show_picture("ann", late, signs_seen: 7) fails :too_alike(:wheel)
 }
 
 // Follows a sign's sources, one at a time.
