@@ -57,9 +57,9 @@ Six goods start with a picture, and ten wait for a player to draw them. For 20 c
 **Coins and names**
 - An order earns 10 coins less one for each stroke if the customer's good arrives, and otherwise nothing. A redraw costs 20, and any other picture is free. No change to the town moves a trader's coins except for such a sign in their own name.
 - A connection orders and draws only in the name that it signed in with, and a scribe only in their own. Signing in takes a new name, or a seal whose hash is the one that was saved. A name never passes to another seal.
-- Joining saves only a seal's hash. Within the limit on an address's joins, the town takes any free name until it has a million traders.
+- A new seal is 16 bytes from the system's random source, in hex. Joining saves only its hash. Within the limit on an address's joins, the town takes any free name until it has a million traders.
 
-Counting and numbering a drawing's strokes are only tested, wherever a rule above relies on them. The proofs take the library's store and SHA-256 on trust, and don't rule out a panic.
+Counting and numbering a drawing's strokes are only tested, wherever a rule above relies on them. The proofs take the library's store, SHA-256 and random source on trust, and don't rule out a panic.
 
 Three rules are also checked before each save: that a source is an earlier sign for the same good, that saved signs don't change, and that a name keeps its seal.
 
@@ -70,7 +70,7 @@ Three rules are also checked before each save: that a source is an earlier sign 
 - Valid commands are accepted, players can act at once, and a confirmed sign survives a crash.
 - At a shutdown, a trader who is writing hears of their sign if it was saved, and then that the market is closing.
 
-A seal is hard to guess only because it's 128 random bits, which no proof or test checks. Guesses of the right length aren't slowed down.
+A seal is hard to guess only because it's 128 random bits. Guesses of the right length aren't slowed down.
 
 ## The code
 All of it is in src/.
