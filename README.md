@@ -38,7 +38,8 @@ Six goods start with a picture, and ten wait for a player to draw them. For 20 c
 - The same strokes in another order get the same reading. So do two accepted `copy` lines, or two `draw` lines, that give the same strokes and numbers, however the strokes are ordered, reversed or chained. It's only tested that a long stroke may be typed in pieces, that such lines are accepted alike, and that a `picture` or `redraw` line is as free.
 
 **Learning**
-- Every clerk learns a first picture. A copy is learned only by the clerk who read it, as the good that they read, and only if the delivery is kept. No change to the town can put anything else in a memory. An outdated copy leaves every memory as it was. The order of a memory, which settles ties, is proved only for the step that learns a sign.
+- Every clerk learns a first picture. A copy is learned only by the clerk who read it, as the good that they read, and only if the delivery is kept. No change to the town can put anything else in a memory. An outdated copy leaves every memory as it was.
+- A memory runs from its newest sign to its oldest, which settles ties. No change to the town reorders one, and that includes the change that's made at each start.
 - When a clerk learns a sign, it pushes out the oldest example of that good if Abdi already has 2, Batnoam 4 or Hanno 6. No change to the town makes a clerk forget an example unless they're left with that many of its good.
 
 **The wall**

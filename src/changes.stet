@@ -60,14 +60,17 @@ spec fn State.lines_follow_sources(self, before: State) -> Bool {
   }
 }
 
-// No copy or example names a first picture that's still to be made.
+// No copy or example names a sign that's still to be made. Each memory runs from its newest sign to
+// its oldest, so what it holds fixes its order, and with that who wins a tie.
 spec fn State.is_numbered_in_order(self) -> Bool {
   newest = @signs.count_in(:all)
   (every id: SignId {
     if @signs.row(id)?.ancestry() is some(line) { line.picture <= newest }
   })
     and every clerk: Clerk {
-      every example in @memory(clerk).examples { example.picture <= newest }
+      @memory(clerk).is_newest_first() and every example in @memory(clerk).examples {
+        example.picture <= newest and example.sign <= newest
+      }
     }
 }
 

@@ -64,6 +64,12 @@ pub proof fn order_never_changes_a_reading(memory: Memory, a: [Stroke], b: [Stro
   drawings.order_leaves_no_trace(a, b)
 }
 
+pub spec fn Memory.is_newest_first(self) -> Bool {
+  every at, example in @examples {
+    every newer in @examples[..at] { newer.sign > example.sign }
+  }
+}
+
 // Whether this is `before` with one more example, which is now the newest. If `span` of its good
 // were known already, the oldest of those has gone. Everything else is as it was.
 pub spec fn Memory.has_learned(self, before: Memory, example: Example, span: Int) -> Bool {

@@ -6,7 +6,8 @@ import server/scenarios {
   checkpoint, close, count_writes_containing, main_host, power_loss, send_sigterm, set_disk_fault,
   start, wait, write_bytes, write_bytes_until,
 }
-import ./clerks { Clerk }
+import ./clerks { Clerk, Memory }
+import ./drawings
 import ./helpers { drawn, new_town }
 import ./signs { Delivery }
 import ./traders { Errand, Name }
@@ -638,8 +639,6 @@ test "the scribes carry on after the disk was full, and don't hold up a shutdown
   })
 }
 
-// ## Redraws
-
 // A trader whose customer wants an ox.
 data Seat { name: Name, clerk: Clerk = :abdi, coins: Size = 0 }
 
@@ -837,5 +836,51 @@ test "of redraws that are begun together, one goes up, however slow the disk is"
 
     expect replies.count(reply => reply.contains("Someone has just redrawn that.")) == 2
     expect newest_sign("ann") == 7
+  })
+}
+
+fn stop_gently_or_not() {
+  if each(true, false) { send_sigterm() } else { power_loss() }
+}
+
+test "a tie goes to the newer example, before a restart and after it" {
+  tie = "a1-e1 a2-e2 b1-b5"
+  for id in 1..=2 {
+    expect drawings.likeness(drawn(tie), new_town().sign(id).drawing) == 57
+  }
+
+  with_traders([Seat { name: "ann", clerk: :hanno }, Seat { name: "bob", clerk: :hanno }], () => {
+    expect verdict(send("ann", "draw {tie}")).starts_with("Hanno reads #7 and brings a door.")
+    close("bob")
+    stop_gently_or_not()
+    start([])
+    sign_in("bob")
+    expect verdict(send("bob", "draw {tie}")).starts_with("Hanno reads #8 and brings a door.")
+  })
+}
+
+// Reads the memories from a stopped server's disk, since no page shows their whole order.
+fn saved_memories() -> List<Memory> {
+  main_host().run_function(() => {
+    with saved_state.Store = saved_state_disk.open_in(database, "data") {
+      Clerk.all.map(clerk => database.state().memory(clerk))
+    }
+  })
+}
+
+test "a restart leaves the wall and every memory just as they were" {
+  with_traders(redrawers(["ann"]), () => {
+    for _ in 0..10 { _ = send("ann", "copy -1") }
+    expect send("ann", new_ox).contains("You show the clerks #17 ")
+    wall = send("ann", "wall")
+    stop_gently_or_not()
+    memories = saved_memories()
+    expect memories.all(memory => memory.examples[0].sign == 17)
+
+    start([])
+    connect("later")
+    expect send("later", "wall") == wall
+    send_sigterm()
+    expect saved_memories() == memories
   })
 }

@@ -59,7 +59,7 @@ pub State is saved_state.Stored {
       proved require after.lines_follow_sources(before)
       proved require after.coins_follow_signs(before)
 
-      // These rest on how signs are numbered, which holds in a new town and after every change.
+      // A new town is numbered in order, and so is every town that comes of it.
       proved require if before.is_numbered_in_order() { after.is_numbered_in_order() }
       proved require if before.is_numbered_in_order() { after.pictures_stay_up(before) }
     }
