@@ -1,10 +1,7 @@
 # Notes
 
 ## Open questions
-- SPEC.md doesn't say how a clerk learns what a sign means. Here a clerk is shown each first picture beside its good. After that, they remember a sign as the good that they themselves read, unless the delivery comes back. They're never told what a misread sign meant. But whether a delivery is kept depends on what was meant, so that can affect their later readings. The alternative is that they remember every reading, right or wrong.
-- SPEC.md doesn't say whether a first picture has a source. Here it isn't a copy, so it has none.
-- Should a name be freed if its seal never arrived? Here a connection that drops during `join` can leave the name taken for good. The alternative is to save a name only once the player has typed their seal back.
-- Should history have a limit? Here every sign is kept, and each name that an address has joined under can add one a second, until the disk is full. The alternative is a quota for each address, which a school or an office would share.
+None.
 
 ## What must always hold
 1. A clerk goes by my strokes and their own memory, and never by what I meant or which sign I copied.
@@ -19,6 +16,7 @@
 ## Other rules
 - Strokes that continue or overlap one another along a line count as one.
 - Likeness counts each step of ink in full if the other drawing has it too, and half if that has a parallel one a peg away. It's rounded down to a whole percent. A clerk brings nothing if no example is at least 50% alike, and prefers the newer example in a tie.
+- Clerks learn first pictures and kept deliveries, apart from outdated copies. They may know that a delivery was kept, since that comes after the reading. They're never told what a misread sign meant.
 - Abdi, Batnoam and Hanno remember the last 2, 4 and 6 examples of each good.
 - The sign on the wall is the newest that any clerk remembers, from the newest first picture that any remembers a sign of.
 - A copy is outdated if, when the clerk reads it, its first picture is older than that of the wall's sign for its good. It's read, recorded and paid like any other, but no clerk learns it or forgets anything for it, even if it's a scribe's. A trader is told so if it fetches the right good.
@@ -27,9 +25,10 @@
 - A saved town opens with the wall and memories that it had. If its wall shows an older line than a good's latest picture, neither line is outdated, so a kept copy of the later one takes the wall.
 - A copy's source is the sign that was shown with the errand, even if the wall has moved on, unless the player names another sign for that good. A drawing with no likeness at all to its source is refused.
 - A misread order is still recorded as a sign. It earns nothing, and the next customer comes. Two customers in a row never want the same good.
-- A first picture has 5 to 9 strokes, and is refused if it's at least 80% like a remembered example of another good.
+- A first picture has no source. It has 5 to 9 strokes, and is refused if it's at least 80% like a remembered example of another good.
 - The wall shows three confused pairs: first those that the most clerks would misread now, and then the most alike.
 - Scribes work only while someone is connected and has sent a command. They never cut a sign below three strokes, and they add a stroke to one that's shorter.
 - When the server stops, a sign that's being written has about three seconds to be finished. Otherwise it isn't saved, and costs nothing.
-- A name is 2 to 10 letters. Its seal is shown once, and a lost one can't be replaced. One address may try to join 200 times an hour, and the town has room for a million traders.
+- History has no limit: every sign is kept.
+- A name is 2 to 10 letters. Its seal is shown once, and a lost one can't be replaced. A name stays taken even if its seal never arrived. One address may try to join 200 times an hour, and the town has room for a million traders.
 - A connection is closed after a wrong seal, a line of over 512 bytes, half an hour of silence, a line that takes over five minutes to arrive, or a first line that isn't a command. Later typos are forgiven.

@@ -17,6 +17,8 @@ A market town whose written signs wear down through hurried copying, until caref
 
 Then connect, as with `nc 127.0.0.1 7000`. The town is saved in ./data, or in the folder that `--data` names. With `--no-scribes`, only players copy signs. Nothing is encrypted, so someone who can watch the network can take a trader's seal.
 
+History has no limit, so the folder keeps growing. Allow about 100 bytes of disk for each sign, on top of the store's reserve, which starts at 50 MB and can grow to 350 MB. A town with a million and a half signs took a little over 200 MB in all.
+
 ## Playing
     join ann
     try copy -1 -2
@@ -25,6 +27,8 @@ Then connect, as with `nc 127.0.0.1 7000`. The town is saved in ./data, or in th
     wall
     wall ox
     help
+
+`join` shows you a seal, once, with which you come back. If your connection drops before the seal arrives, the name stays taken, so pick another.
 
 A customer asks you for a good, and you order it by copying its sign. A sign is 1 to 9 straight strokes between the pegs of a five by five grid. Each stroke takes a second, and the customer pays 10 coins less one for each. So `copy -1 -2`, which leaves two strokes out, is quicker and pays better, as long as the right good arrives.
 
