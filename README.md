@@ -64,7 +64,7 @@ Six goods start with a picture, and ten wait for a player to draw them. For 20 c
 - A connection orders and draws only in the name that it signed in with, and a scribe only in their own. Signing in takes a new name, or a seal whose hash is the one that was saved. A name never passes to another seal.
 - A new seal is 16 bytes from the system's random source, in hex. Joining saves only its hash. Within the limit on an address's joins, the town takes any free name until it has a million traders.
 
-Counting and numbering a drawing's strokes are only tested, wherever a rule above relies on them. The proofs take the library's store, SHA-256 and random source on trust, and don't rule out a panic.
+Counting and numbering a drawing's strokes are only tested, wherever a rule above relies on them. That a memory stays in order, and that the wall never goes back, are proved for any town that began as a new one under these rules. Nothing checks a saved town's order when it's opened. The proofs take the library's store, SHA-256 and random source on trust, and don't rule out a panic.
 
 Three rules are also checked before each save: that a source is an earlier sign for the same good, that saved signs don't change, and that a name keeps its seal.
 
