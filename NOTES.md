@@ -1,7 +1,7 @@
 # Notes
 
 ## Open questions
-None.
+- What should a trader be told when two goods have the very same drawing on the wall? No clerk can read both rightly, so neither is a letter. If Hanno reads it as a door, `teach hanno jar` is refused with "Try first: teach hanno door", and that is refused as already known. Both refusals are free, and are worded as the ticket has them. The way out is to copy one of the signs differently, or to redraw it.
 
 ## What must always hold
 1. A clerk goes by my strokes and their own memory, and never by what I meant or which sign I copied.
@@ -12,20 +12,27 @@ None.
 6. I'm paid only when the right good arrives, and nobody else can spend my coins or sign my name.
 7. Once I'm told that my picture is up, the wall's sign for that good is my picture or descends from it, until someone pays for another redraw.
 8. A redraw that's refused costs me nothing.
+9. A lesson does no harm. Afterwards the wall has the same drawings, that clerk reads the taught one rightly, and every clerk still reads rightly each wall sign that they did just before.
+10. I pay 5 coins for a lesson that's learned, and one that's refused changes nothing.
 
 ## Other rules
 - Strokes that continue or overlap one another along a line count as one.
 - Likeness counts each step of ink in full if the other drawing has it too, and half if that has a parallel one a peg away. It's rounded down to a whole percent. A clerk brings nothing if no example is at least 50% alike, and prefers the newer example in a tie.
-- Clerks learn first pictures and kept deliveries, apart from outdated copies. They may know that a delivery was kept, since that comes after the reading. They're never told what a misread sign meant.
+- Clerks learn first pictures, their own lessons, and kept deliveries apart from outdated copies. They may know that a delivery was kept, since that comes after the reading. They're never told what a misread sign meant.
 - Abdi, Batnoam and Hanno remember the last 2, 4 and 6 examples of each good.
 - The sign on the wall is the newest that any clerk remembers, from the newest first picture that any remembers a sign of.
 - A copy is outdated if, when the clerk reads it, its first picture is older than that of the wall's sign for its good. It's read, recorded and paid like any other, but no clerk learns it or forgets anything for it, even if it's a scribe's. A trader is told so if it fetches the right good.
 - If a good gets a new first picture while a trader is writing a redraw of it, theirs is refused when the writing ends, ahead of any other reason. It saves no sign. One that's begun after the other is up is accepted.
 - A redraw erases no memory. Old examples stay until newer ones push them out.
 - A saved town opens with the wall and memories that it had. If its wall shows an older line than a good's latest picture, neither line is outdated, so a kept copy of the later one takes the wall.
-- A copy's source is the sign that was shown with the errand, even if the wall has moved on, unless the player names another sign for that good. A drawing with no likeness at all to its source is refused.
+- An order's source is the sign that was shown with the errand, even if the wall has moved on, unless the player names another sign for that good. A drawing with no likeness at all to its source is refused.
 - A misread order is still recorded as a sign. It earns nothing, and the next customer comes. Two customers in a row never want the same good.
 - A first picture has no source. It has 5 to 9 strokes, and is refused if it's at least 80% like a remembered example of another good.
+- A lesson is a faithful copy in the trader's name, whose source is the wall's sign when the writing began. One clerk learns it as they would a kept delivery, so it goes on the wall and counts as a copy in its line. It earns nothing, and leaves the errand and the sign shown with it as they were. Scribes give no lessons.
+- A lesson is checked before the writing and again when it ends, and is refused for the first of these that applies: the wall's sign has a different drawing or first picture than when the writing began; the clerk remembers that very drawing for that good and reads it rightly; the clerk would stop reading another good's wall sign rightly, and the first such good in the wall's order is named; the trader has under 5 coins.
+- Ahead of those, `teach` is refused for an unknown clerk or a missing or extra word, then an unknown good, a player who hasn't joined, a pen that's in use, and a good that isn't drawn.
+- A letter is a wall sign of at most three strokes that all three clerks would read rightly now. It pays as any sign does. `script` counts letters out of the goods that are drawn, and its warnings go by good and then Abdi, Batnoam, Hanno.
+- An errand whose clerk would get its sign wrong ends with that warning and the offer of a lesson, even if the lesson would be refused.
 - The wall shows three confused pairs: first those that the most clerks would misread now, and then the most alike.
 - Scribes work only while someone is connected and has sent a command. They never cut a sign below three strokes, and they add a stroke to one that's shorter.
 - When the server stops, a sign that's being written has about three seconds to be finished. Otherwise it isn't saved, and costs nothing.
