@@ -4,8 +4,19 @@ import ./drawings { likeness, Percent }
 import ./goods { Good }
 import ./state { State }
 
-// A clerk who would bring the wrong good for a faithful copy of the sign in use.
-pub data Misreading { clerk: Clerk, meant: Good, brought: Good }
+// A clerk who would bring the wrong good, or none, for a faithful copy of the sign in use.
+pub data Misreading { clerk: Clerk, meant: Good, brought: Good? }
+
+// Returns none if the clerk would read the sign rightly.
+pub fn Misreading.of(state: State, clerk: Clerk, sign: Example) -> Misreading? {
+  brought = state.memory(clerk).reading(sign.drawing)
+  if brought == sign.good { none } else { Misreading { clerk, meant: sign.good, brought } }
+}
+
+pub fn Misreading.warning(self) -> Text {
+  brought = @brought else return "{@clerk.title} can't read the sign for {@meant.phrase}."
+  "{@clerk.title} would bring {brought.phrase} instead of {@meant.phrase}."
+}
 
 // `likeness` is the closest that either sign comes to a remembered example of the other good.
 pub data Confusion {
@@ -35,7 +46,7 @@ pub fn ranked(state: State) -> List<Confusion> {
         second,
         likeness: max(closest(first, second.good, examples), closest(second, first.good, examples)),
         misreadings: mistakes.filter(
-          mistake => goods.has(mistake.meant) and goods.has(mistake.brought)
+          mistake => goods.has(mistake.meant) and mistake.brought is some(good) and goods.has(good)
         ),
       })
     }
@@ -54,15 +65,5 @@ fn closest(sign: Example, other: Good, examples: [Example]) -> Percent {
 }
 
 fn misreadings(state: State, current: [Example]) -> List<Misreading> {
-  var found = List<Misreading>()
-  for clerk in Clerk.all {
-    memory = state.memory(clerk)
-    for sign in current {
-      if memory.reading(sign.drawing) is some(brought) and brought != sign.good {
-        found.push(Misreading { clerk, meant: sign.good, brought })
-      }
-    }
-  }
-
-  found
+  Clerk.all.flat_map(clerk => current.filter_map(sign => Misreading.of(state, clerk, sign)))
 }

@@ -1,4 +1,5 @@
 // The town's fixed texts.
+import ./letters
 import ./pictures
 
 pub const welcome = """
@@ -12,6 +13,9 @@ pub const commands = """
   coin of your pay, so leave out what you dare. The clerk sees only the strokes,
   and brings what they most resemble. If it's right, your sign goes on the wall,
   unless the sign that you copied has been replaced by a redraw.
+
+  A letter is a sign on the wall that has at most {letters.most_strokes} strokes, and that all three
+  clerks would read rightly now.
 
   A stroke joins two pegs, from a1 at the top left to e5, going across, down or
   diagonally. Strokes can be chained, so a1-c3-e1 is a V.
@@ -29,6 +33,7 @@ pub const commands = """
   redraw GOOD STROKES    give a good a new first picture, for {pictures.redraw_price} coins
   wall                   see the signs in use, and the pairs most easily confused
   wall ox, wall #12      see how a sign came down from its first picture
+  script                 see which signs are letters, and who would misread any
   clerk NAME             see what Abdi, Batnoam or Hanno remembers
   news                   see the latest orders, and the richest traders
   quit                   leave

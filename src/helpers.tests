@@ -1,9 +1,10 @@
 // Helpers for tests that work on a plain State.
 import random
-import ./clerks { Clerk }
+import ./clerks { Clerk, SignId }
 import ./drawings { Drawing }
+import ./goods { Good }
 import ./scribes { Scribe }
-import ./state { State }
+import ./state { Order, State }
 
 pub fn drawn(text: Str) -> Drawing { Drawing.parse(text) else panic("a test's strokes are valid") }
 
@@ -12,6 +13,33 @@ pub fn new_town() -> State {
   var town = State.new()
   town.found()
   town
+}
+
+// Hands a clerk a new form of a good's sign, which they have to read rightly.
+pub fn wear(edit town: State, good: Good, paths: Str, clerk: Clerk) {
+  source = town.current_sign(good)?.sign else panic("that good has a sign")
+  expect town.deliver(:trader("ann"), Order { source, drawing: drawn(paths) }, clerk).is_right()
+}
+
+pub const worn_jar = "b1-d1 b1-b3 d1-d3"
+
+// Abdi alone sees the jar wear down, as #7 and #8. The others take #8 for a door.
+pub fn wear_jar(edit town: State) {
+  wear(edit town, :jar, "b1-d1 b1-b2 d1-d2", :abdi)
+  wear(edit town, :jar, worn_jar, :abdi)
+}
+
+pub fn town_with_worn_jar() -> State {
+  var town = new_town()
+  wear_jar(edit town)
+  town
+}
+
+// The lines of a page that say who would get a sign wrong.
+pub fn warnings_in(page: Str) -> List<Text> {
+  page.lines()
+    .filter(line => Clerk.all.any(clerk => line.starts_with(clerk.title)))
+    .map(line => "{line}")
 }
 
 // A town whose scribes have had time to wear its signs down.

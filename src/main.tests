@@ -74,6 +74,7 @@ const prying: List<Text> = [
   "wall #8",
   "wall #99",
   "news",
+  "script",
   "clerk abdi",
   "clerk ann",
   "sketch a1-e5",
@@ -260,6 +261,16 @@ test "a new town shows its founders' pictures to anyone" {
     expect wall.contains("  ox           uncopied     door         uncopied     fish ")
     expect wall.contains("Not yet drawn: basket camel ")
     expect send("guest", "clerk Abdi").starts_with("Abdi remembers the last 2 signs for each good:")
+  })
+}
+
+test "anyone can see the script, which counts the goods that have been drawn" {
+  with_server(() => {
+    connect("guest")
+    expect send("guest", "script").ends_with("\nLetters: 0 of 6")
+    _ = join("ann")
+    _ = send("ann", "picture wheel a3-c1-e3-c5-a3 a3-e3 c1-c5")
+    expect send("ann", "script").ends_with("\n  wheel\n  #7\n\nLetters: 0 of 7")
   })
 }
 

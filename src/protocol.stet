@@ -9,7 +9,13 @@ import ./strokes { Stroke }
 import ./traders { Name }
 
 // The commands that only read the town, which anyone may send.
-pub type Look = wall | descent_of_good(Good) | descent_of_sign(SignId) | clerk(Clerk) | news
+pub type Look =
+  | wall
+  | descent_of_good(Good)
+  | descent_of_sign(SignId)
+  | clerk(Clerk)
+  | news
+  | script
 
 pub type Command =
   | help
@@ -57,6 +63,7 @@ pub fn parse(line: Str) -> Command {
     }
     ["wall", ..] => fail Refusal.usage("wall, or wall ox, or wall #12")
     ["news", ..] => :look(:news)
+    ["script", ..] => :look(:script)
     ["clerk", name] if Clerk.from_name(name) is some(clerk) => :look(:clerk(clerk))
     ["clerk", ..] => fail Refusal.usage(Clerk.all.map(clerk => "clerk {clerk.name}").join(", or "))
     else => fail Refusal.unknown_command

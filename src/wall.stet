@@ -1,9 +1,10 @@
 // The public wall, and the other things that anyone may look at.
 import ./art { Card }
 import ./clerks { Clerk, Example }
-import ./confusions
+import ./confusions { Misreading }
 import ./descent
 import ./goods { Good }
+import ./letters
 import ./news
 import ./protocol { Look }
 import ./refusal { Refusal }
@@ -21,6 +22,7 @@ pub fn show(state: State, look: Look) -> Text {
     :descent_of_sign(id) => descent.show(state, id)
     :clerk(clerk) => memory_of(state, clerk)
     :news => news.show(state)
+    :script => script(state)
   }
 }
 
@@ -57,13 +59,31 @@ fn most_confused(state: State) -> Text {
     first.link = "<>"
     first.captions.push("{pair.likeness}% alike")
     cards.append([first, example_card(pair.second)])
-    for mistake in pair.misreadings {
-      warnings.add("\n{mistake.clerk.title} would bring {mistake.brought.phrase}")
-      warnings.add(" instead of {mistake.meant.phrase}.")
-    }
+    for mistake in pair.misreadings { warnings.add("\n{mistake.warning()}") }
   }
 
   "MOST EASILY CONFUSED\n\n{art.gallery(cards)}\n{warnings}".trim_end()
+}
+
+fn script(state: State) -> Text {
+  var cards = List<Card>(), warnings = "", count = 0
+  for sign in state.current_signs() {
+    var card = example_card(sign)
+    if letters.is_letter(state, sign) {
+      card.captions.push("letter")
+      count += 1
+    }
+
+    cards.push(card)
+    for clerk in Clerk.all {
+      if Misreading.of(state, clerk, sign) is some(mistake) {
+        warnings.add("\n{mistake.warning()}")
+      }
+    }
+  }
+
+  page = "THE SCRIPT: the signs in use\n\n{art.gallery(cards)}\n{warnings}"
+  "{page.trim_end()}\n\nLetters: {count} of {cards.size}"
 }
 
 fn memory_of(state: State, clerk: Clerk) -> Text {

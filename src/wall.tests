@@ -1,6 +1,6 @@
 import random
 import ./counter
-import ./helpers { new_town, worn_town }
+import ./helpers { new_town, town_with_worn_jar, warnings_in, wear, worn_town }
 import ./state { Order }
 import ./traders { Name, SealHash }
 
@@ -17,7 +17,7 @@ fn sights(anns_seal: SealHash, seed: Int) -> List<Text> {
     _ = town.run_errand(name, Order { source: model.sign, drawing: model.drawing }, edit rng)
   }
 
-  var looks: List<Look> = [:wall, :news]
+  var looks: List<Look> = [:wall, :news, :script]
   for good in Good.all { looks.push(:descent_of_good(good)) }
   for id in 1..=10 { looks.push(:descent_of_sign(id)) }
   for clerk in Clerk.all { looks.push(:clerk(clerk)) }
@@ -51,4 +51,77 @@ test "a clerk's page has just what that clerk remembers" {
   clerk = each(Clerk.all)
   expect numbers_in(show(town, :clerk(clerk))).sorted()
     == town.memory(clerk).examples.map(example => Int(example.sign)).sorted()
+}
+
+test "a new town's script has its six pictures, and no letter or warning" {
+  page = show(new_town(), :script)
+  expect numbers_in(page) == [1, 2, 3, 4, 5, 6] and warnings_in(page) == []
+  expect page.lines().last_items(4) == [
+    "  ox           door         fish         jar          tent         water",
+    "  #1           #2           #3           #4           #5           #6",
+    "",
+    "Letters: 0 of 6",
+  ]
+}
+
+test "the script warns of each clerk who would bring another good" {
+  expect show(town_with_worn_jar(), :script).lines().last_items(6) == [
+    "  #1           #2           #3           #8           #5           #6",
+    "",
+    "Batnoam would bring a door instead of a jar.",
+    "Hanno would bring a door instead of a jar.",
+    "",
+    "Letters: 0 of 6",
+  ]
+}
+
+test "a sign is a letter only while it has at most three strokes and every clerk reads it" {
+  var town = new_town()
+  wear(edit town, :door, "b5-b1-d1-d5 a5-e5", :abdi)
+  page = show(town, :script)
+  expect warnings_in(page) == [] and not page.contains("letter") and page.ends_with(": 0 of 6")
+
+  wear(edit town, :door, "b5-b1-d1-d5", :abdi)
+  expect show(town, :script).lines().last_items(4) == [
+    "  #1           #8           #3           #4           #5           #6",
+    "               letter",
+    "",
+    "Letters: 1 of 6",
+  ]
+
+  // The door stays on the wall as it was, but Hanno comes to take it for a jar.
+  for paths in ["b1-d1 b1-b2 d1-d2", "b1-d1 b1-b3 d1-d3", "b1-d1 b1-b4 d1-d4"] {
+    wear(edit town, :jar, paths, :hanno)
+  }
+
+  later = show(town, :script)
+  expect numbers_in(later)[1] == 8
+  expect warnings_in(later)[0] == "Hanno would bring a jar instead of a door."
+  expect not later.contains("letter") and later.ends_with(": 0 of 6")
+}
+
+test "in a worn town, the script agrees with handing each clerk a copy of each sign" {
+  town = worn_town(each(0..20))
+  var warnings = List<Text>(), count = 0
+  for sign in town.current_signs() {
+    var is_shared = sign.drawing.strokes().size <= 3
+    for clerk in Clerk.all {
+      var trial = copy town
+      order = Order { source: sign.sign, drawing: sign.drawing }
+      brought = trial.deliver(:trader("ann"), order, clerk).delivery.good
+      if brought == sign.good { continue }
+      is_shared = false
+      warnings.push(match brought {
+        some(good) => "{clerk.title} would bring {good.phrase} instead of {sign.good.phrase}."
+        none => "{clerk.title} can't read the sign for {sign.good.phrase}."
+      })
+    }
+
+    if is_shared { count += 1 }
+  }
+
+  page = show(town, :script)
+  expect numbers_in(page) == town.current_signs().map(sign => Int(sign.sign))
+  expect warnings_in(page) == warnings
+  expect page.count("letter") == count and page.ends_with("\nLetters: {count} of 6")
 }
