@@ -16,8 +16,8 @@ spec fn State.readings_are_blind(self, before: State) -> Bool {
 }
 
 // A writer's meaning can't be slipped into a memory. All that a clerk ever gains is a new first
-// picture, or a new sign that they read themselves, as the good that they took it for, if that
-// delivery was kept.
+// picture, a new lesson for them, or a new sign that they read themselves, as the good that they
+// took it for, if that delivery was kept.
 spec fn State.clerks_learn_unaided(self, before: State) -> Bool {
   every clerk: Clerk {
     every example in @memory(clerk).examples {
@@ -34,6 +34,8 @@ spec fn shows(sign: Sign, clerk: Clerk, example: Example) -> Bool {
       and delivery.good == example.good
       and delivery.good == sign.good
       and example.picture == line.picture
+    :lesson(line, pupil) =>
+      pupil == clerk and example.good == sign.good and example.picture == line.picture
   }
 }
 
@@ -53,7 +55,7 @@ spec fn State.lines_follow_sources(self, before: State) -> Bool {
     if @new_sign(before, id)?.ancestry() is some(line) {
       @signs.row(line.source) is some(source) and match source.origin {
         :picture => line.picture == line.source and line.copies == 1
-        :copied(inherited, _) =>
+        :copied(inherited, _) | :lesson(inherited, _) =>
           line.picture == inherited.picture and line.copies == inherited.copies + 1
       }
     }
@@ -117,6 +119,7 @@ spec fn State.coins_follow_signs(self, before: State) -> Bool {
 spec fn accounts_for(sign: Sign, was: Trader, now: Trader) -> Bool {
   match sign.origin {
     :picture => now.coins == was.coins - 20
+    :lesson(_, _) => now.coins == was.coins - 5
     :copied(_, delivery) =>
       delivery.good == was.errand.good and now.coins == was.coins + 10 - sign.drawing.stroke_count()
   }

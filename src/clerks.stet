@@ -56,6 +56,8 @@ pub fn Memory.reading(self, drawing: Drawing) -> Good? {
   closest.good
 }
 
+pub fn Memory.reads_rightly(self, sign: Example) -> Bool { @reading(sign.drawing) == sign.good }
+
 // Drawing the same strokes in another order never changes the reading.
 pub proof fn order_never_changes_a_reading(memory: Memory, a: [Stroke], b: [Stroke]) {
   require is_permutation(a, b)

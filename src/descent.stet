@@ -21,8 +21,12 @@ fn changes(state: State, id: SignId, limit: Int) -> List<SignId> {
 pub fn show(state: State, id: SignId) -> Text {
   sign = state.sign(id)
   study = art.study(sign.drawing)
-  :copied(ancestry, delivery) = sign.origin
-    else return "#{id} is a first picture of {sign.good.phrase}, by {sign.author.title()}.\n\n{study}"
+  (ancestry, purpose) = match sign.origin {
+    :picture =>
+      return "#{id} is a first picture of {sign.good.phrase}, by {sign.author.title()}.\n\n{study}"
+    :copied(line, delivery) => (line, "to order {sign.good.phrase}. {delivery.summary()}")
+    :lesson(line, clerk) => (line, "to teach {clerk.title} the sign for {sign.good.phrase}.")
+  }
 
   found = changes(state, id, changes_per_page + 1)
   older = found.get(changes_per_page)
@@ -32,7 +36,7 @@ pub fn show(state: State, id: SignId) -> Text {
   if older is not none { cards[0].link = "~~" }
 
   var text = """
-    #{id} was copied from #{ancestry.source} by {sign.author.title()}, to order {sign.good.phrase}. {delivery.summary()}
+    #{id} was copied from #{ancestry.source} by {sign.author.title()}, {purpose}
 
     {study}
 

@@ -8,5 +8,5 @@ pub const most_strokes = 3
 // `sign` is one that's on the wall.
 pub fn is_letter(state: State, sign: Example) -> Bool {
   sign.drawing.stroke_count() <= most_strokes
-    and Clerk.all.all(clerk => state.memory(clerk).reading(sign.drawing) == sign.good)
+    and Clerk.all.all(clerk => state.memory(clerk).reads_rightly(sign))
 }

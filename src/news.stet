@@ -23,7 +23,13 @@ pub fn show(state: State) -> Text {
 
 fn event(state: State, id: SignId, sign: Sign) -> Text {
   author = sign.author.title()
-  :copied(ancestry, delivery) = sign.origin else return "#{id} {author} drew {sign.good.phrase}."
+  (ancestry, delivery) = match sign.origin {
+    :picture => return "#{id} {author} drew {sign.good.phrase}."
+    :lesson(_, clerk) =>
+      return "#{id} {author} taught {clerk.title} the sign for {sign.good.phrase}."
+    :copied(line, outcome) => (line, outcome)
+  }
+
   before = state.sign(ancestry.source).drawing
   count = sign.drawing.stroke_count()
   manner: Text = if count < before.stroke_count() {

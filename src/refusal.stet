@@ -1,4 +1,5 @@
 // The reasons that a command is refused, and what the player is told. A refusal changes nothing.
+import ./clerks { Clerk }
 import ./goods { Good }
 
 pub type Refusal =
@@ -26,6 +27,9 @@ pub type Refusal =
   | just_redrawn(Good)
   | too_few_coins(price: Int)
   | too_alike(Good)
+  | just_changed(Good)
+  | already_known(Clerk)
+  | would_confuse(Clerk, brought: Good, meant: Good)
 
 pub fn Refusal.message(self) -> Text {
   match self {
@@ -52,6 +56,11 @@ pub fn Refusal.message(self) -> Text {
     :just_redrawn(good) => "Someone has just redrawn that. Look at it first: wall {good}"
     :too_few_coins(price) => "That costs {price} coins, which is more than you have."
     :too_alike(good) => "That's too like a sign for {good.phrase}."
+    :just_changed(good) => "That sign has just changed. Look at it first: wall {good}"
+    :already_known(clerk) => "{clerk.title} already knows that sign."
+    :would_confuse(clerk, brought, meant) =>
+      "{clerk.title} would then bring {brought.phrase} instead of {meant.phrase}. "
+        + "Try first: teach {clerk} {meant}"
     :not_joined => "Only a trader can do that. Type: join NAME"
   }
 }

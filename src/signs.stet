@@ -34,14 +34,18 @@ pub data Ancestry {
   form: SignId,     // the latest sign on that way that changed the drawing, which may be this one
 }
 
-// Every sign but a first picture is a copy, which was handed to a clerk as an order.
-pub type Origin = picture | copied(Ancestry, Delivery)
+// Every sign but a first picture is a copy, which was handed to a clerk as an order or shown to one
+// as a lesson.
+pub type Origin = picture | copied(Ancestry, Delivery) | lesson(Ancestry, Clerk)
 
 // `good` is what the author meant.
 pub data Sign { good: Good, drawing: Drawing, author: Author, origin: Origin }
 
 pub fn Sign.ancestry(self) -> Ancestry? {
-  if @origin is :copied(ancestry, _) { ancestry } else { none }
+  match @origin {
+    :picture => none
+    :copied(ancestry, _) | :lesson(ancestry, _) => ancestry
+  }
 }
 
 pub fn Sign.source(self) -> SignId? { @ancestry()?.source }

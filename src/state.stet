@@ -8,6 +8,7 @@ import server/store
 import ./clerks { Clerk, Example, Memory, SignId }
 import ./drawings { Drawing }
 import ./goods { Good }
+import ./lessons { Lesson }
 import ./pictures { Picture }
 import ./refusal { Refusal }
 import ./scribes { Scribe }
@@ -381,4 +382,48 @@ pub fn State.show_picture(edit self, name: Name, picture: Picture, signs_seen: S
   trader.coins -= picture.price()
   @traders.put(name, trader)
   @add_picture(:trader(name), picture.good, picture.drawing)
+}
+
+// ## Lessons
+
+// The lesson that a trader would begin to write now. Fails if it would be refused.
+pub fn State.plan_lesson(self, name: Name, clerk: Clerk, good: Good) -> Lesson {
+  shown = @current_sign(good) else fail Refusal.not_drawn(good)
+  lesson = Lesson { clerk, source: shown.sign }
+  _ = @check_lesson(name, lesson)
+  lesson
+}
+
+// Fails unless the trader may give this lesson now. Returns what the clerk would learn.
+fn State.check_lesson(self, name: Name, lesson: Lesson) -> Example {
+  Lesson { clerk, source } = lesson
+  original = @sign(source)
+  taught = Example {
+    sign: @next_id(),
+    picture: original.ancestry()?.picture else source,
+    good: original.good,
+    drawing: original.drawing,
+  }
+
+  shown = @current_sign(taught.good)
+  if shown?.drawing != taught.drawing or shown?.picture != taught.picture {
+    fail Refusal.just_changed(taught.good)
+  }
+
+  lessons.check(clerk, @memory(clerk), taught, @current_signs(), @trader(name).coins)
+  taught
+}
+
+// Records a faithful copy of the lesson's source, which its clerk alone learns.
+pub fn State.give_lesson(edit self, name: Name, lesson: Lesson) -> SignId {
+  taught = @check_lesson(name, lesson)
+  Lesson { clerk, source } = lesson
+  Example { sign: id, good, drawing, .. } = taught
+  origin = signs.Origin.lesson(Ancestry.of_copy(id, drawing, source, @sign(source)), clerk)
+  var trader = @trader(name)
+  trader.coins -= lessons.price
+  @traders.put(name, trader)
+  @signs.insert(id, Sign { good, drawing, author: :trader(name), origin })
+  @teach(clerk, taught)
+  id
 }

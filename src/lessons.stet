@@ -1,0 +1,26 @@
+// The rules for a lesson, in which a trader shows one clerk the wall's sign beside its good.
+import ./clerks { Clerk, Example, Memory, SignId }
+import ./refusal { Refusal }
+
+pub const price = 5
+
+// `source` is the sign that was on the wall when the writing began.
+pub data Lesson { clerk: Clerk, source: SignId }
+
+// Fails unless a trader with `coins` may teach this example to a clerk who has this memory.
+pub fn check(clerk: Clerk, memory: Memory, taught: Example, wall: [Example], coins: Int) {
+  is_remembered =
+    memory.examples.any(known => known.good == taught.good and known.drawing == taught.drawing)
+  if is_remembered and memory.reads_rightly(taught) { fail Refusal.already_known(clerk) }
+
+  // A reading that was right can only be lost to the new example, so that's what would be brought.
+  var later = copy memory
+  later.remember(taught, clerk.span)
+  for sign in wall {
+    if memory.reads_rightly(sign) and not later.reads_rightly(sign) {
+      fail Refusal.would_confuse(clerk, brought: taught.good, meant: sign.good)
+    }
+  }
+
+  if coins < price { fail Refusal.too_few_coins(price) }
+}
