@@ -1,7 +1,9 @@
 // What a trader is told at the warehouse counter.
 import ./art
-import ./clerks { Example, SignId }
+import ./clerks { Clerk, Example, SignId }
 import ./drawings { Drawing }
+import ./goods { Good }
+import ./lessons
 import ./pictures { Picture }
 import ./state { Receipt }
 import ./traders { Trader }
@@ -47,4 +49,8 @@ pub fn picture_shown(id: SignId, picture: Picture) -> Text {
 
     You show the clerks #{id} beside {picture.good.phrase}, and it goes up on the wall.
     """
+}
+
+pub fn lesson_given(id: SignId, clerk: Clerk, good: Good) -> Text {
+  "You show {clerk.title} #{id} beside {good.phrase}, and pay {coins(lessons.price)}."
 }

@@ -1,4 +1,5 @@
 // The town's fixed texts.
+import ./lessons
 import ./letters
 import ./pictures
 
@@ -15,7 +16,8 @@ pub const commands = """
   unless the sign that you copied has been replaced by a redraw.
 
   A letter is a sign on the wall that has at most {letters.most_strokes} strokes, and that all three
-  clerks would read rightly now.
+  clerks would read rightly now. A clerk who has fallen behind needs a lesson:
+  you write out the wall's sign, and show it to them beside the good.
 
   A stroke joins two pegs, from a1 at the top left to e5, going across, down or
   diagonally. Strokes can be chained, so a1-c3-e1 is a V.
@@ -31,6 +33,7 @@ pub const commands = """
   sketch STROKES         see how any strokes look, as in: sketch a1-c3-e1 c3-c5
   picture GOOD STROKES   draw the first picture of a good, in {pictures.least_strokes} strokes or more
   redraw GOOD STROKES    give a good a new first picture, for {pictures.redraw_price} coins
+  teach CLERK GOOD       give a clerk a lesson in the wall's sign, for {lessons.price} coins
   wall                   see the signs in use, and the pairs most easily confused
   wall ox, wall #12      see how a sign came down from its first picture
   script                 see which signs are letters, and who would misread any

@@ -8,7 +8,8 @@ import server/scenarios {
 }
 import ./clerks { Clerk, Memory }
 import ./drawings
-import ./helpers { drawn, new_town }
+import ./goods { Good }
+import ./helpers { drawn, new_town, warnings_in, worn_jar }
 import ./signs { Delivery }
 import ./traders { Errand, Name }
 
@@ -88,6 +89,7 @@ const prying: List<Text> = [
   "try copy",
   "copy #8",
   "copy -9",
+  "teach hanno ox",
   "picture wheel a1-e1-e3-a3-a5-e5",
   "redraw wheel a1-e1-e3-a3-a5-e5",
   "picture hook a3-c1-e3-c5-a3 a3-e3 c1-c5",
@@ -650,11 +652,10 @@ test "the scribes carry on after the disk was full, and don't hold up a shutdown
   })
 }
 
-// A trader whose customer wants an ox.
-data Seat { name: Name, clerk: Clerk = :abdi, coins: Size = 0 }
+data Seat { name: Name, good: Good = :ox, clerk: Clerk = :abdi, coins: Size = 0 }
 
 // Runs a new town that has these traders already, so that they can have coins before there's a #7.
-// Each is signed in on a connection of their own name, and has been shown the founders' ox.
+// Each is signed in on a connection of their own name, and has been shown a founders' picture.
 fn with_traders(seats: [Seat], scenario: fn()) {
   settings: [Str] = ["--listen", "127.0.0.1:8090", "--no-scribes"]
   scenarios.run(main, autostart: false, settings: settings, () => {
@@ -669,7 +670,8 @@ fn save_traders(seats: [Seat]) {
   with saved_state.Store = saved_state_disk.open_in(database, "data") {
     database.upkeep().run(() => database.change(rules.no_caller(), (town, _) => {
       for seat in seats {
-        state.seat_trader(edit town, seat.name, Errand { good: :ox, clerk: seat.clerk }, seat.coins)
+        errand = Errand { good: seat.good, clerk: seat.clerk }
+        state.seat_trader(edit town, seat.name, errand, seat.coins)
       }
     }))
   }
@@ -893,5 +895,112 @@ test "a restart leaves the wall and every memory just as they were" {
     expect send("later", "wall") == wall
     send_sigterm()
     expect saved_memories() == memories
+  })
+}
+
+// ## Lessons
+
+// Runs a town in which Abdi alone has seen the jar wear down, as #7 and #8. Ann is there with 10
+// coins, and the others are too. Each has been shown their errand since.
+fn with_worn_jar(others: [Seat], scenario: fn()) {
+  seats = [Seat { name: "ann", coins: 10 }] + others
+  with_traders(seats + [Seat { name: "yon", good: :jar }, Seat { name: "zed", good: :jar }], () => {
+    expect send("yon", "draw b1-d1 b1-b2 d1-d2").contains("Abdi reads #7 and brings a jar.")
+    expect send("zed", "draw #7 {worn_jar}").contains("Abdi reads #8 and brings a jar.")
+    for seat in seats { _ = send(seat.name, "errand") }
+    scenario()
+  })
+}
+
+// The reply to a lesson in the worn jar that's accepted as this sign.
+fn jar_lesson(clerk: Clerk, id: Int) -> Text {
+  "You write 3 strokes...\nYou show {clerk.title} #{id} beside a jar, and pay 5 coins."
+}
+
+fn pages(connection: Str) -> List<Text> {
+  ["script", "news", "clerk abdi", "clerk batnoam", "clerk hanno"].map(
+    line => send(connection, line)
+  )
+}
+
+test "a lesson that can't be given is refused before any writing" {
+  with_server(() => {
+    connect("guest")
+    expect send("guest", "teach hanno ox") == "Only a trader can do that. Type: join NAME"
+
+    _ = join("ann")
+    expect send("ann", "teach hanno ox") == "Hanno already knows that sign."
+    expect send("ann", "teach hanno wheel")
+      == "Nobody has drawn that yet. Type: picture wheel STROKES"
+    expect send("ann", "teach hanno unicorn").starts_with("The warehouse has only: ox door ")
+    for line in ["teach mago ox", "teach hanno"] {
+      expect send("ann", line) == "Write it like this: teach CLERK GOOD"
+    }
+  })
+}
+
+test "a lesson takes 5 coins, and not 4" {
+  with_worn_jar([Seat { name: "bob", coins: 4 }, Seat { name: "cy", coins: 5 }], () => {
+    expect send("bob", "teach hanno jar") == "That costs 5 coins, which is more than you have."
+    expect send("cy", "teach hanno jar") == jar_lesson(:hanno, 9)
+    expect coins_of("bob") == 4 and coins_of("cy") == 0
+  })
+}
+
+test "two lessons make the worn jar a letter, which lasts through a restart" {
+  with_worn_jar([Seat { name: "bob", good: :jar, clerk: :hanno }], () => {
+    errand = send("ann", "errand")
+    before = pages("ann")
+    since = checkpoint()
+    expect send("ann", "teach hanno jar") == jar_lesson(:hanno, 9)
+    expect (checkpoint().at - since.at) / 1000 == 3
+    expect send("ann", "errand") == errand.replace("You have 10 coins", "You have 5 coins")
+    expect send("ann", "wall jar")
+      .starts_with("#9 was copied from #8 by ann, to teach Hanno the sign for a jar.\n")
+
+    after = pages("ann")
+    expect warnings_in(after[0]) == ["Batnoam would bring a door instead of a jar."]
+    expect after[1].contains("\n  #9 ann taught Hanno the sign for a jar.\n")
+    expect after[2..4] == before[2..4]
+    expect after[4].contains("jar          jar          tent\n")
+      and after[4].contains("#9           #4           #5\n")
+    expect send("ann", "teach hanno jar") == "Hanno already knows that sign."
+    expect send("ann", "teach abdi jar") == "Abdi already knows that sign."
+
+    expect send("ann", "teach batnoam jar") == jar_lesson(:batnoam, 10)
+    expect send("ann", "wall #10").starts_with("#10 was copied from #9 by ann, ")
+    expect coins_of("ann") == 0
+    taught = pages("ann")
+    expect taught[0].lines().last_items(4) == [
+      "  #1           #2           #3           #10          #5           #6",
+      "                                         letter",
+      "",
+      "Letters: 1 of 6",
+    ]
+
+    close("bob")
+    stop_gently_or_not()
+    start([])
+    sign_in("bob")
+    expect pages("bob") == taught
+    expect verdict(send("bob", "copy #10")) == "Hanno reads #11 and brings a jar. You earn 7 coins."
+  })
+}
+
+test "a lesson that would spoil the door says what to teach first" {
+  with_worn_jar([Seat { name: "bob", good: :door, clerk: :batnoam }], () => {
+    expect send("bob", "draw b1-d1 b1-b5 d1-d5").contains("Batnoam reads #9 and brings a door.")
+    expect send("ann", "teach hanno jar")
+      == "Hanno would then bring a jar instead of a door. Try first: teach hanno door"
+    expect send("ann", "teach hanno door").ends_with("Hanno #10 beside a door, and pay 5 coins.")
+    expect send("ann", "teach hanno jar") == jar_lesson(:hanno, 11)
+  })
+}
+
+test "after a lesson, a trader still copies the sign that was shown with their errand" {
+  with_worn_jar([Seat { name: "bob", good: :jar, coins: 5 }], () => {
+    expect send("bob", "teach hanno jar") == jar_lesson(:hanno, 9)
+    expect verdict(send("bob", "copy")) == "Abdi reads #10 and brings a jar. You earn 7 coins."
+    expect send("bob", "wall #10").starts_with("#10 was copied from #8 by bob, ")
   })
 }

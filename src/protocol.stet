@@ -28,6 +28,7 @@ pub type Command =
   | order(Design)
   | trial(Design)
   | picture(Picture)
+  | teach(Clerk, Good)
 
 pub fn parse(line: Str) -> Command {
   // An order has the source, the strokes and the omissions that the line gives, and no others.
@@ -56,6 +57,8 @@ pub fn parse(line: Str) -> Command {
       is_redraw: words[0] == "redraw",
     })
     ["picture" | "redraw"] => fail Refusal.usage("{words[0]} GOOD STROKES")
+    ["teach", name, good] if Clerk.from_name(name) is some(clerk) => :teach(clerk, parse_good(good))
+    ["teach", ..] => fail Refusal.usage("teach CLERK GOOD")
     ["wall"] => :look(:wall)
     ["wall", word] => match word.strip_prefix("#") {
       some(digits) => :look(:descent_of_sign(parse_sign_id(digits)))
@@ -196,3 +199,6 @@ expect parse("copy #1 #2") fails :two_sources
 expect parse(each("copy #0", "copy #", "copy #99999999999999999999")) fails :no_such_sign
 expect parse(each("draw -1", "copy 1", "copy -")) fails :bad_stroke
 expect parse("picture unicorn a1-a2") fails :no_such_good
+expect parse("Teach HANNO jar") == :teach(:hanno, :jar)
+expect parse(each("teach", "teach jar hanno", "teach hanno jar now")) fails :usage(_)
+expect parse("teach hanno unicorn") fails :no_such_good

@@ -7,12 +7,13 @@ import server/rules
 import server/saved_state
 import server/store
 import ./art
-import ./clerks { SignId }
+import ./clerks { Clerk, SignId }
 import ./counter
 import ./crowd { Market, Pen }
 import ./designs { Design }
 import ./dice
 import ./drawings { Drawing }
+import ./goods { Good }
 import ./help
 import ./pictures { Picture }
 import ./protocol { Command }
@@ -85,6 +86,7 @@ pub fn Session.run(edit self, edit connection: listener.Connection, command: Com
     :order(design) => @place_order(edit connection, design)
     :trial(design) => counter.trial(@prepare(design).drawing)
     :picture(picture) => @show_picture(edit connection, picture)
+    :teach(clerk, good) => @give_lesson(edit connection, clerk, good)
     :look(look) => store.read_state(database.state(), state => wall.show(state, look))
     :sketch(drawing) => {
       drawing.check_size()
@@ -200,4 +202,22 @@ fn Session.show_picture(self, edit connection: listener.Connection, picture: Pic
     (state, _) => state.show_picture(name, picture, signs_seen),
   )
   counter.picture_shown(id, picture)
+}
+
+fn Session.give_lesson(
+  self,
+  edit connection: listener.Connection,
+  clerk: Clerk,
+  good: Good,
+) -> Text {
+  name = @name()
+  pen = Market.take_pen(name) else fail Refusal.pen_in_use
+  (lesson, drawing) = store.read_state(database.state(), state => {
+    planned = state.plan_lesson(name, clerk, good)
+    (planned, state.sign(planned.source).drawing)
+  })
+
+  write_with(pen, edit connection, drawing)
+  id = database.change(rules.no_caller(), (state, _) => state.give_lesson(name, lesson))
+  counter.lesson_given(id, clerk, good)
 }
