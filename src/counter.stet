@@ -1,6 +1,7 @@
 // What a trader is told at the warehouse counter.
 import ./art
 import ./clerks { Clerk, Example, SignId }
+import ./confusions { Misreading }
 import ./drawings { Drawing }
 import ./goods { Good }
 import ./lessons
@@ -10,16 +11,23 @@ import ./traders { Trader }
 
 fn coins(count: Int) -> Text { count.with_noun("coin", "coins") }
 
-pub fn errand(trader: Trader, model: Example) -> Text {
+// `mistake` is what the clerk at the counter would make of the model, if they'd get it wrong.
+pub fn errand(trader: Trader, model: Example, mistake: Misreading?) -> Text {
   can_spare = model.drawing.stroke_count() > 1
   shortcut = if can_spare { ", or leave strokes out, as in `copy -1`" } else { "" }
+  advice: Text = if mistake is some(known) { "\n{lesson_offer(known)}" } else { "" }
   """
     A customer wants {trader.errand.good.phrase}, and {trader.errand.clerk.title} is at the counter. The wall has #{model.sign}:
 
     {art.study(model.drawing)}
 
-    You have {coins(trader.coins)}. Type `copy` to earn {traders.pay_for(model.drawing)}{shortcut}.
+    You have {coins(trader.coins)}. Type `copy` to earn {traders.pay_for(model.drawing)}{shortcut}.{advice}
     """
+}
+
+fn lesson_offer(mistake: Misreading) -> Text {
+  command = "teach {mistake.clerk} {mistake.meant}"
+  "{mistake.warning()} A lesson costs {coins(lessons.price)}: {command}"
 }
 
 pub fn trial(drawing: Drawing) -> Text {

@@ -7,7 +7,7 @@ import ./traders { Errand }
 // What a new trader is told when this is the sign on the wall.
 fn errand_for(drawing: Drawing) -> Text {
   trader = Trader { seal: [0; 32], errand: Errand { good: :ox, clerk: :abdi } }
-  errand(trader, Example { sign: 7, picture: 1, good: :ox, drawing })
+  errand(trader, Example { sign: 7, picture: 1, good: :ox, drawing }, none)
 }
 
 test "a trader isn't told to leave out a sign's only stroke" {

@@ -1004,3 +1004,19 @@ test "after a lesson, a trader still copies the sign that was shown with their e
     expect send("bob", "wall #10").starts_with("#10 was copied from #8 by bob, ")
   })
 }
+
+test "an errand ends with the offer of a lesson just when its clerk would get the sign wrong" {
+  seats = [Seat { name: "bob", good: :jar, clerk: :hanno }, Seat { name: "cy", good: :jar }]
+  with_worn_jar(seats, () => {
+    offer = "You have 0 coins. Type `copy` to earn 7, or leave strokes out, as in `copy -1`."
+    advice = "A lesson costs 5 coins: teach hanno jar"
+    expect send("bob", "errand")
+      .ends_with("\n{offer}\nHanno would bring a door instead of a jar. {advice}")
+    expect send("cy", "errand").ends_with("\n{offer}")
+
+    expect send("cy", "draw b1-d1 b1-b3").contains("Abdi reads #9 and brings a jar.")
+    expect send("bob", "errand").ends_with("`.\nHanno can't read the sign for a jar. {advice}")
+    expect send("ann", "teach hanno jar").ends_with("Hanno #10 beside a jar, and pay 5 coins.")
+    expect send("bob", "errand").ends_with("to earn 8, or leave strokes out, as in `copy -1`.")
+  })
+}

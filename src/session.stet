@@ -8,6 +8,7 @@ import server/saved_state
 import server/store
 import ./art
 import ./clerks { Clerk, SignId }
+import ./confusions { Misreading }
 import ./counter
 import ./crowd { Market, Pen }
 import ./designs { Design }
@@ -152,7 +153,7 @@ fn Session.show_errand(edit self) -> Text {
   trader = town.trader(@name())
   model = town.current_sign(trader.errand.good) else panic("an errand's good has a sign")
   @model = model.sign
-  counter.errand(trader, model)
+  counter.errand(trader, model, Misreading.of(town, trader.errand.clerk, model))
 }
 
 // Works out the order that a design describes, and fails if it would be refused.
