@@ -358,21 +358,28 @@ test "a copy is read as the strokes that were kept and added, however it's typed
   })
 }
 
-// Has a trader copy faithfully until they can pay for a redraw.
-fn earn_20_coins(connection: Str) {
+// Has a trader copy faithfully until they can pay for a redraw, and then leave a stroke out, so
+// that the newest sign is one that two clerks haven't seen.
+fn prepare_to_write(connection: Str) {
   while number_after(send(connection, "copy"), "You have ") < 20 {}
+  expect send(connection, "copy -1").contains("You earn ")
 }
 
 // The commands that make a sign.
-type Writing = copying | drawing | picturing | redrawing
+type Writing = copying | drawing | picturing | redrawing | teaching
 
-// A line that the trader on this connection could send now, if they have 20 coins.
+// A line that the trader on this connection could send now, once they've prepared to write.
 fn Writing.line(self, connection: Str) -> Text {
   match self {
     :copying => "copy"
     :drawing => "draw {listed_strokes(send(connection, "errand")).join(" ")}"
     :picturing => "picture wheel a3-c1-e3-c5-a3 a3-e3 c1-c5"
     :redrawing => "redraw ox a2-e2 a4-e4 a1-a5 c1-c5 e1-e5"
+    :teaching => {
+      page = send(connection, "wall #{newest_sign(connection)}")
+      good = Good.all.first_where(it => page.contains(it.phrase + ".")) else panic("it has a good")
+      "teach {if page.contains("Abdi brought") { "hanno" } else { "abdi" }} {good}"
+    }
   }
 }
 
@@ -406,7 +413,7 @@ test "a trader on several connections writes one sign at a time, but others need
 test "however a trader makes a sign, it goes up only after a second for each stroke" {
   with_server(() => {
     _ = join("ann")
-    earn_20_coins("ann")
+    prepare_to_write("ann")
     connect("guest")
     id = newest_sign("guest") + 1
     line = each(Writing.all).line("ann")
@@ -442,7 +449,7 @@ test "a scribe's sign goes up only after a rest, and a second for each stroke" {
 test "while a trader writes any sign, they can't begin another on a second connection" {
   with_server(() => {
     resume = join("ann")
-    earn_20_coins("ann")
+    prepare_to_write("ann")
     connect("twin")
     _ = send("twin", resume)
     id = newest_sign("twin") + 1
@@ -479,7 +486,7 @@ test "lines that are sent together are written one after another" {
 test "a sign that a shutdown cuts short isn't saved" {
   with_server(() => {
     _ = join("ann")
-    earn_20_coins("ann")
+    prepare_to_write("ann")
     id = newest_sign("ann")
     line = each(Writing.all).line("ann")
     expect write_bytes("ann", "{line}\n", 1s).bytes().starts_with("You write ")
@@ -509,7 +516,7 @@ test "whenever a shutdown comes, a writer hears of any sign that's saved, and th
   set_time_limit(120s)
   with_server(() => {
     _ = join("ann")
-    earn_20_coins("ann")
+    prepare_to_write("ann")
     id = newest_sign("ann") + 1
     line = each(Writing.all).line("ann")
     expect write_bytes("ann", "{line}\n", 1s).bytes().starts_with("You write ")
@@ -1018,5 +1025,86 @@ test "an errand ends with the offer of a lesson just when its clerk would get th
     expect send("bob", "errand").ends_with("`.\nHanno can't read the sign for a jar. {advice}")
     expect send("ann", "teach hanno jar").ends_with("Hanno #10 beside a jar, and pay 5 coins.")
     expect send("bob", "errand").ends_with("to earn 8, or leave strokes out, as in `copy -1`.")
+  })
+}
+
+test "a lesson is refused, for free, if the wall's drawing changes while it's being written" {
+  with_worn_jar([Seat { name: "bob", good: :jar }], () => {
+    replies = tasks.map(
+      [("ann", "teach hanno jar"), ("bob", "draw b1-d1 b1-b3")],
+      ((who, line)) => send(who, line),
+    )
+    expect replies[0]
+      == "You write 3 strokes...\nThat sign has just changed. Look at it first: wall jar"
+    expect verdict(replies[1]).starts_with("Abdi reads #9 and brings a jar.")
+    expect coins_of("ann") == 10 and newest_sign("ann") == 9
+    expect warnings_in(send("ann", "script"))
+      == ["Batnoam can't read the sign for a jar.", "Hanno can't read the sign for a jar."]
+  })
+}
+
+test "a lesson keeps its source if a faithful copy goes up while it's being written" {
+  with_worn_jar([Seat { name: "bob", good: :jar }], () => {
+    begin_writing("bob", "copy")
+    expect send("ann", "teach hanno jar") == jar_lesson(:hanno, 10)
+    expect verdict(finish_writing("bob")).starts_with("Abdi reads #9 and brings a jar.")
+    expect send("ann", "wall jar").starts_with("#10 was copied from #8 by ann, ")
+  })
+}
+
+test "a lesson that another trader has just given is refused when the writing ends" {
+  with_worn_jar([Seat { name: "bob", coins: 10 }], () => {
+    connect("twin")
+    _ = send("twin", "resume ann ann")
+    begin_writing("ann", "teach hanno jar")
+    expect send("twin", "copy").starts_with("You have only one pen")
+    expect send("bob", "teach hanno jar")
+      == "You write 3 strokes...\nHanno already knows that sign."
+    expect finish_writing("ann") == "You show Hanno #9 beside a jar, and pay 5 coins."
+    expect coins_of("ann") == 5 and coins_of("bob") == 10
+  })
+}
+
+test "a lesson is refused if it has come to spoil another sign while it was being written" {
+  with_worn_jar([Seat { name: "bob", good: :door, clerk: :batnoam }], () => {
+    begin_writing("bob", "draw b1-d1 b1-b5 d1-d5")
+    expect send("ann", "teach hanno jar")
+      == "You write 3 strokes...\n"
+        + "Hanno would then bring a jar instead of a door. Try first: teach hanno door"
+    expect coins_of("ann") == 10 and newest_sign("ann") == 9
+  })
+}
+
+test "of lessons that are begun together, one is paid for at each counter, however slow the disk is" {
+  lines = [("ann", Clerk.hanno), ("bob", :hanno), ("cy", :batnoam), ("di", :batnoam)]
+  names: List<Name> = ["bob", "cy", "di"]
+  with_worn_jar(names.map(name => Seat { name, coins: 10 }), () => {
+    if each(false, true) { set_disk_fault(:slow(1s)) }
+    replies =
+      simulate(only: [], () => tasks.map(lines, ((who, clerk)) => send(who, "teach {clerk} jar")))
+    for i, (who, _) in lines {
+      expect coins_of(who) == if replies[i].ends_with("and pay 5 coins.") { 5 } else { 10 }
+    }
+
+    for title in ["Hanno", "Batnoam"] {
+      expect replies.count(reply => reply.ends_with("{title} already knows that sign.")) == 1
+    }
+
+    expect newest_sign("ann") == 10 and send("ann", "script").ends_with("Letters: 1 of 6")
+  })
+}
+
+// This runs many times, with a crash, a power loss or a bad disk at each step of the lesson.
+test "whatever fails, a lesson is saved, learned and paid for together, and a confirmed one is kept" {
+  set_time_limit(120s)
+  with_worn_jar([], () => {
+    reply = simulate(() => send("ann", "teach hanno jar"))
+
+    connect("later")
+    coins = number_after(send("later", "resume ann ann"), "You have ")
+    is_saved = newest_sign("later") == 9
+    expect send("later", "clerk hanno").contains("#9") == is_saved
+    expect coins == if is_saved { 5 } else { 10 }
+    expect is_saved or not reply.contains("You show Hanno ")
   })
 }
