@@ -1,6 +1,5 @@
-import random { Rng }
-import ./drawings { Drawing }
-import ./helpers { drawn, new_town, worn_town }
+import random
+import ./helpers { drawn, new_town, order_recklessly, worn_town }
 import ./state { Order }
 import ./wall
 
@@ -74,21 +73,6 @@ test "a pair that two clerks misread comes before one that a single clerk misrea
   ]
 }
 
-// A trader leaves a stroke out of a sign that the clerk knows, and may borrow one from another.
-fn State.order_recklessly(edit self, edit rng: Rng) {
-  clerk = Clerk.at_random(edit rng)
-  known = copy @memory(clerk).examples
-  model = rng.choice(known) else panic("a clerk knows every good")
-  var kept = model.drawing.strokes()
-  _ = kept.remove(rng.below(kept.size))
-  if rng.below(2) == 0 {
-    kept.push(rng.choice(known.flat_map(it => it.drawing.strokes())) else panic("signs have ink"))
-  }
-
-  order = Order { source: model.sign, drawing: Drawing.of(kept) }
-  if likeness(order.drawing, model.drawing) > 0 { _ = @deliver(:trader("ann"), order, clerk) }
-}
-
 // Asks each clerk to read both signs, and counts those who take either for the other.
 fn State.clerks_fooled_by(self, pair: Confusion) -> Int {
   Clerk.all.count(clerk => {
@@ -101,7 +85,7 @@ test "however recklessly traders write, the pairs that fool the most clerks come
   set_time_limit(120s)
   var town = new_town(), rng = random.new(each(0..20))
   for _ in 0..150 {
-    town.order_recklessly(edit rng)
+    order_recklessly(edit town, edit rng)
     expect ranked(town).map(pair => (-town.clerks_fooled_by(pair), -pair.likeness)).is_sorted()
   }
 }

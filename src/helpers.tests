@@ -1,7 +1,7 @@
 // Helpers for tests that work on a plain State.
-import random
+import random { Rng }
 import ./clerks { Clerk, SignId }
-import ./drawings { Drawing }
+import ./drawings { Drawing, likeness }
 import ./goods { Good }
 import ./scribes { Scribe }
 import ./state { Order, State }
@@ -52,4 +52,19 @@ pub fn worn_town(seed: Int) -> State {
   }
 
   town
+}
+
+// A trader leaves a stroke out of a sign that the clerk knows, and may borrow one from another.
+pub fn order_recklessly(edit town: State, edit rng: Rng) {
+  clerk = Clerk.at_random(edit rng)
+  known = copy town.memory(clerk).examples
+  model = rng.choice(known) else panic("a clerk knows every good")
+  var kept = model.drawing.strokes()
+  _ = kept.remove(rng.below(kept.size))
+  if rng.below(2) == 0 {
+    kept.push(rng.choice(known.flat_map(it => it.drawing.strokes())) else panic("signs have ink"))
+  }
+
+  order = Order { source: model.sign, drawing: Drawing.of(kept) }
+  if likeness(order.drawing, model.drawing) > 0 { _ = town.deliver(:trader("ann"), order, clerk) }
 }

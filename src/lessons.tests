@@ -1,6 +1,10 @@
+import random
 import ./descent
+import ./drawings { Drawing, likeness }
 import ./goods { Good }
-import ./helpers { drawn, new_town, town_with_worn_jar, warnings_in, wear, worn_jar }
+import ./helpers {
+  drawn, new_town, order_recklessly, town_with_worn_jar, warnings_in, wear, worn_jar,
+}
 import ./news
 import ./pictures { Picture }
 import ./state { State }
@@ -74,6 +78,27 @@ test "a lesson that would spoil another good's sign is refused until that one ha
     == ["Abdi would bring a jar instead of a door.", "Batnoam would bring a door instead of a jar."]
 }
 
+fn sample(good: Good, paths: Str) -> Example {
+  Example { sign: 1, picture: 1, good, drawing: drawn(paths) }
+}
+
+test "a lesson that would spoil two signs names the first on the wall" {
+  var memory = Memory()
+  memory.remember(sample(:ox, "a5-a1-e1"), 6)
+  memory.remember(sample(:door, "a1-e1-e5"), 6)
+  (ox, door, jar) = (sample(:ox, "a2-a1-e1"), sample(:door, "a1-e1-e2"), sample(:jar, "a1-e1"))
+  expect check(:hanno, memory, jar, [ox, door, jar], 5) fails :would_confuse(:hanno, :jar, :ox)
+  expect check(:hanno, memory, jar, [door, jar], 5) fails :would_confuse(:hanno, :jar, :door)
+}
+
+test "a clerk who remembers a drawing, but takes it for another good, can be taught it again" {
+  var memory = Memory()
+  jar = sample(:jar, worn_jar)
+  memory.remember(jar, 6)
+  memory.remember(sample(:door, worn_jar), 6)
+  expect check(:hanno, memory, jar, [jar], 5) succeeds
+}
+
 test "a lesson is refused for the first reason that applies" {
   var town = town_to_teach(coins: 4)
   begun = Lesson { clerk: :hanno, source: 8 }
@@ -110,4 +135,91 @@ test "when two goods have one drawing, a clerk can't be taught out of the one th
   wear(edit town, :door, worn_jar, :hanno)
   expect town.teach_as_ann(:hanno, :jar) fails :would_confuse(:hanno, :jar, :door)
   expect town.teach_as_ann(:hanno, :door) fails :already_known(:hanno)
+}
+
+// ## A plain model, from the ticket's words
+
+fn plain_reading(examples: [Example], drawing: Drawing) -> Good? {
+  var best = 49, good: Good? = none
+  for example in examples {
+    if likeness(drawing, example.drawing) > best {
+      best = likeness(drawing, example.drawing)
+      good = example.good
+    }
+  }
+
+  good
+}
+
+// Why Ann may not teach `begun`, which was on the wall when she began to write.
+fn State.plain_refusal(self, clerk: Clerk, begun: Example) -> Refusal? {
+  wall_signs = @current_signs()
+  shown = wall_signs.first_where(sign => sign.good == begun.good) else panic("it has a sign")
+  if (shown.drawing, shown.picture) != (begun.drawing, begun.picture) {
+    return :just_changed(begun.good)
+  }
+
+  known = copy @memory(clerk).examples
+  alike = known.filter(example => example.good == begun.good)
+  if alike.any(example => example.drawing == begun.drawing)
+      and plain_reading(known, begun.drawing) == begun.good {
+    return :already_known(clerk)
+  }
+
+  kept = alike.first_items(2 * Int(clerk) + 1)
+  later = [begun] + known.filter(example => example.good != begun.good or kept.has(example))
+  for sign in wall_signs {
+    if sign.good != begun.good and plain_reading(known, sign.drawing) == sign.good {
+      brought = plain_reading(later, sign.drawing) else panic("its example is still remembered")
+      if brought != sign.good { return :would_confuse(clerk, brought, sign.good) }
+    }
+  }
+
+  if @trader("ann").coins < 5 { :too_few_coins(5) } else { none }
+}
+
+fn State.expect_no_harm(self, before: State, clerk: Clerk, taught: Example) {
+  wall_signs = before.current_signs()
+  expect @current_signs().map(sign => sign.drawing) == wall_signs.map(sign => sign.drawing)
+  expect @memory(clerk).reading(taught.drawing) == taught.good
+  for reader in Clerk.all {
+    for sign in wall_signs {
+      if before.memory(reader).reading(sign.drawing) == sign.good {
+        expect @memory(reader).reading(sign.drawing) == sign.good
+      }
+    }
+  }
+}
+
+// Tries a lesson on a copy of the town, and returns the town that comes of it.
+fn State.after_lesson(self, clerk: Clerk, begun: Example) -> State {
+  var town = copy self
+  id = town.give_lesson("ann", Lesson { clerk, source: begun.sign }) catch refusal {
+    expect @plain_refusal(clerk, begun) == refusal
+    expect town.examples() == @examples() and town.signs.size() == @signs.size()
+    expect town.trader("ann") == @trader("ann")
+    return town
+  }
+
+  expect @plain_refusal(clerk, begun) is none
+  expect town.current_sign(begun.good)?.sign == id and town.sign(id).source() == begun.sign
+  expect town.trader("ann").coins == @trader("ann").coins - 5
+  town.expect_no_harm(self, clerk, begun)
+  town
+}
+
+// The jar and the door start out close, since a lesson seldom spoils a sign otherwise.
+test "among reckless traders, each lesson is refused just as the model says, or does no harm" (
+  seed: Int,
+) {
+  set_time_limit(120s)
+  var town = town_to_teach(), rng = random.new(seed)
+  wear(edit town, :door, worn_door, :batnoam)
+  for _ in 0..20 {
+    town.give_ann(4 + rng.below(4))
+    begun = town.current_signs()
+    for _ in 0..rng.below(5) { order_recklessly(edit town, edit rng) }
+    outcomes = Clerk.all.flat_map(clerk => begun.map(sign => town.after_lesson(clerk, sign)))
+    town = rng.choice(outcomes) else panic("there are clerks and signs")
+  }
 }
