@@ -124,3 +124,15 @@ spec fn accounts_for(sign: Sign, was: Trader, now: Trader) -> Bool {
       delivery.good == was.errand.good and now.coins == was.coins + 10 - sign.drawing.stroke_count()
   }
 }
+
+// A lesson is a faithful copy of its source, and a trader has paid 5 coins for it.
+spec fn State.lessons_are_paid_copies(self, before: State) -> Bool {
+  every id: SignId {
+    if @new_sign(before, id) is some(sign) and sign.origin is :lesson(line, _) {
+      before.signs.row(line.source)?.drawing == sign.drawing
+        and sign.author is :trader(name)
+        and before.traders.row(name) is some(was)
+        and @traders.row(name)?.coins == was.coins - 5
+    }
+  }
+}

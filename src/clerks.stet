@@ -87,6 +87,38 @@ pub spec fn Memory.has_learned(self, before: Memory, example: Example, span: Int
   }
 }
 
+// Nothing is closer to a drawing than itself, and the newest example wins a tie.
+pub proof fn newest_is_read_rightly(memory: Memory, before: Memory, example: Example, span: Int) {
+  require memory.has_learned(before, example, span)
+  claim memory.reads_rightly(example)
+
+  drawings.is_wholly_like_itself(example.drawing)
+  prove memory.examples[0] == example
+}
+
+pub proof fn learning_has_one_outcome(
+  a: Memory,
+  b: Memory,
+  before: Memory,
+  example: Example,
+  span: Int,
+) {
+  require a.has_learned(before, example, span), b.has_learned(before, example, span)
+  claim a == b
+}
+
+pub proof fn learning_leaves_other_goods(
+  memory: Memory,
+  before: Memory,
+  example: Example,
+  span: Int,
+  good: Good,
+) {
+  require memory.has_learned(before, example, span), good != example.good
+  claim memory.examples.filter(it => it.good == good)
+    == before.examples.filter(it => it.good == good)
+}
+
 // Remembers an example. If that makes more than `span` of its good, the oldest is forgotten.
 pub fn Memory.remember(edit self, example: Example, span: Int) {
   claim if span >= 1 { @has_learned(old self, example, span) }

@@ -131,16 +131,28 @@ pub type Percent = Int where 0 <= it <= 100
 // How alike two drawings look. Each mark of either one counts in full if the other has it too, and
 // counts half if the other has a parallel mark one peg away.
 pub fn likeness(a: Drawing, b: Drawing) -> Percent {
+  claim never panics
+
   full_score = 2 * (a.mark_count() + b.mark_count())
   if full_score == 0 { return 100 }
   100 * (a.score_against(b) + b.score_against(a)) / full_score
 }
 
+pub proof fn is_wholly_like_itself(drawing: Drawing) { claim likeness(drawing, drawing) == 100 }
+
 fn Drawing.mark_count(self) -> Int { @layers.sum(marks => marks.count_ones()) }
 
 fn Drawing.score_against(self, other: Drawing) -> Int {
+  claim 0 <= result <= 2 * @mark_count()
+  claim if self == other { result == 2 * @mark_count() }
+
   var score = 0
   for i, marks in @layers {
+    spec most = 2 * @layers[..i].sum(done => done.count_ones())
+
+    invariant 0 <= score <= most
+    invariant if self == other { score == most }
+
     score += (marks & other.layers[i]).count_ones() + (marks & blur(other.layers[i])).count_ones()
   }
 
@@ -149,6 +161,8 @@ fn Drawing.score_against(self, other: Drawing) -> Int {
 
 // Spreads each mark to the eight pegs around it.
 fn blur(marks: u32) -> u32 {
+  claim (marks & result) == marks
+
   wide = marks | (marks <<% 1) | (marks >> 1)
   wide | (wide <<% row_bits) | (wide >> row_bits)
 }

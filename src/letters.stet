@@ -7,6 +7,10 @@ pub const most_strokes = 3
 
 // `sign` is one that's on the wall.
 pub fn is_letter(state: State, sign: Example) -> Bool {
+  claim result
+    == (sign.drawing.stroke_count() <= 3
+      and every clerk: Clerk { state.memory(clerk).reading(sign.drawing) == sign.good })
+
   sign.drawing.stroke_count() <= most_strokes
     and Clerk.all.all(clerk => state.memory(clerk).reads_rightly(sign))
 }

@@ -24,13 +24,20 @@ claim before State.show_picture(_, _, picture) inside session.Session.run {
   crowd.write(picture.drawing) returned true
 }
 
-// Nothing goes round those two, apart from the founding. Session.run has the rules about the pen.
+claim before State.give_lesson(_, _, lesson) inside session.Session.run {
+  any State.sign(_, id) returned original {
+    id == lesson.source and crowd.write(original.drawing) returned true
+  }
+}
+
+// Nothing goes round those three, apart from the founding. Session.run has the rules about the pen.
 claim never uses State.deliver except [State.run_errand, scriptorium.place_order]
 claim never uses State.add_picture except [State.show_picture, State.found]
 
 // Only a command acts for a trader, and Session.run says whose it has to be.
 claim never uses State.run_errand except [session.Session.run]
 claim never uses State.show_picture except [session.Session.run]
+claim never uses State.give_lesson except [session.Session.run]
 
 data Options is cli.Cli {
   listen: net.Address,  // where players connect

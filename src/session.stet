@@ -54,6 +54,15 @@ pub fn Session.run(edit self, edit connection: listener.Connection, command: Com
     command == :picture(picture) and name == old @trader
   }
 
+  // A lesson is for the clerk and the good that the player named, and leaves the errand's sign be.
+  claim before State.give_lesson(_, name, lesson) {
+    name == old @trader
+      and command is :teach(clerk, good)
+      and State.plan_lesson(_, name, clerk, good) returned lesson
+  }
+
+  claim if command is :teach(_, _) { @model == old @model }
+
   // An order's source is the sign that the player named, or else the one that they were last shown.
   // Its drawing is what their design makes of that same sign.
   claim before State.run_errand(_, _, order) {
