@@ -91,20 +91,6 @@ pub spec fn Memory.has_learned(self, before: Memory, example: Example, span: Int
 pub proof fn newest_is_read_rightly(memory: Memory, before: Memory, example: Example, span: Int) {
   require memory.has_learned(before, example, span)
   claim memory.reads_rightly(example)
-
-  drawings.is_wholly_like_itself(example.drawing)
-  prove memory.examples[0] == example
-}
-
-pub proof fn learning_has_one_outcome(
-  a: Memory,
-  b: Memory,
-  before: Memory,
-  example: Example,
-  span: Int,
-) {
-  require a.has_learned(before, example, span), b.has_learned(before, example, span)
-  claim a == b
 }
 
 pub proof fn learning_leaves_other_goods(

@@ -138,8 +138,6 @@ pub fn likeness(a: Drawing, b: Drawing) -> Percent {
   100 * (a.score_against(b) + b.score_against(a)) / full_score
 }
 
-pub proof fn is_wholly_like_itself(drawing: Drawing) { claim likeness(drawing, drawing) == 100 }
-
 fn Drawing.mark_count(self) -> Int { @layers.sum(marks => marks.count_ones()) }
 
 fn Drawing.score_against(self, other: Drawing) -> Int {

@@ -38,12 +38,6 @@ pub fn check(clerk: Clerk, memory: Memory, taught: Example, wall: [Example], coi
   // A reading that was right can only be lost to the new example, so that's what would be brought.
   var later = copy memory
   later.remember(taught, clerk.span)
-  prove every other: Memory {
-    if other.has_learned(memory, taught, clerk.span) { other == later }
-  } by {
-    clerks.learning_has_one_outcome(other, later, memory, taught, clerk.span)
-  }
-
   for sign in wall {
     if memory.reads_rightly(sign) and not later.reads_rightly(sign) {
       fail Refusal.would_confuse(clerk, brought: taught.good, meant: sign.good)

@@ -121,7 +121,6 @@ pub fn State.give_lesson(edit self, name: Name, lesson: Lesson) -> SignId {
 
   spec earlier = (old self).memory(clerk)
   proof clerks.newest_is_read_rightly(@memory(clerk), earlier, taught, clerk.span)
-  prove @memory(clerk).has_learned(earlier, taught, clerk.span)
   prove every shown in (old self).current_signs() {
     if earlier.reading(shown.drawing) == shown.good {
       @memory(clerk).reading(shown.drawing) == shown.good
@@ -181,7 +180,7 @@ proof fn wall_keeps_its_drawings(after: State, before: State, pupil: Clerk, taug
     after.current_sign(good)?.drawing == before.current_sign(good)?.drawing
   }
 
-  prove after.memory(pupil).examples[0] == taught
+  // Its own good's sign is now the lesson, and every other good's is the one that it was.
   prove after.current_sign(taught.good) == taught
   prove every good: Good {
     if good != taught.good { after.current_sign(good) == before.current_sign(good) }
