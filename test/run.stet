@@ -77,6 +77,11 @@ fn main() {
     panic("bad wall: {wall}")
   }
 
+  script = ask(clients[0], "script")
+  must_contain(script, "\nLetters: 0 of 16\n")
+  if script.lines().any(line => line.size > 80) { panic("bad script: {script}") }
+  must_contain(ask(clients[0], "teach hanno window"), "Hanno already knows that sign.")
+
   must_contain(ask(clients[0], "sketch a1{"-b1-a1".repeat(83)}".pad_end(512)), "1: a1-b1")
   must_contain(ask(clients[1], "x".repeat(513)), "That line is too long.")
 
@@ -88,6 +93,7 @@ fn main() {
   returning = connect(port)
   must_contain(ask(returning, resumes[0]), "Welcome back")
   must_contain(ask(returning, "wall"), wall)
+  must_contain(ask(returning, "script"), script)
   must_contain(ask(returning, "news"), news)
   if exec.stop(restarted, :term, 10s) is not :exited(0) { panic("the server didn't stop cleanly") }
 }
