@@ -19,6 +19,8 @@ Then connect, as with `nc 127.0.0.1 7000`. The town is saved in ./data, or in th
 
 History has no limit, so the folder keeps growing. Allow about 100 bytes of disk for each sign, on top of the store's reserve, which starts at 50 MB and can grow to 350 MB. A town with a million and a half signs took a little over 200 MB in all.
 
+A town that was saved before there were lessons opens with all that it had. Going back to a build from that time takes a copy of the folder from before the upgrade.
+
 ## Playing
     join ann
     try copy -1 -2
@@ -26,6 +28,8 @@ History has no limit, so the folder keeps growing. Allow about 100 bytes of disk
     picture wheel a3-c1-e3-c5-a3 a3-e3 c1-c5
     wall
     wall ox
+    script
+    teach hanno jar
     help
 
 `join` shows you a seal, once, with which you come back. If your connection drops before the seal arrives, the name stays taken, so pick another.
@@ -36,18 +40,28 @@ The clerk at the counter compares your strokes with the examples that they remem
 
 Six goods start with a picture, and ten wait for a player to draw them. For 20 coins, `redraw` starts a good again from a picture of your own. Copies of the old sign are then outdated: they're still read and paid for, but no clerk learns them, so your picture's line keeps the wall until the next redraw. If someone else's redraw of that good goes up while you're writing yours, yours is refused and costs nothing. `wall` shows every sign beside its first picture, and the pairs most easily confused. `wall ox` shows each change in between, and who made it.
 
+A clerk learns an order only if they read it rightly, so one who falls behind needs a lesson. `teach hanno jar` writes out the wall's sign for the jar, at a second a stroke, and shows it to Hanno beside a jar. That costs 5 coins, and makes a new sign in your name, which Hanno alone learns and which goes on the wall. A lesson is refused, for free, if the wall's sign changes while you write, if the clerk already knows it, or if it would make them misread another good's sign that they can read now. An errand suggests a lesson when its clerk would get its sign wrong.
+
+A letter is a sign on the wall that has at most three strokes, and that all three clerks would read rightly now. It pays as any sign does, and stops being a letter when that's no longer true. `script` shows the signs in use, marks and counts the letters, and warns of each clerk who would get a sign wrong.
+
 ## What's proved
 **Reading**
 - What a clerk brings depends only on the drawing and that clerk's memory. It's the good of the closest example, and the newest in a tie, or nothing if none is 50% alike. The measure of likeness is only tested, against a plain version.
 - The same strokes in another order get the same reading. So do two accepted `copy` lines, or two `draw` lines, that give the same strokes and numbers, however the strokes are ordered, reversed or chained. It's only tested that a long stroke may be typed in pieces, that such lines are accepted alike, and that a `picture` or `redraw` line is as free.
 
 **Learning**
-- Every clerk learns a first picture. A copy is learned only by the clerk who read it, as the good that they read, and only if the delivery is kept. No change to the town can put anything else in a memory. An outdated copy leaves every memory as it was.
+- Every clerk learns a first picture. An order is learned only by the clerk who read it, as the good that they read, and only if the delivery is kept. A lesson is learned only by the clerk that it's for. No change to the town can put anything else in a memory. An outdated copy leaves every memory as it was.
 - A memory runs from its newest sign to its oldest, which settles ties. No change to the town reorders one, and that includes the change that's made at each start.
 - When a clerk learns a sign, it pushes out the oldest example of that good if Abdi already has 2, Batnoam 4 or Hanno 6. No change to the town makes a clerk forget an example unless they're left with that many of its good.
 
+**Lessons and letters**
+- A lesson does no harm. Afterwards the wall has the same drawings, that clerk reads the taught one rightly, and every clerk still reads rightly each wall sign that they did just before.
+- A lesson that's given is learned, costs its trader 5 coins, and leaves their errand and its sign alone. One that's refused changes nothing. No change to the town makes a lesson that isn't a faithful copy, or that no trader pays for.
+- When the writing ends, a lesson is accepted just when the wall still has its source's drawing and first picture, the clerk doesn't both remember that drawing for that good and read it rightly, no wall sign that they read rightly would be lost, and the trader has 5 coins. It's only tested that this is also checked before the writing, that the source is the wall's sign from that moment, and which reason is given.
+- A sign counts as a letter just when it has at most three strokes and all three clerks would read it rightly. What `script` shows, and the warnings there and in an errand, are only tested.
+
 **The wall**
-- A good's sign is a remembered example from the latest first picture that any clerk remembers a sign of. It's only tested that it's the newest of those, and that the pages show it.
+- A good's sign is the newest remembered example from the latest first picture that any clerk remembers a sign of. It's only tested that the pages show it.
 - A new first picture goes on the wall, and no change to the town takes the wall back to an earlier one's line.
 
 **Sources and history**
@@ -56,15 +70,15 @@ Six goods start with a picture, and ten wait for a player to draw them. For 20 c
 - A picture is accepted just when it has 5 to 9 strokes, is less than 80% like every remembered example of another good, and is either a good's first or a redraw that the trader can pay for and that no other picture of that good has overtaken. It's only tested that this is counted from when the writing began. A picture that's refused changes nothing.
 
 **Time**
-- A trader's or a scribe's order, a picture and a redraw are each saved only after a pause of a second for each stroke. A trader holds their pen from before that pause until they save, and a pen that's out isn't handed out again.
-- It's only tested that the pause really sleeps, and that the pen comes back. The proof covers today's two functions that make signs, whoever calls them, and wouldn't cover a third that wrote to the table itself.
+- A trader's or a scribe's order, a picture, a redraw and a lesson are each saved only after a pause of a second for each stroke. A trader holds their pen from before that pause until they save, and a pen that's out isn't handed out again.
+- It's only tested that the pause really sleeps, and that the pen comes back. The proof covers today's three functions that make signs, whoever calls them, and wouldn't cover a fourth that wrote to the table itself.
 
 **Coins and names**
-- An order earns 10 coins less one for each stroke if the customer's good arrives, and otherwise nothing. A redraw costs 20, and any other picture is free. No change to the town moves a trader's coins except for such a sign in their own name.
-- A connection orders and draws only in the name that it signed in with, and a scribe only in their own. Signing in takes a new name, or a seal whose hash is the one that was saved. A name never passes to another seal.
+- An order earns 10 coins less one for each stroke if the customer's good arrives, and otherwise nothing. A redraw costs 20, any other picture is free, and a lesson costs 5. No change to the town moves a trader's coins except for such a sign in their own name.
+- A connection orders, draws and teaches only in the name that it signed in with, and a scribe only in their own. Signing in takes a new name, or a seal whose hash is the one that was saved. A name never passes to another seal.
 - A new seal is 16 bytes from the system's random source, in hex. Joining saves only its hash. Within the limit on an address's joins, the town takes any free name until it has a million traders.
 
-Counting and numbering a drawing's strokes are only tested, wherever a rule above relies on them. That a memory stays in order, and that the wall never goes back, are proved for any town that began as a new one under these rules. Nothing checks a saved town's order when it's opened. The proofs take the library's store, SHA-256 and random source on trust, and don't rule out a panic.
+Counting and numbering a drawing's strokes are only tested, wherever a rule above relies on them. That a memory stays in order, that the wall never goes back, and that a lesson leaves its drawings alone, are proved for any town that began as a new one under these rules. Nothing checks a saved town's order when it's opened. The proofs take the library's store, SHA-256 and random source on trust, and don't rule out a panic.
 
 Three rules are also checked before each save: that a source is an earlier sign for the same good, that saved signs don't change, and that a name keeps its seal.
 
@@ -80,6 +94,6 @@ A seal is hard to guess only because it's 128 random bits. Guesses of the right 
 ## The code
 All of it is in src/.
 - **Ink:** strokes and drawings, and art, which shows them as text.
-- **Rules, which never wait:** goods, clerks, signs, pictures, traders and scribes. state joins them up, and is what's saved. Its part changes has what's proved of every change.
+- **Rules, which never wait:** goods, clerks, signs, pictures, lessons, letters, traders and scribes. state joins them up, and is what's saved. Its part teaching gives a lesson, and its part changes has what's proved of every change.
 - **What players read:** counter, wall, descent, confusions, news, help and refusal.
 - **The server:** main starts it, talk runs a connection, protocol and designs read a line, and session carries it out, with seals and dice. scriptorium runs the scribes, and crowd knows who is in town.
