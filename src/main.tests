@@ -32,9 +32,10 @@ fn reply_to(connection: Str, text: Str) -> Text {
   reply.bytes().utf8_lossy().trim_suffix("> ").trim_end()
 }
 
-// Opens the named connection, and reads past the welcome.
+// Opens the named connection, and reads past the welcome. After `simulate`, the simulator may start
+// the connection's task seconds late, so this waits as long as for any reply.
 fn connect(connection: Str) {
-  expect write_bytes(connection, "", 1s).bytes().starts_with("FROM OX TO LETTER\n")
+  expect reply_to(connection, "").starts_with("FROM OX TO LETTER\n")
 }
 
 // Joins on a connection of the same name, and returns the line that signs in again.
