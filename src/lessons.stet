@@ -40,6 +40,10 @@ pub fn check(clerk: Clerk, memory: Memory, taught: Example, wall: [Example], coi
   later.remember(taught, clerk.span)
   for sign in wall {
     if memory.reads_rightly(sign) and not later.reads_rightly(sign) {
+      if sign.drawing == taught.drawing {
+        fail Refusal.same_sign(clerk, brought: taught.good, meant: sign.good)
+      }
+
       fail Refusal.would_confuse(clerk, brought: taught.good, meant: sign.good)
     }
   }

@@ -133,8 +133,22 @@ test "a lesson keeps its source if the wall's sign changes and then changes back
 test "when two goods have one drawing, a clerk can't be taught out of the one that they read" {
   var town = town_to_teach()
   wear(edit town, :door, worn_jar, :hanno)
-  expect town.teach_as_ann(:hanno, :jar) fails :would_confuse(:hanno, :jar, :door)
+  expect town.teach_as_ann(:hanno, :jar) fails :same_sign(:hanno, :jar, :door)
   expect town.teach_as_ann(:hanno, :door) fails :already_known(:hanno)
+}
+
+test "a refusal says that two goods have the same sign only if it names that pair" {
+  var memory = Memory()
+  memory.remember(sample(:ox, "a5-a1-e1"), 6)
+  memory.remember(sample(:door, "a1-e1 c1-c2"), 6)
+  (ox, door, jar) = (sample(:ox, "a3-a1-e1"), sample(:door, "a2-a1-e1"), sample(:jar, "a2-a1-e1"))
+  expect check(:hanno, memory, jar, [ox, door, jar], 5) fails :would_confuse(:hanno, :jar, :ox)
+  expect check(:hanno, memory, jar, [door, jar], 5) fails :same_sign(:hanno, :jar, :door)
+}
+
+test "a lesson in a drawing that two goods share is given to a clerk who reads it as neither" {
+  (door, jar) = (sample(:door, worn_jar), sample(:jar, worn_jar))
+  expect check(:hanno, Memory(), jar, [door, jar], 5) succeeds
 }
 
 // ## A plain model, from the ticket's words
@@ -171,7 +185,9 @@ fn State.plain_refusal(self, clerk: Clerk, begun: Example) -> Refusal? {
   for sign in wall_signs {
     if sign.good != begun.good and plain_reading(known, sign.drawing) == sign.good {
       brought = plain_reading(later, sign.drawing) else panic("its example is still remembered")
-      if brought != sign.good { return :would_confuse(clerk, brought, sign.good) }
+      if brought == sign.good { continue }
+      if sign.drawing == shown.drawing { return :same_sign(clerk, brought, sign.good) }
+      return :would_confuse(clerk, brought, sign.good)
     }
   }
 

@@ -1005,6 +1005,16 @@ test "a lesson that would spoil the door says what to teach first" {
   })
 }
 
+test "a lesson in a drawing that the door has too says to change one of them" {
+  with_worn_jar([Seat { name: "bob", good: :door, clerk: :batnoam }], () => {
+    expect send("bob", "draw {worn_jar}").contains("Batnoam reads #9 and brings a door.")
+    expect send("ann", "teach hanno jar")
+      == "Hanno would then bring a jar instead of a door. "
+        + "They have the same sign, so change one first."
+    expect coins_of("ann") == 10 and newest_sign("ann") == 9
+  })
+}
+
 test "after a lesson, a trader still copies the sign that was shown with their errand" {
   with_worn_jar([Seat { name: "bob", good: :jar, coins: 5 }], () => {
     expect send("bob", "teach hanno jar") == jar_lesson(:hanno, 9)

@@ -30,6 +30,7 @@ pub type Refusal =
   | just_changed(Good)
   | already_known(Clerk)
   | would_confuse(Clerk, brought: Good, meant: Good)
+  | same_sign(Clerk, brought: Good, meant: Good)
 
 pub fn Refusal.message(self) -> Text {
   match self {
@@ -59,8 +60,13 @@ pub fn Refusal.message(self) -> Text {
     :just_changed(good) => "That sign has just changed. Look at it first: wall {good}"
     :already_known(clerk) => "{clerk.title} already knows that sign."
     :would_confuse(clerk, brought, meant) =>
-      "{clerk.title} would then bring {brought.phrase} instead of {meant.phrase}. "
-        + "Try first: teach {clerk} {meant}"
+      "{mix_up(clerk, brought, meant)} Try first: teach {clerk} {meant}"
+    :same_sign(clerk, brought, meant) =>
+      "{mix_up(clerk, brought, meant)} They have the same sign, so change one first."
     :not_joined => "Only a trader can do that. Type: join NAME"
   }
+}
+
+fn mix_up(clerk: Clerk, brought: Good, meant: Good) -> Text {
+  "{clerk.title} would then bring {brought.phrase} instead of {meant.phrase}."
 }
