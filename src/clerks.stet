@@ -116,3 +116,9 @@ pub fn Memory.remember(edit self, example: Example, span: Int) {
     _ = @examples.remove(oldest)
   }
 }
+
+// Forgets the example of this sign, which has to be remembered.
+pub fn Memory.forget(edit self, sign: SignId) {
+  at = @examples.find_where(known => known.sign == sign) else panic("it's remembered")
+  _ = @examples.remove(at)
+}

@@ -31,6 +31,10 @@ pub type Refusal =
   | already_known(Clerk)
   | would_confuse(Clerk, brought: Good, meant: Good)
   | same_sign(Clerk, brought: Good, meant: Good)
+  | not_yours
+  | first_picture
+  | not_remembered
+  | last_in_line
 
 pub fn Refusal.message(self) -> Text {
   match self {
@@ -63,6 +67,11 @@ pub fn Refusal.message(self) -> Text {
       "{mix_up(clerk, brought, meant)} Try first: teach {clerk} {meant}"
     :same_sign(clerk, brought, meant) =>
       "{mix_up(clerk, brought, meant)} They have the same sign, so change one first."
+    :not_yours => "That sign isn't yours."
+    :first_picture => "A first picture can't be withdrawn."
+    :not_remembered => "No clerk remembers that sign."
+    :last_in_line => "That's the last sign in its line that any clerk remembers, "
+      + "so it stays until they learn another."
     :not_joined => "Only a trader can do that. Type: join NAME"
   }
 }

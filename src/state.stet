@@ -1,5 +1,5 @@
 // What the town saves, and the rules that every change to it has to follow.
-part changes, teaching
+part changes, teaching, withdrawing
 
 import random { Rng }
 import sha256

@@ -1,0 +1,140 @@
+import ./helpers { drawn, new_town, town_with_worn_jar, wear, worn_jar }
+import ./wall
+
+fn State.remembered(self, clerk: Clerk) -> List<Int> {
+  @memory(clerk).examples.map(example => Int(example.sign))
+}
+
+// Withdraws one of Ann's signs, and returns who forgot it and the number that's then on the wall.
+fn State.withdraw_as_ann(edit self, id: SignId) -> (Clerk, Int) {
+  Withdrawal { clerk, shown } = @withdraw("ann", id)
+  (clerk, shown.sign)
+}
+
+// Ann hands a clerk a faithful copy of the wall's sign.
+fn State.copy_wall(edit self, good: Good, clerk: Clerk) {
+  shown = @current_sign(good) else panic("that good has a sign")
+  order = Order { source: shown.sign, drawing: shown.drawing }
+  expect @deliver(:trader("ann"), order, clerk).is_right()
+}
+
+test "a withdrawal takes one example out, keeps the rest in order, and brings none back" {
+  before = town_with_worn_jar()
+  var town = copy before
+  town.copy_wall(:ox, :abdi)
+  expect town.remembered(:abdi) == [9, 8, 7, 6, 5, 3, 2, 1]
+  expect town.withdraw_as_ann(8) == (:abdi, 7)
+  expect town.remembered(:abdi) == [9, 7, 6, 5, 3, 2, 1]
+  for other in [Clerk.batnoam, :hanno] { expect town.memory(other) == before.memory(other) }
+  expect town.signs.size() == 9 and town.sign(8) == before.sign(8)
+}
+
+test "a copy of a withdrawn sign is still remembered, and keeps the wall" {
+  var town = town_with_worn_jar()
+  expect town.withdraw_as_ann(7) == (:abdi, 8)
+  expect town.sign(8).source() == 7 and town.remembered(:abdi) == [8, 6, 5, 3, 2, 1]
+}
+
+test "a clerk fills the place of a withdrawn example before forgetting another" {
+  var town = town_with_worn_jar()
+  _ = town.withdraw_as_ann(8)
+  town.copy_wall(:jar, :abdi)
+  expect town.remembered(:abdi) == [9, 7, 6, 5, 3, 2, 1]
+}
+
+const new_ox = "a1-a5 c1-c5 e1-e5 a1-e1 a3-e3"
+
+fn State.redraw_ox(edit self) -> SignId { @add_picture(:trader("ann"), :ox, drawn(new_ox)) }
+
+test "a withdrawal is refused for the first reason that applies" {
+  var town = town_with_worn_jar()
+  expect town.redraw_ox() == 9
+  _ = town.withdraw_as_ann(8)
+  expect town.withdraw("bob", 10) fails :no_such_sign
+  expect town.withdraw("bob", each(4, 7, 8, 9)) fails :not_yours
+  expect town.withdraw("ann", 8) fails :not_remembered
+
+  for clerk in Clerk.all {
+    for _ in 0..each(0, 6) { town.copy_wall(:ox, clerk) }
+  }
+
+  expect town.withdraw("ann", 9) fails :first_picture
+}
+
+test "a trader can't withdraw a scribe's or the founders' sign by taking their name" {
+  var town = new_town()
+  _ = town.deliver(:scribe(:mago), Order { source: 1, drawing: town.sign(1).drawing }, :abdi)
+  expect town.withdraw("mago", 7) fails :not_yours
+  expect town.withdraw("founders", 1) fails :not_yours
+}
+
+test "no clerk remembers a sign that was misread, outdated or pushed out" {
+  var town = town_with_worn_jar()
+  misread = town.deliver(:trader("ann"), Order { source: 8, drawing: drawn(worn_jar) }, :hanno)
+  _ = town.redraw_ox()
+  outdated = town.deliver(:trader("ann"), Order { source: 1, drawing: town.sign(1).drawing }, :abdi)
+  expect not misread.is_right() and outdated.is_right() and outdated.is_outdated
+  town.copy_wall(:jar, :abdi)
+  expect town.withdraw("ann", each(misread.sign, outdated.sign, 7)) fails :not_remembered
+}
+
+test "a sign from a line that has been replaced can be withdrawn, even the last of them" {
+  var town = new_town()
+  for _ in 7..=8 { town.copy_wall(:ox, :abdi) }
+  expect town.redraw_ox() == 9
+  for _ in 10..=12 { town.copy_wall(:ox, :batnoam) }
+  for _ in 13..=17 { town.copy_wall(:ox, :hanno) }
+  expect town.examples().count(example => example.picture == 1) == 1
+  expect town.withdraw_as_ann(8) == (:abdi, 17)
+}
+
+test "the last sign that's remembered for a good stays, until a clerk learns another" {
+  var town = new_town()
+  expect town.redraw_ox() == 7
+  for clerk in Clerk.all {
+    for _ in 0..clerk.span { town.copy_wall(:ox, clerk) }
+  }
+
+  last = each(8, 13, 19)
+  for id in 8..=19 {
+    if id != last { _ = town.withdraw_as_ann(id) }
+  }
+
+  expect town.withdraw("ann", last) fails :last_in_line
+  expect town.current_sign(:ox)?.sign == last
+
+  town.copy_wall(:ox, town.find_example(last)?.0 else panic("it stayed"))
+  expect town.withdraw_as_ann(last).1 == 20
+}
+
+// As a town may have been saved: the ox was redrawn as #7, and no clerk remembers that.
+test "a withdrawal doesn't take the wall back to an older line" {
+  var town = new_town()
+  drawing = town.sign(1).drawing
+  town.signs.insert(7, Sign { good: :ox, drawing, author: :trader("bob"), origin: :picture })
+  _ = town.deliver(:trader("ann"), Order { source: 7, drawing }, :abdi)
+  expect town.current_sign(:ox)?.picture == 7
+  expect town.withdraw("ann", 8) fails :last_in_line
+}
+
+test "a clerk who has been left with no example at all reads nothing, and can be taught" {
+  var town = new_town()
+  for sign in town.current_signs() {
+    for _ in 0..2 { town.copy_wall(sign.good, :abdi) }
+  }
+
+  for id in 7..=18 { _ = town.withdraw_as_ann(id) }
+  expect wall.show(town, :clerk(:abdi)).trim_end()
+    == "Abdi remembers the last 2 signs for each good:"
+  expect wall.show(town, :script).count("Abdi can't read the sign for ") == 6
+  expect wall.show(town, :wall).contains("MOST EASILY CONFUSED")
+
+  town.traders.put("ann", Trader {
+    seal: [0; 32],
+    errand: Errand { good: :ox, clerk: :abdi },
+    coins: 5,
+  })
+
+  expect town.give_lesson("ann", town.plan_lesson("ann", :abdi, :jar)) == 19
+  expect town.remembered(:abdi) == [19]
+}
