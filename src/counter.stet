@@ -6,7 +6,7 @@ import ./drawings { Drawing }
 import ./goods { Good }
 import ./lessons
 import ./pictures { Picture }
-import ./state { Receipt }
+import ./state { Receipt, Withdrawal }
 import ./traders { Trader }
 
 fn coins(count: Int) -> Text { count.with_noun("coin", "coins") }
@@ -61,4 +61,9 @@ pub fn picture_shown(id: SignId, picture: Picture) -> Text {
 
 pub fn lesson_given(id: SignId, clerk: Clerk, good: Good) -> Text {
   "You show {clerk.title} #{id} beside {good.phrase}, and pay {coins(lessons.price)}."
+}
+
+pub fn withdrawn(id: SignId, withdrawal: Withdrawal) -> Text {
+  Withdrawal { clerk, shown } = withdrawal
+  "{clerk.title} forgets #{id}. The wall has #{shown.sign} for {shown.good.phrase}."
 }

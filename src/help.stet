@@ -19,6 +19,10 @@ pub const commands = """
   clerks would read rightly now. A clerk who has fallen behind needs a lesson:
   you write out the wall's sign, and show it to them beside the good.
 
+  If you regret an order or a lesson, withdraw it, which is free. Its clerk
+  forgets it, and the wall goes by what's still remembered. The last sign that's
+  remembered from the line on the wall has to stay.
+
   A stroke joins two pegs, from a1 at the top left to e5, going across, down or
   diagonally. Strokes can be chained, so a1-c3-e1 is a V.
 
@@ -34,6 +38,7 @@ pub const commands = """
   picture GOOD STROKES   draw the first picture of a good, in {pictures.least_strokes} strokes or more
   redraw GOOD STROKES    give a good a new first picture, for {pictures.redraw_price} coins
   teach CLERK GOOD       give a clerk a lesson in the wall's sign, for {lessons.price} coins
+  withdraw #12           make the clerk who learned your sign 12 forget it
   wall                   see the signs in use, and the pairs most easily confused
   wall ox, wall #12      see how a sign came down from its first picture
   script                 see which signs are letters, and who would misread any

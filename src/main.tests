@@ -91,6 +91,7 @@ const prying: List<Text> = [
   "copy #8",
   "copy -9",
   "teach hanno ox",
+  "withdraw #7",
   "picture wheel a1-e1-e3-a3-a5-e5",
   "redraw wheel a1-e1-e3-a3-a5-e5",
   "picture hook a3-c1-e3-c5-a3 a3-e3 c1-c5",
@@ -1117,5 +1118,119 @@ test "whatever fails, a lesson is saved, learned and paid for together, and a co
     expect send("later", "clerk hanno").contains("#9") == is_saved
     expect coins == if is_saved { 5 } else { 10 }
     expect is_saved or not reply.contains("You show Hanno ")
+  })
+}
+
+// ## Withdrawals
+
+// Runs a town in which Abdi has learned Bob's jar as #7, and then Ann's as #8. Each of them has 7
+// coins. The others have been shown their errands since.
+fn with_worn_town(others: [Seat], scenario: fn()) {
+  with_traders(
+    [Seat { name: "ann", good: :jar }, Seat { name: "bob", good: :jar }] + others,
+    () => {
+      expect send("bob", "draw b1-d1 b1-b2 d1-d2").contains("Abdi reads #7 and brings a jar.")
+      expect send("ann", "draw #7 {worn_jar}").contains("Abdi reads #8 and brings a jar.")
+      for seat in others { _ = send(seat.name, "errand") }
+      scenario()
+    },
+  )
+}
+
+// The numbers on a clerk's page. A good's come together and newest first, in the wall's order.
+fn numbers_of(clerk: Clerk) -> Text {
+  send("ann", "clerk {clerk}").words().filter(word => word.starts_with("#")).join(" ")
+}
+
+const eight_withdrawn = "Abdi forgets #8. The wall has #7 for a jar."
+
+test "a withdrawal takes a careless copy off the wall at once, and lasts through a restart" {
+  with_worn_town([], () => {
+    (errand, page, before) = (send("ann", "errand"), send("ann", "wall #8"), pages("ann"))
+    expect warnings_in(before[0]) == [
+      "Batnoam would bring a door instead of a jar.",
+      "Hanno would bring a door instead of a jar.",
+    ]
+
+    since = checkpoint()
+    expect send("ann", "withdraw #8") == eight_withdrawn
+    expect checkpoint().at - since.at < 1000
+    expect coins_of("ann") == 7 and send("ann", "errand") == errand
+    expect numbers_of(:abdi) == "#1 #2 #3 #7 #5 #6"
+
+    after = pages("ann")
+    expect warnings_in(after[0]) == [] and after[0].ends_with("\nLetters: 1 of 6")
+    expect after[1] == before[1] and after[3..] == before[3..]
+    expect send("ann", "wall #8") == page
+
+    stop_gently_or_not()
+    start([])
+    connect("later")
+    expect pages("later") == after
+  })
+}
+
+test "only a sign's author can withdraw it, and only while it's a copy that's remembered" {
+  with_worn_town([], () => {
+    before = pages("ann")
+    connect("guest")
+    expect send("guest", each("withdraw #8", "withdraw #99"))
+      == "Only a trader can do that. Type: join NAME"
+    expect send("bob", "withdraw #8") == "That sign isn't yours."
+    expect send("ann", "withdraw #4") == "That sign isn't yours."
+    expect send("ann", "withdraw #99") == "There's no sign with that number."
+    for line in ["withdraw", "withdraw 8", "withdraw #7 #8"] {
+      expect send("ann", line) == "Write it like this: withdraw #12"
+    }
+
+    expect pages("ann") == before
+    expect send("ann", "picture wheel a3-c1-e3-c5-a3 a3-e3 c1-c5").contains("the clerks #9 ")
+    expect send("ann", "withdraw #9") == "A first picture can't be withdrawn."
+    expect send("ann", "withdraw #8") == eight_withdrawn
+    expect send("ann", "withdraw #8") == "No clerk remembers that sign."
+  })
+}
+
+test "once both worn jars are withdrawn, the wall has the first picture, which Abdi has forgotten" {
+  with_worn_town([], () => {
+    expect send("bob", "withdraw #7") == "Abdi forgets #7. The wall has #8 for a jar."
+    expect send("ann", "withdraw #8") == "Abdi forgets #8. The wall has #4 for a jar."
+    expect warnings_in(send("ann", "script")) == ["Abdi would bring a fish instead of a jar."]
+  })
+}
+
+test "a lesson can be withdrawn, and its coins don't come back" {
+  with_worn_town([], () => {
+    expect send("ann", "teach hanno jar") == jar_lesson(:hanno, 9)
+    expect send("ann", "withdraw #9") == "Hanno forgets #9. The wall has #8 for a jar."
+    expect coins_of("ann") == 2 and numbers_of(:hanno) == "#1 #2 #3 #4 #5 #6"
+  })
+}
+
+test "a withdrawal can part two goods that have the same sign" {
+  with_worn_town([Seat { name: "cy", good: :door, clerk: :batnoam }], () => {
+    expect send("cy", "draw {worn_jar}").contains("Batnoam reads #9 and brings a door.")
+    expect send("ann", "teach hanno jar")
+      == "Hanno would then bring a jar instead of a door. "
+        + "They have the same sign, so change one first."
+    expect send("cy", "withdraw #9") == "Batnoam forgets #9. The wall has #2 for a door."
+    expect send("ann", "teach hanno jar") == jar_lesson(:hanno, 10)
+  })
+}
+
+test "a redraw's line keeps the wall when all its copyists withdraw" {
+  with_traders(copyists() + redrawers(["ann"]), () => {
+    expect send("ann", new_ox).contains("You show the clerks #7 beside an ox")
+    for seat in copyists() {
+      expect send(seat.name, "copy #7").contains("You earn 5 coins.")
+    }
+
+    replies = List.filled_by(12, i => send(copyists()[i].name, "withdraw #{8 + i}"))
+    expect replies[..11].all(reply => reply.ends_with("The wall has #19 for an ox."))
+    expect replies[11]
+      == "That's the last sign in its line that any clerk remembers, "
+        + "so it stays until they learn another."
+    expect send("ann", "errand").contains("The wall has #19:")
+    expect send("ann", "picture ox {diamond}").starts_with("There's a sign for that.")
   })
 }

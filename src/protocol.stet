@@ -29,6 +29,7 @@ pub type Command =
   | trial(Design)
   | picture(Picture)
   | teach(Clerk, Good)
+  | withdraw(SignId)
 
 pub fn parse(line: Str) -> Command {
   // An order has the source, the strokes and the omissions that the line gives, and no others.
@@ -59,6 +60,9 @@ pub fn parse(line: Str) -> Command {
     ["picture" | "redraw"] => fail Refusal.usage("{words[0]} GOOD STROKES")
     ["teach", name, good] if Clerk.from_name(name) is some(clerk) => :teach(clerk, parse_good(good))
     ["teach", ..] => fail Refusal.usage("teach CLERK GOOD")
+    ["withdraw", word] if word.strip_prefix("#") is some(digits) and is_number(digits) =>
+      :withdraw(parse_sign_id(digits))
+    ["withdraw", ..] => fail Refusal.usage("withdraw #12")
     ["wall"] => :look(:wall)
     ["wall", word] => match word.strip_prefix("#") {
       some(digits) => :look(:descent_of_sign(parse_sign_id(digits)))
@@ -115,6 +119,8 @@ pub fn is_command(line: Str) -> Bool {
 fn parse_name(word: Str) -> Name { Name.of(word) else fail Refusal.bad_name }
 
 fn parse_good(word: Str) -> Good { Good.from_name(word) else fail Refusal.no_such_good }
+
+fn is_number(word: Str) -> Bool { not word.is_empty() and word.bytes.all(c => c.is_digit()) }
 
 fn parse_sign_id(digits: Str) -> SignId {
   SignId.of(digits.to_int() else fail Refusal.no_such_sign) else fail Refusal.no_such_sign
@@ -202,3 +208,6 @@ expect parse("picture unicorn a1-a2") fails :no_such_good
 expect parse("Teach HANNO jar") == :teach(:hanno, :jar)
 expect parse(each("teach", "teach jar hanno", "teach hanno jar now")) fails :usage(_)
 expect parse("teach hanno unicorn") fails :no_such_good
+expect parse("Withdraw #12") == :withdraw(12)
+expect parse("withdraw {each("", "8", "#", "# 8", "##8", "#8x", "#-8", "#7 #8")}") fails :usage(_)
+expect parse(each("withdraw #0", "withdraw #99999999999999999999")) fails :no_such_sign

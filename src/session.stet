@@ -97,6 +97,7 @@ pub fn Session.run(edit self, edit connection: listener.Connection, command: Com
     :trial(design) => counter.trial(@prepare(design).drawing)
     :picture(picture) => @show_picture(edit connection, picture)
     :teach(clerk, good) => @give_lesson(edit connection, clerk, good)
+    :withdraw(id) => @withdraw(id)
     :look(look) => store.read_state(database.state(), state => wall.show(state, look))
     :sketch(drawing) => {
       drawing.check_size()
@@ -230,4 +231,12 @@ fn Session.give_lesson(
   write_with(pen, edit connection, drawing)
   id = database.change(rules.no_caller(), (state, _) => state.give_lesson(name, lesson))
   counter.lesson_given(id, clerk, good)
+}
+
+// Nothing is written, but the pen has to be free.
+fn Session.withdraw(self, id: SignId) -> Text {
+  name = @name()
+  _pen = Market.take_pen(name) else fail Refusal.pen_in_use
+  withdrawal = database.change(rules.no_caller(), (state, _) => state.withdraw(name, id))
+  counter.withdrawn(id, withdrawal)
 }
