@@ -1138,9 +1138,7 @@ fn with_worn_town(others: [Seat], scenario: fn()) {
 }
 
 // The numbers on a clerk's page. A good's come together and newest first, in the wall's order.
-fn numbers_of(clerk: Clerk) -> Text {
-  send("ann", "clerk {clerk}").words().filter(word => word.starts_with("#")).join(" ")
-}
+fn numbers_in(page: Str) -> Text { page.words().filter(word => word.starts_with("#")).join(" ") }
 
 const eight_withdrawn = "Abdi forgets #8. The wall has #7 for a jar."
 
@@ -1156,7 +1154,7 @@ test "a withdrawal takes a careless copy off the wall at once, and lasts through
     expect send("ann", "withdraw #8") == eight_withdrawn
     expect checkpoint().at - since.at < 1000
     expect coins_of("ann") == 7 and send("ann", "errand") == errand
-    expect numbers_of(:abdi) == "#1 #2 #3 #7 #5 #6"
+    expect numbers_in(send("ann", "clerk abdi")) == "#1 #2 #3 #7 #5 #6"
 
     after = pages("ann")
     expect warnings_in(after[0]) == [] and after[0].ends_with("\nLetters: 1 of 6")
@@ -1203,7 +1201,8 @@ test "a lesson can be withdrawn, and its coins don't come back" {
   with_worn_town([], () => {
     expect send("ann", "teach hanno jar") == jar_lesson(:hanno, 9)
     expect send("ann", "withdraw #9") == "Hanno forgets #9. The wall has #8 for a jar."
-    expect coins_of("ann") == 2 and numbers_of(:hanno) == "#1 #2 #3 #4 #5 #6"
+    expect coins_of("ann") == 2
+    expect numbers_in(send("ann", "clerk hanno")) == "#1 #2 #3 #4 #5 #6"
   })
 }
 
@@ -1232,5 +1231,86 @@ test "a redraw's line keeps the wall when all its copyists withdraw" {
         + "so it stays until they learn another."
     expect send("ann", "errand").contains("The wall has #19:")
     expect send("ann", "picture ox {diamond}").starts_with("There's a sign for that.")
+  })
+}
+
+test "a sign that's withdrawn while it's being copied is still that copy's source" {
+  with_worn_town([Seat { name: "cy", good: :jar }], () => {
+    begin_writing("cy", "copy")
+    expect send("ann", "withdraw #8") == eight_withdrawn
+    expect verdict(finish_writing("cy")) == "Abdi reads #9 and brings a jar. You earn 7 coins."
+    expect coins_of("cy") == 7
+    expect send("cy", "wall jar").starts_with("#9 was copied from #8 by cy, ")
+  })
+}
+
+test "a lesson is refused, for free, if its drawing is withdrawn while it's being written" {
+  with_worn_town([], () => {
+    begin_writing("bob", "teach hanno jar")
+    expect send("ann", "withdraw #8") == eight_withdrawn
+    expect finish_writing("bob") == "That sign has just changed. Look at it first: wall jar"
+    expect coins_of("bob") == 7
+  })
+}
+
+test "a trader who withdraws the sign that was shown with their errand still copies it" {
+  with_worn_town([Seat { name: "cy", good: :jar, coins: 5 }], () => {
+    expect send("cy", "teach hanno jar") == jar_lesson(:hanno, 9)
+    expect send("cy", "errand").contains("The wall has #9:")
+    expect send("cy", "withdraw #9") == "Hanno forgets #9. The wall has #8 for a jar."
+    expect verdict(send("cy", "copy")) == "Abdi reads #10 and brings a jar. You earn 7 coins."
+    expect send("cy", "wall #10").starts_with("#10 was copied from #9 by cy, ")
+  })
+}
+
+test "a trader can't withdraw while their pen is in use, and a withdrawal doesn't keep it" {
+  with_worn_town([], () => {
+    connect("twin")
+    _ = send("twin", "resume ann ann")
+    begin_writing("ann", "copy")
+    expect send("twin", each("withdraw #8", "withdraw #7", "withdraw #99"))
+      == "You have only one pen, and you're writing with it on another connection."
+    expect finish_writing("ann").contains("You earn ")
+    expect send("twin", "withdraw #7") == "That sign isn't yours."
+    expect send("twin", "withdraw #8") == eight_withdrawn
+    expect send("ann", "copy").contains("You earn ")
+  })
+}
+
+test "of withdrawals that are sent together, all but the last go through, however slow the disk is" {
+  set_time_limit(120s)
+  seats = copyists()
+  with_traders(seats + redrawers(["ann"]), () => {
+    for seat in seats { expect send(seat.name, "copy").contains("You earn ") }
+    for i in 3..12 {
+      expect send(seats[i].name, "withdraw #{7 + i}").contains(" forgets ")
+    }
+
+    if each(false, true) { set_disk_fault(:slow(1s)) }
+    replies =
+      simulate(only: [], () => tasks.map_index(3, i => send(seats[i].name, "withdraw #{7 + i}")))
+
+    kept = replies.find_where(reply => reply.starts_with("That's the last sign in its line "))
+      else panic("none was refused: {replies}")
+    expect replies.count(reply => reply.contains(" forgets ")) == 2
+    expect send("ann", "errand").contains("The wall has #{7 + kept}:")
+  })
+}
+
+// This runs many times, with a crash, a power loss or a bad disk at each step of the withdrawal.
+test "whatever fails, a withdrawal takes its one example or none, and a confirmed one is kept" {
+  set_time_limit(120s)
+  with_worn_town([], () => {
+    before = pages("ann")
+    reply = simulate(() => send("ann", "withdraw #8"))
+
+    connect("later")
+    expect number_after(send("later", "resume ann ann"), "You have ") == 7
+    after = pages("later")
+    is_saved = after[2] != before[2]
+    expect numbers_in(after[2])
+      == if is_saved { "#1 #2 #3 #7 #5 #6" } else { "#1 #2 #3 #8 #7 #5 #6" }
+    expect after[1] == before[1] and after[3..] == before[3..]
+    expect is_saved or not reply.contains("Abdi forgets ")
   })
 }
