@@ -138,3 +138,63 @@ test "a clerk who has been left with no example at all reads nothing, and can be
   expect town.give_lesson("ann", town.plan_lesson("ann", :abdi, :jar)) == 19
   expect town.remembered(:abdi) == [19]
 }
+
+// ## A plain model, from the ticket's words
+
+// The sign that the wall would have, if the clerks remembered just these.
+fn plain_wall(examples: [Example], good: Good) -> Example? {
+  examples.filter(it => it.good == good).sorted_by(it => (it.picture, it.sign)).last()
+}
+
+fn State.plain_refusal(self, name: Name, id: SignId) -> Refusal? {
+  sign = @signs.get(id) else return :no_such_sign
+  if sign.author.title() != name { return :not_yours }
+  if sign.source() is none { return :first_picture }
+  if not @examples().any(it => it.sign == id) { return :not_remembered }
+
+  // The ticket doesn't have this reason, which is rule 7 in NOTES.md.
+  line = plain_wall(@examples(), sign.good)?.picture
+  later_line = plain_wall(@examples().filter(it => it.sign != id), sign.good)?.picture
+  if later_line != line { :last_in_line } else { none }
+}
+
+fn State.expect_as_modeled(edit self, name: Name, id: SignId) {
+  before = copy self
+  withdrawal = @withdraw(name, id) catch refusal {
+    expect before.plain_refusal(name, id) == refusal
+    expect Clerk.all.all(clerk => @memory(clerk) == before.memory(clerk))
+    return
+  }
+
+  expect before.plain_refusal(name, id) is none
+  expect Clerk.all.filter(clerk => before.remembered(clerk).has(id)) == [withdrawal.clerk]
+  expect withdrawal.shown == plain_wall(@examples(), before.sign(id).good)
+  for clerk in Clerk.all {
+    expect @memory(clerk).examples == before.memory(clerk).examples.filter(it => it.sign != id)
+  }
+}
+
+// Each round has a run of orders and then a run of withdrawals. Both are often long enough to
+// empty a memory of its oxen, since the last one is seldom reached otherwise.
+test "among fickle traders, withdrawals go as the model says, and the latest ox keeps the wall" (
+  seed: Int,
+) {
+  set_time_limit(120s)
+  var town = town_with_worn_jar(), rng = random.new(seed), latest = 1
+  names: List<Name> = ["ann", "bob"]
+  for _ in 0..4 {
+    if rng.below(2) == 0 { latest = town.redraw_ox() }
+    for _ in 0..rng.below(50) {
+      source: SignId = if rng.below(4) == 0 { rng.below(town.signs.size()) + 1 } else { latest }
+      order = Order { source, drawing: town.sign(source).drawing }
+      _ = town.deliver(:trader(names[rng.below(2)]), order, Clerk.at_random(edit rng))
+    }
+
+    var ids = town.examples().map(it => it.sign) + [rng.below(town.signs.size() + 1) + 1]
+    rng.shuffle(edit ids)
+    for id in ids[rng.below(3)..] {
+      for name in names { town.expect_as_modeled(name, id) }
+      expect town.current_signs().size == 6 and town.current_sign(:ox)?.picture == latest
+    }
+  }
+}
