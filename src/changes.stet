@@ -49,6 +49,18 @@ spec fn State.clerks_forget_only_when_full(self, before: State) -> Bool {
   }
 }
 
+// Whether the whole change is that one clerk has forgotten a trader's order or lesson.
+spec fn State.is_one_withdrawal(self, before: State) -> Bool {
+  any clerk: Clerk {
+    any id: SignId {
+      @has_withdrawn(before, clerk, id)
+        and before.signs.row(id) is some(sign)
+        and sign.author is :trader(_)
+        and sign.origin != :picture
+    }
+  }
+}
+
 // A copy's line goes back to the same first picture as its source's, and is one copy longer.
 spec fn State.lines_follow_sources(self, before: State) -> Bool {
   every id: SignId {

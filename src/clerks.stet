@@ -117,8 +117,16 @@ pub fn Memory.remember(edit self, example: Example, span: Int) {
   }
 }
 
-// Forgets the example of this sign, which has to be remembered.
-pub fn Memory.forget(edit self, sign: SignId) {
-  at = @examples.find_where(known => known.sign == sign) else panic("it's remembered")
-  _ = @examples.remove(at)
+// Whether this is `before` without this one example. The rest keep their order.
+pub spec fn Memory.has_forgotten(self, before: Memory, example: Example) -> Bool {
+  any at, known in before.examples {
+    known == example and @examples == before.examples.without(at)
+  }
+}
+
+// Forgets an example, which has to be remembered.
+pub fn Memory.forget(edit self, example: Example) {
+  claim @has_forgotten(old self, example)
+
+  _ = @examples.remove(@examples.find(example) else panic("it's remembered"))
 }

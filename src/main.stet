@@ -9,6 +9,7 @@ import server/listener
 import server/rules
 import server/saved_state
 import server/saved_state_disk
+import ./clerks
 import ./crowd { Crowd, Market }
 import ./scriptorium
 import ./session
@@ -38,6 +39,10 @@ claim never uses State.add_picture except [State.show_picture, State.found]
 claim never uses State.run_errand except [session.Session.run]
 claim never uses State.show_picture except [session.Session.run]
 claim never uses State.give_lesson except [session.Session.run]
+claim never uses State.withdraw except [session.Session.run]
+
+// Nothing goes round the check that a withdrawn sign is that trader's own.
+claim never uses clerks.Memory.forget except [State.withdraw]
 
 data Options is cli.Cli {
   listen: net.Address,  // where players connect

@@ -63,6 +63,11 @@ pub fn Session.run(edit self, edit connection: listener.Connection, command: Com
 
   claim if command is :teach(_, _) { @model == old @model }
 
+  // A trader withdraws only in their own name, and just the sign that they named. That takes no
+  // time, and leaves the errand's sign be.
+  claim before State.withdraw(_, name, id) { command == :withdraw(id) and name == old @trader }
+  claim if command is :withdraw(_) { @model == old @model and crowd.write never called }
+
   // An order's source is the sign that the player named, or else the one that they were last shown.
   // Its drawing is what their design makes of that same sign.
   claim before State.run_errand(_, _, order) {

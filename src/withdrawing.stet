@@ -4,7 +4,63 @@ part of state
 // `clerk` has forgotten the sign, and `shown` is what the wall now has for its good.
 pub data Withdrawal { clerk: Clerk, shown: Example }
 
+// Whether all that has changed since `before` is that this clerk has forgotten this sign.
+spec fn State.has_withdrawn(self, before: State, clerk: Clerk, id: SignId) -> Bool {
+  identical(self, State { ..before, memories: @memories })
+    and (any example in before.memory(clerk).examples {
+      example.sign == id and @memory(clerk).has_forgotten(before.memory(clerk), example)
+    })
+    and every other: Clerk { other == clerk or @memory(other) == before.memory(other) }
+}
+
+// Whether some clerk remembers another sign for its good, from its line or a later one.
+spec fn State.has_stand_in(self, example: Example) -> Bool {
+  any clerk: Clerk {
+    any other in @memory(clerk).examples {
+      other.sign != example.sign and other.good == example.good and other.picture >= example.picture
+    }
+  }
+}
+
+// Whether this sign is remembered, and isn't the last in its line.
+spec fn State.can_spare(self, id: SignId) -> Bool {
+  (any clerk: Clerk {
+    any example in @memory(clerk).examples { example.sign == id }
+  })
+    and every clerk: Clerk {
+      every example in @memory(clerk).examples { example.sign != id or @has_stand_in(example) }
+    }
+}
+
 pub fn State.withdraw(edit self, name: Name, id: SignId) -> Withdrawal {
+  // Only its author can withdraw a sign, and never a first picture.
+  claim if succeeds {
+    (old self).signs.row(id) is some(sign)
+      and sign.author == :trader(name)
+      and sign.origin != :picture
+  }
+
+  // They can do so whenever it's remembered, unless it's the last in its line.
+  claim if (old self).signs.row(id) is some(sign)
+      and id <= (old self).signs.size()
+      and sign.author == :trader(name)
+      and sign.origin != :picture
+      and (old self).can_spare(id) {
+    succeeds
+  }
+
+  // It takes that one example out of one memory, and changes nothing else.
+  claim if succeeds { @has_withdrawn(old self, result.clerk, id) }
+  claim if fails { identical(self, old self) }
+
+  // Every good keeps a sign on the wall, from the same first picture. The result names the one
+  // that's there now.
+  claim every good: Good {
+    @current_sign(good)?.picture == (old self).current_sign(good)?.picture
+  }
+
+  claim if succeeds { @current_sign(result.shown.good) == result.shown }
+
   sign = @sign(id)
   if sign.author != :trader(name) { fail Refusal.not_yours }
   if sign.origin is :picture { fail Refusal.first_picture }
@@ -12,14 +68,25 @@ pub fn State.withdraw(edit self, name: Name, id: SignId) -> Withdrawal {
   if @is_last_in_line(example) { fail Refusal.last_in_line }
 
   var memory = @memory(clerk)
-  memory.forget(id)
+  memory.forget(example)
   @memories.put(clerk.name, memory)
   shown = @current_sign(example.good) else panic("another example is remembered")
+
+  prove every good: Good {
+    @current_sign(good)?.picture == (old self).current_sign(good)?.picture
+  } by {
+    wall_keeps_its_line(self, old self, clerk, example, good)
+  }
+
   Withdrawal { clerk, shown }
 }
 
 // Only one clerk ever learns an order or a lesson.
 fn State.find_example(self, id: SignId) -> (Clerk, Example)? {
+  claim if result is some((clerk, example)) {
+    example.sign == id and @memory(clerk).examples.has(example)
+  }
+
   for clerk in Clerk.all {
     if @memory(clerk).examples.first_where(known => known.sign == id) is some(example) {
       return (clerk, example)
@@ -31,7 +98,32 @@ fn State.find_example(self, id: SignId) -> (Clerk, Example)? {
 
 // Without such an example, the wall would have no sign for its good, or go back to an older line.
 fn State.is_last_in_line(self, example: Example) -> Bool {
+  claim result == not @has_stand_in(example)
+
   not @examples().any(other => {
     other.sign != example.sign and other.good == example.good and other.picture >= example.picture
   })
+}
+
+// The wall has the latest line that's remembered, and the stand-in keeps that remembered.
+proof fn wall_keeps_its_line(after: State, before: State, clerk: Clerk, gone: Example, good: Good) {
+  require after.memory(clerk).has_forgotten(before.memory(clerk), gone)
+  require every other: Clerk {
+    other == clerk or after.memory(other) == before.memory(other)
+  }
+
+  require before.has_stand_in(gone)
+  claim after.current_sign(good)?.picture == before.current_sign(good)?.picture
+
+  prove every other: Clerk {
+    every known in after.memory(other).examples { before.memory(other).examples.has(known) }
+  }
+
+  prove every other: Clerk {
+    every known in before.memory(other).examples {
+      known == gone or after.memory(other).examples.has(known)
+    }
+  }
+
+  prove after.remembers_line(gone.good, gone.picture)
 }
