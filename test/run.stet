@@ -1,5 +1,6 @@
-// Checks the built server on real sockets and a real disk: a crowd that trades at once, the fullest
-// wall, the longest line, and a kill. It runs in an empty folder, with PROGRAM and PORT set.
+// Checks the built server on real sockets and a real disk: a crowd that trades and withdraws at
+// once, the fullest wall, the longest line, and a kill. It runs in an empty folder, with PROGRAM
+// and PORT set.
 import exec
 import net
 import settings
@@ -53,6 +54,37 @@ fn start_server(port: net.Port) -> exec.Child {
   server
 }
 
+// The first sign that a reply names, such as "#12".
+fn first_sign(text: Str) -> Text {
+  text.words().first_where(word => word.starts_with("#")) else panic("no sign in: {text}")
+}
+
+// The words on the clerks' pages, which include each sign that they remember.
+fn remembered(client: net.Conn) -> List<Text> {
+  ["abdi", "batnoam", "hanno"].flat_map(clerk => {
+    ask(client, "clerk {clerk}").words().map(word => "{word}")
+  })
+}
+
+// Each client withdraws their own copy, all at once.
+fn withdraw_all(clients: [net.Conn], signs: [Text]) {
+  before = remembered(clients[0])
+  for i, client in clients { tell(client, "withdraw {signs[i]}") }
+  replies = clients.map(client => reply(client))
+  after = remembered(clients[0])
+  for i, sign in signs {
+    expected: Text = if after.has(sign) {
+      "That's the last sign in its line "
+    } else if before.has(sign) {
+      " forgets {sign}. "
+    } else {
+      "No clerk remembers that sign."
+    }
+
+    must_contain(replies[i], expected)
+  }
+}
+
 fn main() {
   port = settings.port("PORT") else panic("PORT isn't set")
   server = start_server(port)
@@ -68,9 +100,14 @@ fn main() {
     tell(client, if pictures.get(i) is some(picture) { "picture {picture}" } else { "copy" })
   }
 
+  var copies = List<Text>()
   for i, client in clients {
-    must_contain(reply(client), if i < pictures.size { "You show the clerks" } else { "You earn" })
+    outcome = reply(client)
+    must_contain(outcome, if i < pictures.size { "You show the clerks" } else { "You earn" })
+    if i >= pictures.size { copies.push(first_sign(outcome)) }
   }
+
+  withdraw_all(clients[pictures.size..], copies)
 
   wall = ask(clients[0], "wall")
   if wall.contains("Not yet drawn") or wall.lines().any(line => line.size > 80) {
@@ -83,6 +120,7 @@ fn main() {
   must_contain(ask(clients[0], "teach hanno window"), "Hanno already knows that sign.")
 
   must_contain(ask(clients[0], "sketch a1{"-b1-a1".repeat(83)}".pad_end(512)), "1: a1-b1")
+  must_contain(ask(clients[0], "withdraw #{"9".repeat(502)}"), "There's no sign with that number.")
   must_contain(ask(clients[1], "x".repeat(513)), "That line is too long.")
 
   news = ask(clients[0], "news")
