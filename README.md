@@ -30,6 +30,7 @@ A town that was saved before there were lessons opens with all that it had. Goin
     wall ox
     script
     teach hanno jar
+    withdraw #8
     help
 
 `join` shows you a seal, once, with which you come back. If your connection drops before the seal arrives, the name stays taken, so pick another.
@@ -42,6 +43,8 @@ Six goods start with a picture, and ten wait for a player to draw them. For 20 c
 
 A clerk learns an order only if they read it rightly, so one who falls behind needs a lesson. `teach hanno jar` writes out the wall's sign for the jar, at a second a stroke, and shows it to Hanno beside a jar. That costs 5 coins, and makes a new sign in your name, which Hanno alone learns and which goes on the wall. A lesson is refused, for free, if the wall's sign changes while you write, if the clerk already knows it, or if it would make them misread another good's sign that they can read now. An errand suggests a lesson when its clerk would get its sign wrong.
 
+If you regret an order or a lesson, `withdraw #8` makes the clerk who learned it forget it. That takes no time, and neither costs nor returns coins. The wall then shows the newest sign that's still remembered from the same line, and the reply names it. Nothing that your sign pushed out comes back, and copies that were made from it are still remembered. It keeps its page and its line in `news`, and can still be copied. You can't withdraw somebody else's sign, a first picture, or one that no clerk remembers. Nor can you withdraw the last sign that any clerk remembers from the line on the wall, until they learn another, since only a redraw may end a line.
+
 A letter is a sign on the wall that has at most three strokes, and that all three clerks would read rightly now. It pays as any sign does, and stops being a letter when that's no longer true. `script` shows the signs in use, marks and counts the letters, and warns of each clerk who would get a sign wrong.
 
 ## What's proved
@@ -52,13 +55,18 @@ A letter is a sign on the wall that has at most three strokes, and that all thre
 **Learning**
 - Every clerk learns a first picture. An order is learned only by the clerk who read it, as the good that they read, and only if the delivery is kept. A lesson is learned only by the clerk that it's for. No change to the town can put anything else in a memory. An outdated copy leaves every memory as it was.
 - A memory runs from its newest sign to its oldest, which settles ties. No change to the town reorders one, and that includes the change that's made at each start.
-- When a clerk learns a sign, it pushes out the oldest example of that good if Abdi already has 2, Batnoam 4 or Hanno 6. No change to the town makes a clerk forget an example unless they're left with that many of its good.
+- When a clerk learns a sign, it pushes out the oldest example of that good if Abdi already has 2, Batnoam 4 or Hanno 6. No change to the town makes a clerk forget an example unless they're left with that many of its good, or the whole change is one withdrawal.
 
 **Lessons and letters**
 - A lesson does no harm. Afterwards the wall has the same drawings, that clerk reads the taught one rightly, and every clerk still reads rightly each wall sign that they did just before.
 - A lesson that's given is learned, costs its trader 5 coins, and leaves their errand and its sign alone. One that's refused changes nothing. No change to the town makes a lesson that isn't a faithful copy, or that no trader pays for.
 - When the writing ends, a lesson is accepted just when the wall still has its source's drawing and first picture, the clerk doesn't both remember that drawing for that good and read it rightly, no wall sign that they read rightly would be lost, and the trader has 5 coins. It's only tested that this is also checked before the writing, that the source is the wall's sign from that moment, and which reason is given.
 - A sign counts as a letter just when it has at most three strokes and all three clerks would read it rightly. What `script` shows, and the warnings there and in an errand, are only tested.
+
+**Withdrawals**
+- Only a sign's author can withdraw it, on a connection that's signed in as them, and never if it's a first picture. Once they have their pen, the town accepts it whenever a clerk remembers it, and some clerk remembers another sign for that good from its line or a later one. Which reason a refusal gives is only tested.
+- A withdrawal takes that one example out of one memory, keeps the others in order, and changes nothing else that's saved. One that's refused changes nothing. It has no pause for writing, and leaves the errand's sign alone.
+- Afterwards every good that had a sign on the wall still has one, from the same first picture. It's only tested that the reply names the one for that good, and that no second clerk had the withdrawn sign.
 
 **The wall**
 - A good's sign is the newest remembered example from the latest first picture that any clerk remembers a sign of. It's only tested that the pages show it.
@@ -75,7 +83,7 @@ A letter is a sign on the wall that has at most three strokes, and that all thre
 
 **Coins and names**
 - An order earns 10 coins less one for each stroke if the customer's good arrives, and otherwise nothing. A redraw costs 20, any other picture is free, and a lesson costs 5. No change to the town moves a trader's coins except for such a sign in their own name.
-- A connection orders, draws and teaches only in the name that it signed in with, and a scribe only in their own. Signing in takes a new name, or a seal whose hash is the one that was saved. A name never passes to another seal.
+- A connection orders, draws, teaches and withdraws only in the name that it signed in with, and a scribe only in their own. Signing in takes a new name, or a seal whose hash is the one that was saved. A name never passes to another seal.
 - A new seal is 16 bytes from the system's random source, in hex. Joining saves only its hash. Within the limit on an address's joins, the town takes any free name until it has a million traders.
 
 Counting and numbering a drawing's strokes are only tested, wherever a rule above relies on them. That a memory stays in order, that the wall never goes back, and that a lesson leaves its drawings alone, are proved for any town that began as a new one under these rules. Nothing checks a saved town's order when it's opened. The proofs take the library's store, SHA-256 and random source on trust, and don't rule out a panic.
@@ -86,7 +94,7 @@ Three rules are also checked before each save: that a source is an earlier sign 
 - A seal is shown once, and reaches no other player, the log or the disk. Towns that differ in one seal show the same wall, news and errands.
 - The limits on joins, silence and the length of a line.
 - The scribes, the customers, the wall and the wording of each reply.
-- Valid commands are accepted, players can act at once, and a confirmed sign survives a crash.
+- Valid commands are accepted, players can act at once, and a confirmed sign or withdrawal survives a crash.
 - At a shutdown, a trader who is writing hears of their sign if it was saved, and then that the market is closing.
 
 A seal is hard to guess only because it's 128 random bits. Guesses of the right length aren't slowed down.
@@ -94,6 +102,6 @@ A seal is hard to guess only because it's 128 random bits. Guesses of the right 
 ## The code
 All of it is in src/.
 - **Ink:** strokes and drawings, and art, which shows them as text.
-- **Rules, which never wait:** goods, clerks, signs, pictures, lessons, letters, traders and scribes. state joins them up, and is what's saved. Its part teaching gives a lesson, and its part changes has what's proved of every change.
+- **Rules, which never wait:** goods, clerks, signs, pictures, lessons, letters, traders and scribes. state joins them up, and is what's saved. Its part teaching gives a lesson, its part withdrawing takes a copy back, and its part changes has what's proved of every change.
 - **What players read:** counter, wall, descent, confusions, news, help and refusal.
 - **The server:** main starts it, talk runs a connection, protocol and designs read a line, and session carries it out, with seals and dice. scriptorium runs the scribes, and crowd knows who is in town.
