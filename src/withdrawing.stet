@@ -114,16 +114,4 @@ proof fn wall_keeps_its_line(after: State, before: State, clerk: Clerk, gone: Ex
 
   require before.has_stand_in(gone)
   claim after.current_sign(good)?.picture == before.current_sign(good)?.picture
-
-  prove every other: Clerk {
-    every known in after.memory(other).examples { before.memory(other).examples.has(known) }
-  }
-
-  prove every other: Clerk {
-    every known in before.memory(other).examples {
-      known == gone or after.memory(other).examples.has(known)
-    }
-  }
-
-  prove after.remembers_line(gone.good, gone.picture)
 }
