@@ -49,51 +49,57 @@ A letter is a sign on the wall that has at most three strokes, and that all thre
 
 ## What's proved
 **Reading**
-- What a clerk brings depends only on the drawing and that clerk's memory. It's the good of the closest example, and the newest in a tie, or nothing if none is 50% alike. The measure of likeness is only tested, against a plain version.
-- The same strokes in another order get the same reading. So do two accepted `copy` lines, or two `draw` lines, that give the same strokes and numbers, however the strokes are ordered, reversed or chained. It's only tested that a long stroke may be typed in pieces, that such lines are accepted alike, and that a `picture` or `redraw` line is as free.
+- What a clerk brings depends only on the drawing and that clerk's memory. It's the good of the closest example, and the newest in a tie, or nothing if none is at least 50% alike.
+- The same strokes in another order get the same reading. So do two accepted `copy` lines, or two `draw` lines, that give the same strokes and numbers, however the strokes are ordered, reversed or chained. It's only tested that if one such line is accepted then so is the other, and that a long stroke may be typed in pieces.
 
 **Learning**
 - Every clerk learns a first picture. An order is learned only by the clerk who read it, as the good that they read, and only if the delivery is kept. A lesson is learned only by the clerk that it's for. No change to the town can put anything else in a memory. An outdated copy leaves every memory as it was.
-- A memory runs from its newest sign to its oldest, which settles ties. No change to the town reorders one, and that includes the change that's made at each start.
-- When a clerk learns a sign, it pushes out the oldest example of that good if Abdi already has 2, Batnoam 4 or Hanno 6. No change to the town makes a clerk forget an example unless they're left with that many of its good, or the whole change is one withdrawal.
+- A memory runs from its newest sign to its oldest, which settles ties. No change to the town reorders one.
+- When a clerk learns a sign, it pushes out the oldest example of that good if Abdi already has 2, Batnoam 4 or Hanno 6. Apart from a withdrawal, a clerk never forgets an example unless they're left with that many of its good.
 
 **Lessons and letters**
-- A lesson does no harm. Afterwards the wall has the same drawings, that clerk reads the taught one rightly, and every clerk still reads rightly each wall sign that they did just before.
+- A lesson does no harm to the signs on the wall. Afterwards the wall has the same drawings, that clerk reads the taught one rightly, and every clerk still reads rightly each wall sign that they did just before. A sign that has left the wall isn't protected, even if it was shown with your errand.
 - A lesson that's given is learned, costs its trader 5 coins, and leaves their errand and its sign alone. One that's refused changes nothing. No change to the town makes a lesson that isn't a faithful copy, or that no trader pays for.
-- When the writing ends, a lesson is accepted just when the wall still has its source's drawing and first picture, the clerk doesn't both remember that drawing for that good and read it rightly, no wall sign that they read rightly would be lost, and the trader has 5 coins. It's only tested that this is also checked before the writing, that the source is the wall's sign from that moment, and which reason is given.
-- A sign counts as a letter just when it has at most three strokes and all three clerks would read it rightly. What `script` shows, and the warnings there and in an errand, are only tested.
+- When the writing ends, a lesson is refused just when one of these is true: the wall's sign has a different drawing or first picture now; the clerk already remembers that drawing for that good and reads it rightly; they would stop reading another wall sign rightly; or the trader has under 5 coins. It's only tested that these are also checked before the writing, and that the lesson copies the sign that was on the wall then.
+- A sign counts as a letter just when it has at most three strokes and all three clerks would read it rightly.
 
 **Withdrawals**
-- Only a sign's author can withdraw it, on a connection that's signed in as them, and never if it's a first picture. Once they have their pen, the town accepts it whenever a clerk remembers it, and some clerk remembers another sign for that good from its line or a later one. Which reason a refusal gives is only tested.
-- A withdrawal takes that one example out of one memory, keeps the others in order, and changes nothing else that's saved. One that's refused changes nothing. It has no pause for writing, and leaves the errand's sign alone.
-- Afterwards every good that had a sign on the wall still has one, from the same first picture. It's only tested that the reply names the one for that good, and that no second clerk had the withdrawn sign.
+- Only a sign's author can withdraw it, on a connection that's signed in as them, and never if it's a first picture.
+- Once they have their pen, the town lets them withdraw any copy of theirs that a clerk remembers, unless it's the last one remembered from the line on the wall.
+- A withdrawal takes that one example out of one memory, keeps the others in order, and changes nothing else that's saved. One that's refused changes nothing. It has no pause for writing, and doesn't change which sign you were shown with your errand.
+- Afterwards every good that had a sign on the wall still has one, from the same first picture. Unlike a lesson, a withdrawal may leave a clerk unable to read it. It's only tested that no second clerk remembers the withdrawn sign.
 
 **The wall**
-- A good's sign is the newest remembered example from the latest first picture that any clerk remembers a sign of. It's only tested that the pages show it.
-- A new first picture goes on the wall, and no change to the town takes the wall back to an earlier one's line.
+- A line is a first picture and all that descends from it. A good's sign on the wall is the newest one that any clerk remembers, from the newest line that any remembers.
+- A new first picture goes on the wall, and no change to the town takes the wall back to an earlier line.
 
 **Sources and history**
-- An order is recorded as it was drawn, with one source: the sign that the line named, or else the one that the connection remembers. Showing an errand makes it remember that errand's sign. It's only tested that nothing else does, and which sign a scribe copies.
+- An order is recorded as it was drawn, with one source: the sign that you named, or else the one that you were last shown with an errand on that connection. It's only tested that an errand shows the wall's sign, that no other command changes which sign you'll copy, and which sign a scribe copies.
 - A source is an earlier sign for the same good, and a copy has the same first picture as its source. No saved sign is ever changed or removed.
-- A picture is accepted just when it has 5 to 9 strokes, is less than 80% like every remembered example of another good, and is either a good's first or a redraw that the trader can pay for and that no other picture of that good has overtaken. It's only tested that this is counted from when the writing began. A picture that's refused changes nothing.
+- A picture of a good that has no sign yet is accepted just when it has 5 to 9 strokes, and is less than 80% like every remembered example of another good. A redraw also needs 20 coins, and is refused if another picture of that good has gone up meanwhile. It's only tested that "meanwhile" starts when the writing does. A picture or a redraw that's refused changes nothing.
 
 **Time**
 - A trader's or a scribe's order, a picture, a redraw and a lesson are each saved only after a pause of a second for each stroke. A trader holds their pen from before that pause until they save, and a pen that's out isn't handed out again.
-- It's only tested that the pause really sleeps, and that the pen comes back. The proof covers today's three functions that make signs, whoever calls them, and wouldn't cover a fourth that wrote to the table itself.
+- It's only tested that the pause really sleeps, and that the pen comes back. The proof covers orders, pictures and lessons, and wouldn't cover a new way to make a sign.
 
 **Coins and names**
 - An order earns 10 coins less one for each stroke if the customer's good arrives, and otherwise nothing. A redraw costs 20, any other picture is free, and a lesson costs 5. No change to the town moves a trader's coins except for such a sign in their own name.
 - A connection orders, draws, teaches and withdraws only in the name that it signed in with, and a scribe only in their own. Signing in takes a new name, or a seal whose hash is the one that was saved. A name never passes to another seal.
 - A new seal is 16 bytes from the system's random source, in hex. Joining saves only its hash. Within the limit on an address's joins, the town takes any free name until it has a million traders.
 
-Counting and numbering a drawing's strokes are only tested, wherever a rule above relies on them. That a memory stays in order, that the wall never goes back, and that a lesson leaves its drawings alone, are proved for any town that began as a new one under these rules. Nothing checks a saved town's order when it's opened. The proofs take the library's store, SHA-256 and random source on trust, and don't rule out a panic.
+**Where all of these stop**
+- Only `copy` and `draw` are proved to be understood as you typed them. For every other command that's only tested: for example, that `withdraw #8` means sign 8, that `teach hanno jar` means that clerk and that good, and that `picture` isn't taken for a paid `redraw`.
+- What you're told is only tested. That includes the pages, the warnings, the sign that a withdrawal's reply names, and which reason a refusal gives.
+- Measuring likeness, and counting and numbering a drawing's strokes, are only tested.
+- Three rules are proved only for a town that began as a new one under today's rules: that memories stay in order, that a new picture goes on the wall and its line stays there, and that a lesson leaves the wall's drawings alone. Nothing checks them when an older town is opened.
+- The proofs take the library's store, SHA-256 and random source on trust, and don't rule out a panic.
 
 Three rules are also checked before each save: that a source is an earlier sign for the same good, that saved signs don't change, and that a name keeps its seal.
 
 ## What's only tested
 - A seal is shown once, and reaches no other player, the log or the disk. Towns that differ in one seal show the same wall, news and errands.
 - The limits on joins, silence and the length of a line.
-- The scribes, the customers, the wall and the wording of each reply.
+- How the scribes copy, and what the customers ask for.
 - Valid commands are accepted, players can act at once, and a confirmed sign or withdrawal survives a crash.
 - At a shutdown, a trader who is writing hears of their sign if it was saved, and then that the market is closing.
 
