@@ -19,3 +19,23 @@ I saw each of these, and each looks deliberate. Those that could hurt most come 
 5. **A withdrawal holds the pen while it's saved.** When one trader sent `withdraw #8` on two connections at once, the second got "You have only one pen, and you're writing with it on another connection.", though nothing was being written. It costs them only another try.
 
 The owner has already settled these, and they behave as NOTES.md says: a connection that drops during `join` leaves the name taken, an errand may offer a lesson that's then refused, and a redraw that an old build lost isn't restored.
+
+## 2027-01-07, at 08a91fb
+**I found no bug.** I looked where the review above didn't. All but the scribes' long run was on the built server.
+
+- **The time limits, in real time:** silence closed a connection at 30 minutes, and half a line at 5. A line begun at 29:50 and ended 30 seconds later was carried out, as were 150 `copy` lines sent at once, which took 13 minutes. A last line with no newline isn't run.
+- **A million traders:** exactly that many could join, in a minute, with 100 MB of memory. After a kill the town opened in half a second, and all 1,000 seals that I tried still worked.
+- **A long history:** 6,000 traders and the scribes made 2.2 million signs, through five kills and a shutdown. Every purse added up, and 100,000 sampled signs had the right author, source and strokes. Pages took under a millisecond, and the folder took 255 MB, as README.md says.
+- **Failing writes, and a folder that's removed, moved or replaced while in use:** each order was refused with "nothing was done". Once writes worked again, so did trading, and the purses were right after a kill. A limit on file size stood in for a full disk.
+- **Other builds:** a town saved at d8defe3, whose wall had gone back to an old line, opened with the same pages, and a kept copy of the later line took the wall and held it through withdrawals. That build refused a town with a lesson, and left it whole. A new server took over from one with 100 writers, and each was paid just what they were told.
+- **The pages:** 30,000 random sketches had the right ink and stroke numbers, or were refused for having too many strokes. Following the pages of a descent gave each change once and in order, at every length from 2 to 36 changes.
+- **Scribes alone,** in a test: in three towns of 30,000 orders each, every wall sign kept 3 to 9 strokes.
+- **Callers:** one address that filled the market didn't keep another out, 300 wrong seals didn't lock their trader out, and a connection that was reset while writing gave its pen back.
+- **Not tried:** a disk that's really full, a power cut, and IPv6.
+
+### For the owner to decide
+I saw each of these, and each follows the rules as they're written. Those that could hurt most come first. The five above are still open.
+
+1. **One order can put the old drawing back over a paid redraw.** In a new town, pay 20 coins for `redraw ox a1-a5 c1-c5 e1-e5 a1-e1 a3-e3`. A newcomer who's shown the new ox then sends the founders' one: `draw a1-b2 e1-d2 a2-e2 b2-b4-c5-d4-d2 b4-d4`. Abdi still remembered that, so he brought an ox, the newcomer earned 2 coins, and the wall had the old ox again, stroke for stroke, as "copy 1" of the new picture. Rule 7 holds, since its source is the new picture. But the payer sees what the ticket "Make a paid redraw last" complained of, and anyone who draws the old sign from habit can cause it. Should an order count as outdated when its clerk read it by an example from an older line?
+2. **"Try first" can go round in a circle, so that a clerk can't be taught.** In a new town without scribes, hand in these four orders, which are all kept: Hanno `draw a1-e1 e3-c5` for a jar, Hanno `draw a2-d2 d3-d5` for an ox, Batnoam `draw b1-e1 d1-d5` for a door, and Hanno `draw a1-e1` for a jar. Abdi can't read the jar now, and an errand offers `teach abdi jar`. That gets "Try first: teach abdi door", which gets "Try first: teach abdi ox", which gets "Try first: teach abdi door". So every lesson that Abdi could be given is refused. It costs no coins, and the way out that I found is one that no reply mentions: after a faithful order for a door with Abdi at the counter, the jar's lesson was accepted. Should "Try first" name only a lesson that would be accepted?
+3. **An order can go to a clerk that its errand didn't name.** A trader's second connection was shown an ox for Batnoam. They ran errands on the first until an ox was wanted again, and then `copy` on the second went to Hanno, with no warning. It was paid, but a shortcut that was chosen for Batnoam might not be. Should it be refused, as it is when the good has changed?
