@@ -768,6 +768,57 @@ test "a copy is outdated by a redraw that goes up while it's being written" {
   })
 }
 
+const founders_ox = "a1-b2 e1-d2 a2-e2 b2-b4-c5-d4-d2 b4-d4"
+
+test "the old drawing stays off the wall, though its writer was shown the redraw" {
+  seats = [
+    Seat { name: "ann", coins: 20 },
+    Seat { name: "bob" },
+    Seat { name: "cy", clerk: :hanno },
+  ]
+  with_traders(seats, () => {
+    expect send("ann", new_ox).contains("You show the clerks #7 beside an ox")
+    expect send("bob", "errand").contains("The wall has #7:")
+    expect verdict(send("bob", "draw {founders_ox}"))
+      == "Abdi reads #8 and brings an ox. You earn 2 coins. "
+        + "That's more like the old sign, so Abdi won't remember it."
+    expect send("bob", "wall #8").starts_with("#8 was copied from #7 by bob, ")
+    expect coins_of("bob") == 2
+
+    expect verdict(send("cy", "copy #1"))
+      == "Hanno reads #9 and brings an ox. You earn 2 coins. "
+        + "That sign has been replaced, so Hanno won't remember it."
+    expect send("ann", "wall ox").starts_with("#7 is a first picture of an ox, by ann.")
+    for clerk in Clerk.all { expect oxen_of(clerk) == ["#7", "#1"] }
+  })
+}
+
+test "an order that's read by the old sign is learned only if it's the drawing on the wall" {
+  cross = "c1-c5 a2-e2"
+  seats = [
+    Seat { name: "ann", coins: 20 },
+    Seat { name: "bob" },
+    Seat { name: "cy", clerk: :hanno },
+    Seat { name: "di" },
+    Seat { name: "ed", clerk: :hanno },
+  ]
+  with_traders(seats, () => {
+    expect send("ann", new_ox).contains("You show the clerks #7 beside an ox")
+    expect verdict(send("bob", "copy #7")) == "Abdi reads #8 and brings an ox. You earn 5 coins."
+    expect verdict(send("cy", "draw #8 {cross}"))
+      == "Hanno reads #9 and brings an ox. You earn 8 coins. "
+        + "That's more like the old sign, so Hanno won't remember it."
+    expect send("ann", "wall ox").starts_with("#8 was copied from #7 by bob, ")
+
+    // Abdi has forgotten #1, so he reads the same strokes by the new ox.
+    expect verdict(send("di", "draw #8 {cross}"))
+      == "Abdi reads #10 and brings an ox. You earn 8 coins."
+    expect send("ann", "wall ox").starts_with("#10 was copied from #8 by di, ")
+    expect verdict(send("ed", "copy #10")) == "Hanno reads #11 and brings an ox. You earn 8 coins."
+    expect oxen_of(:hanno) == ["#11", "#7", "#1"]
+  })
+}
+
 const anns_door = "redraw door a1-e5 e1-a5 a1-e1 a5-e5 c1-c5"
 const diamond = "c1-e3-c5-a3-c1 a3-e3"
 
