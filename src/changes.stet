@@ -112,6 +112,47 @@ spec fn State.pictures_stay_up(self, before: State) -> Bool {
     }
 }
 
+// Whether this clerk reads a drawing by a sign that a later first picture has replaced.
+spec fn State.reads_by_replaced_sign(self, clerk: Clerk, drawing: Drawing) -> Bool {
+  any example in @memory(clerk).examples {
+    @memory(clerk).reads_by(drawing, example) and @remembers_line(example.good, example.picture + 1)
+  }
+}
+
+// Whether this is its good's newest remembered sign, from the newest line. A rule can't call
+// `current_sign`, which isn't proved to return.
+spec fn State.has_on_wall(self, sign: Example) -> Bool {
+  (any clerk: Clerk { @memory(clerk).examples.has(sign) }) and every clerk: Clerk {
+    every known in @memory(clerk).examples {
+      known.good != sign.good
+        or known.picture < sign.picture
+        or (known.picture == sign.picture and known.sign <= sign.sign)
+    }
+  }
+}
+
+// Whether each good on the wall has the drawing that it had there before.
+spec fn State.keeps_drawings(self, before: State) -> Bool {
+  every now: Example {
+    if @has_on_wall(now) {
+      any was: Example {
+        before.has_on_wall(was) and was.good == now.good and was.drawing == now.drawing
+      }
+    }
+  }
+}
+
+// An order that's read by a replaced sign changes no drawing on the wall.
+spec fn State.old_signs_stay_down(self, before: State) -> Bool {
+  every id: SignId {
+    if @new_sign(before, id) is some(sign)
+        and sign.origin is :copied(_, delivery)
+        and before.reads_by_replaced_sign(delivery.clerk, sign.drawing) {
+      @keeps_drawings(before)
+    }
+  }
+}
+
 // Traders start with no coins, and each change to a purse is for a new sign in its owner's name.
 spec fn State.coins_follow_signs(self, before: State) -> Bool {
   every name: Name {

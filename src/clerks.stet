@@ -32,6 +32,18 @@ pub Memory is store.Row
 
 pub fn Memory.new() -> Memory { Memory {} }
 
+// Whether the clerk reads a drawing by this example. It's at least 50% alike, none is closer, and
+// no newer one is as close.
+pub spec fn Memory.reads_by(self, drawing: Drawing, example: Example) -> Bool {
+  score = likeness(drawing, example.drawing)
+  score >= 50
+    and (every known in @examples { likeness(drawing, known.drawing) <= score })
+    and any at, chosen in @examples {
+      chosen == example
+        and every newer in @examples[..at] { likeness(drawing, newer.drawing) < score }
+    }
+}
+
 // Returns the good of the example that's most like the drawing, and the newest of those in a tie.
 pub fn Memory.reading(self, drawing: Drawing) -> Good? {
   // A clerk gives up only if nothing that they remember is at least 50% alike.

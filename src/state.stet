@@ -64,6 +64,7 @@ pub State is saved_state.Stored {
       // A new town is numbered in order, and so is every town that comes of it.
       proved require if before.is_numbered_in_order() { after.is_numbered_in_order() }
       proved require if before.is_numbered_in_order() { after.pictures_stay_up(before) }
+      proved require if before.is_numbered_in_order() { after.old_signs_stay_down(before) }
     }
   }
 }
