@@ -16,6 +16,7 @@
 10. I pay 5 coins for a lesson that's learned, and one that's refused changes nothing.
 11. Only a sign's author can withdraw it.
 12. A withdrawal takes that one example out of one memory, and changes nothing else that's saved. One that's refused changes nothing.
+13. An order that's read by a replaced sign never changes the drawing on the wall.
 
 ## Other rules
 - Strokes that continue or overlap one another along a line count as one.
@@ -23,7 +24,7 @@
 - Clerks learn first pictures, their own lessons, and kept deliveries apart from outdated copies. They may know that a delivery was kept, since that comes after the reading. They're never told what a misread sign meant.
 - Abdi, Batnoam and Hanno remember the last 2, 4 and 6 examples of each good. A withdrawal leaves a clerk with one fewer, which may be none, until they learn another.
 - The sign on the wall is the newest that any clerk remembers, from the newest first picture that any remembers a sign of.
-- A copy is outdated if, when the clerk reads it, its first picture is older than that of the wall's sign for its good. It's read, recorded and paid like any other, but no clerk learns it or forgets anything for it, even if it's a scribe's. A trader is told so if it fetches the right good.
+- A copy is outdated if, when the clerk reads it, its first picture is older than that of the wall's sign for its good. It's also outdated if the example that the clerk reads it by is of its good and from such an older line, unless it's the very drawing that's on the wall then. It's read, recorded and paid like any other, but no clerk learns it or forgets anything for it, even if it's a scribe's. A trader is told so if it fetches the right good: that the sign has been replaced if the first reason applies, and otherwise that it's more like the old sign.
 - If a good gets a new first picture while a trader is writing a redraw of it, theirs is refused when the writing ends, ahead of any other reason. It saves no sign. One that's begun after the other is up is accepted.
 - A redraw erases no memory. Old examples stay until newer ones push them out, or they're withdrawn.
 - A saved town opens with the wall and memories that it had. If its wall shows an older line than a good's latest picture, neither line is outdated, so a kept copy of the later one takes the wall.

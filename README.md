@@ -37,9 +37,9 @@ A town that was saved before there were lessons opens with all that it had. Goin
 
 A customer asks you for a good, and you order it by copying its sign. A sign is 1 to 9 straight strokes between the pegs of a five by five grid. Each stroke takes a second, and the customer pays 10 coins less one for each. So `copy -1 -2`, which leaves two strokes out, is quicker and pays better, as long as the right good arrives.
 
-The clerk at the counter compares your strokes with the examples that they remember, and brings whatever is closest. If it's right, and the sign that you copied hasn't been replaced, they remember yours, and it goes on the wall for the next person to copy. The three clerks see different orders, so a shortcut that Abdi has got used to may fetch an ox from Hanno. `clerk hanno` shows what he knows. Three town scribes order goods too, and are no more patient than you.
+The clerk at the counter compares your strokes with the examples that they remember, and brings whatever is closest. If it's right, and your copy isn't outdated by a redraw, they remember yours, and it goes on the wall for the next person to copy. The three clerks see different orders, so a shortcut that Abdi has got used to may fetch an ox from Hanno. `clerk hanno` shows what he knows. Three town scribes order goods too, and are no more patient than you.
 
-Six goods start with a picture, and ten wait for a player to draw them. For 20 coins, `redraw` starts a good again from a picture of your own. Copies of the old sign are then outdated: they're still read and paid for, but no clerk learns them, so your picture's line keeps the wall until the next redraw. If someone else's redraw of that good goes up while you're writing yours, yours is refused and costs nothing. `wall` shows every sign beside its first picture, and the pairs most easily confused. `wall ox` shows each change in between, and who made it.
+Six goods start with a picture, and ten wait for a player to draw them. For 20 coins, `redraw` starts a good again from a picture of your own. Copies of the old sign are then outdated: they're still read and paid for, but no clerk learns them, so your picture's line keeps the wall until the next redraw. So is an order that its clerk reads by an old sign for that good, whichever sign it was copied from, unless it's the very drawing that's on the wall. If someone else's redraw of that good goes up while you're writing yours, yours is refused and costs nothing. `wall` shows every sign beside its first picture, and the pairs most easily confused. `wall ox` shows each change in between, and who made it.
 
 A clerk learns an order only if they read it rightly, so one who falls behind needs a lesson. `teach hanno jar` writes out the wall's sign for the jar, at a second a stroke, and shows it to Hanno beside a jar. That costs 5 coins, and makes a new sign in your name, which Hanno alone learns and which goes on the wall. A lesson is refused, for free, if the wall's sign changes while you write, if the clerk already knows it, or if it would make them misread another good's sign that they can read now. An errand suggests a lesson when its clerk would get its sign wrong.
 

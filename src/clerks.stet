@@ -44,7 +44,16 @@ pub spec fn Memory.reads_by(self, drawing: Drawing, example: Example) -> Bool {
     }
 }
 
-// Returns the good of the example that's most like the drawing, and the newest of those in a tie.
+// Returns the example that's most like the drawing, and the newest of those in a tie.
+pub fn Memory.closest(self, drawing: Drawing) -> Example? {
+  claim every example: Example { (result == example) == @reads_by(drawing, example) }
+
+  closest = try @examples.min_by(example => -likeness(drawing, example.drawing))
+  if likeness(drawing, closest.drawing) < least_likeness { return none }
+  closest
+}
+
+// Returns the good that the clerk would bring for a drawing.
 pub fn Memory.reading(self, drawing: Drawing) -> Good? {
   // A clerk gives up only if nothing that they remember is at least 50% alike.
   claim (result is none) == every known in @examples { likeness(drawing, known.drawing) < 50 }
@@ -63,9 +72,7 @@ pub fn Memory.reading(self, drawing: Drawing) -> Good? {
     }
   }
 
-  closest = try @examples.min_by(example => -likeness(drawing, example.drawing))
-  if likeness(drawing, closest.drawing) < least_likeness { return none }
-  closest.good
+  @closest(drawing)?.good
 }
 
 pub fn Memory.reads_rightly(self, sign: Example) -> Bool { @reading(sign.drawing) == sign.good }

@@ -47,8 +47,12 @@ pub fn outcome(receipt: Receipt, drawing: Drawing) -> Text {
   }
 
   reply = "{clerk} reads #{receipt.sign} and brings {good.phrase}. {verdict}"
-  if not (receipt.is_right() and receipt.is_outdated) { return reply }
-  "{reply} That sign has been replaced, so {clerk} won't remember it."
+  if not receipt.is_right() { return reply }
+  match receipt.outdated {
+    none => reply
+    some(:by_source) => "{reply} That sign has been replaced, so {clerk} won't remember it."
+    some(:by_reading) => "{reply} That's more like the old sign, so {clerk} won't remember it."
+  }
 }
 
 pub fn picture_shown(id: SignId, picture: Picture) -> Text {

@@ -13,7 +13,9 @@ pub const commands = """
   You order goods by drawing their signs. Each stroke takes a second and costs a
   coin of your pay, so leave out what you dare. The clerk sees only the strokes,
   and brings what they most resemble. If it's right, your sign goes on the wall,
-  unless the sign that you copied has been replaced by a redraw.
+  unless the sign that you copied has been replaced by a redraw. Nor does it go
+  up if the clerk finds it more like the old sign, unless it's the very drawing
+  that's on the wall.
 
   A letter is a sign on the wall that has at most {letters.most_strokes} strokes, and that all three
   clerks would read rightly now. A clerk who has fallen behind needs a lesson:

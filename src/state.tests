@@ -60,7 +60,7 @@ test "a copy that's understood becomes the sign in use, and only its clerk learn
   var town = new_town()
   receipt = town.hand_in(1, hornless_ox)
   delivery = Delivery { clerk: :abdi, good: :ox }
-  expect receipt == Receipt { sign: 7, wanted: :ox, delivery, is_outdated: false }
+  expect receipt == Receipt { sign: 7, wanted: :ox, delivery, outdated: none }
   expect town.sign(7).source() == 1
   expect town.current_sign(:ox)?.sign == 7
   expect town.memory(:abdi).examples[0].drawing == drawn(hornless_ox)
@@ -218,8 +218,26 @@ test "an outdated copy leaves every memory as it was, whoever wrote it" {
   known = town.examples()
   order = Order { source: each(1, 7), drawing: drawn(hornless_ox) }
   receipt = town.deliver(each(Author.trader("ann"), :scribe(:mago)), order, each(Clerk.all))
-  expect receipt.is_right() and receipt.is_outdated
+  expect receipt.is_right() and receipt.outdated == :by_source
   expect town.sign(9).source() == order.source and town.examples() == known
+}
+
+test "a copy of the new sign that's read by an old one is recorded but not learned, whoever wrote it" {
+  var town = town_with_ann()
+  expect town.redraw_as_ann(:ox, new_ox) == 7
+  known = town.examples()
+  order = Order { source: 7, drawing: drawn(hornless_ox) }
+  receipt = town.deliver(each(Author.trader("ann"), :scribe(:mago)), order, each(Clerk.all))
+  expect receipt.is_right() and receipt.outdated == :by_reading
+  expect town.sign(8).source() == 7 and town.examples() == known
+}
+
+test "a copy that's just as like the new sign as the old one is read by the newer, and learned" {
+  var town = town_with_ann()
+  expect town.redraw_as_ann(:ox, "a1-b2 e1-d2 a2-e2 b2-b4 d2-d4") == 7
+  expect town.redraw_as_ann(:ox, "a1-b2 e1-d2 a2-e2 b2-b4 d2-d4") == 8
+  expect town.hand_in(8, "a2-e2 b2-b4 d2-d4", :hanno).outdated is none
+  expect town.current_sign(:ox)?.sign == 9
 }
 
 test "the same strokes get the same reading, whether or not their source has been replaced" {
@@ -246,7 +264,7 @@ test "a town whose wall lost a redraw before it was saved goes on learning the l
   var town = town_with_lost_redraw()
   town.found()
   expect town.current_sign(:ox)?.sign == 1
-  expect not town.hand_in(1, hornless_ox).is_outdated
+  expect town.hand_in(1, hornless_ox).outdated is none
   expect town.current_sign(:ox)?.sign == 8
 }
 

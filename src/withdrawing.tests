@@ -73,7 +73,7 @@ test "no clerk remembers a sign that was misread, outdated or pushed out" {
   misread = town.deliver(:trader("ann"), Order { source: 8, drawing: drawn(worn_jar) }, :hanno)
   _ = town.redraw_ox()
   outdated = town.deliver(:trader("ann"), Order { source: 1, drawing: town.sign(1).drawing }, :abdi)
-  expect not misread.is_right() and outdated.is_right() and outdated.is_outdated
+  expect not misread.is_right() and outdated.is_right() and outdated.outdated == :by_source
   town.copy_wall(:jar, :abdi)
   expect town.withdraw("ann", each(misread.sign, outdated.sign, 7)) fails :not_remembered
 }
