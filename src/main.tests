@@ -1240,11 +1240,16 @@ test "only a sign's author can withdraw it, and only while it's a copy that's re
   })
 }
 
-test "once both worn jars are withdrawn, the wall has the first picture, which Abdi has forgotten" {
-  with_worn_town([], () => {
+test "Abdi's only jar can't be withdrawn until he has learned another" {
+  with_worn_town([Seat { name: "cy", good: :jar }], () => {
     expect send("bob", "withdraw #7") == "Abdi forgets #7. The wall has #8 for a jar."
-    expect send("ann", "withdraw #8") == "Abdi forgets #8. The wall has #4 for a jar."
-    expect warnings_in(send("ann", "script")) == ["Abdi would bring a fish instead of a jar."]
+    before = pages("ann")
+    expect send("ann", "withdraw #8")
+      == "That's all that Abdi knows of a jar, so it stays until they learn another."
+    expect pages("ann") == before and numbers_in(before[2]) == "#1 #2 #3 #8 #5 #6"
+
+    expect verdict(send("cy", "copy")) == "Abdi reads #9 and brings a jar. You earn 7 coins."
+    expect send("ann", "withdraw #8") == "Abdi forgets #8. The wall has #9 for a jar."
   })
 }
 
