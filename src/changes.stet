@@ -49,6 +49,15 @@ spec fn State.clerks_forget_only_when_full(self, before: State) -> Bool {
   }
 }
 
+// A clerk who knew a good still has an example of it.
+spec fn State.clerks_keep_every_good(self, before: State) -> Bool {
+  every clerk: Clerk {
+    every example in before.memory(clerk).examples {
+      any kept in @memory(clerk).examples { kept.good == example.good }
+    }
+  }
+}
+
 // Whether the whole change is that one clerk has forgotten a trader's order or lesson.
 spec fn State.is_one_withdrawal(self, before: State) -> Bool {
   any clerk: Clerk {

@@ -57,6 +57,7 @@ pub State is saved_state.Stored {
       proved require after.readings_are_blind(before)
       proved require after.clerks_learn_unaided(before)
       proved require after.clerks_forget_only_when_full(before) or after.is_one_withdrawal(before)
+      proved require after.clerks_keep_every_good(before)
       proved require after.lines_follow_sources(before)
       proved require after.coins_follow_signs(before)
       proved require after.lessons_are_paid_copies(before)
