@@ -43,7 +43,7 @@ Six goods start with a picture, and ten wait for a player to draw them. For 20 c
 
 A clerk learns an order only if they read it rightly, so one who falls behind needs a lesson. `teach hanno jar` writes out the wall's sign for the jar, at a second a stroke, and shows it to Hanno beside a jar. That costs 5 coins, and makes a new sign in your name, which Hanno alone learns and which goes on the wall. A lesson is refused, for free, if the wall's sign changes while you write, if the clerk already knows it, or if it would make them misread another good's sign that they can read now. An errand suggests a lesson when its clerk would get its sign wrong.
 
-If you regret an order or a lesson, `withdraw #8` makes the clerk who learned it forget it. That takes no time, and neither costs nor returns coins. The wall then shows the newest sign that's still remembered from the same line, and the reply names it. Nothing that your sign pushed out comes back, and copies that were made from it are still remembered. It keeps its page and its line in `news`, and can still be copied. You can't withdraw somebody else's sign, a first picture, or one that no clerk remembers. Nor can you withdraw the last sign that any clerk remembers from the line on the wall, until they learn another, since only a redraw may end a line.
+If you regret an order or a lesson, `withdraw #8` makes the clerk who learned it forget it. That takes no time, and neither costs nor returns coins. The wall then shows the newest sign that's still remembered from the same line, and the reply names it. Nothing that your sign pushed out comes back, and copies that were made from it are still remembered. It keeps its page and its line in `news`, and can still be copied. You can't withdraw somebody else's sign, a first picture, or one that no clerk remembers. Nor can you withdraw a clerk's only example of a good, or the last sign that any clerk remembers from the line on the wall, until they learn another.
 
 A letter is a sign on the wall that has at most three strokes, and that all three clerks would read rightly now. It pays as any sign does, and stops being a letter when that's no longer true. `script` shows the signs in use, marks and counts the letters, and warns of each clerk who would get a sign wrong.
 
@@ -65,13 +65,16 @@ A letter is a sign on the wall that has at most three strokes, and that all thre
 
 **Withdrawals**
 - Only a sign's author can withdraw it, on a connection that's signed in as them, and never if it's a first picture.
-- Once they have their pen, the town lets them withdraw any copy of theirs that a clerk remembers, unless it's the last one remembered from the line on the wall.
+- Once they have their pen, the town lets them withdraw any copy of theirs that a clerk remembers, unless it's that clerk's only example of its good, or the last one remembered from the line on the wall.
+- No change to the town takes a clerk's last example of a good.
 - A withdrawal takes that one example out of one memory, keeps the others in order, and changes nothing else that's saved. One that's refused changes nothing. It has no pause for writing, and doesn't change which sign you were shown with your errand.
 - Afterwards every good that had a sign on the wall still has one, from the same first picture. Unlike a lesson, a withdrawal may leave a clerk unable to read it. It's only tested that no second clerk remembers the withdrawn sign.
 
 **The wall**
 - A line is a first picture and all that descends from it. A good's sign on the wall is the newest one that any clerk remembers, from the newest line that any remembers.
 - A new first picture goes on the wall, and no change to the town takes the wall back to an earlier line.
+- An order that's read by a replaced sign never changes a drawing on the wall, whether it's a trader's or a scribe's. That doesn't stop a clerk who has forgotten the old sign from learning one like it.
+- An order is outdated just when its source's line has been replaced, or it's read by a replaced sign for its own good and isn't the drawing on the wall.
 
 **Sources and history**
 - An order is recorded as it was drawn, with one source: the sign that you named, or else the one that you were last shown with an errand on that connection. It's only tested that an errand shows the wall's sign, that no other command changes which sign you'll copy, and which sign a scribe copies.
@@ -91,7 +94,7 @@ A letter is a sign on the wall that has at most three strokes, and that all thre
 - Only `copy` and `draw` are proved to be understood as you typed them. For every other command that's only tested: for example, that `withdraw #8` means sign 8, that `teach hanno jar` means that clerk and that good, and that `picture` isn't taken for a paid `redraw`.
 - What you're told is only tested. That includes the pages, the warnings, the sign that a withdrawal's reply names, and which reason a refusal gives.
 - Measuring likeness, and counting and numbering a drawing's strokes, are only tested.
-- Three rules are proved only for a town that began as a new one under today's rules: that memories stay in order, that a new picture goes on the wall and its line stays there, and that a lesson leaves the wall's drawings alone. Nothing checks them when an older town is opened.
+- Four rules are proved only for a town that began as a new one under today's rules: that memories stay in order, that a new picture goes on the wall and its line stays there, that an order that's read by a replaced sign leaves the wall's drawings alone, and that a lesson does too. Nothing checks them when an older town is opened.
 - The proofs take the library's store, SHA-256 and random source on trust, and don't rule out a panic.
 
 Three rules are also checked before each save: that a source is an earlier sign for the same good, that saved signs don't change, and that a name keeps its seal.

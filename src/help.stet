@@ -22,8 +22,9 @@ pub const commands = """
   you write out the wall's sign, and show it to them beside the good.
 
   If you regret an order or a lesson, withdraw it, which is free. Its clerk
-  forgets it, and the wall goes by what's still remembered. The last sign that's
-  remembered from the line on the wall has to stay.
+  forgets it, and the wall goes by what's still remembered. A clerk's only
+  example of a good has to stay, and so does the last sign that's remembered
+  from the line on the wall.
 
   A stroke joins two pegs, from a1 at the top left to e5, going across, down or
   diagonally. Strokes can be chained, so a1-c3-e1 is a V.

@@ -668,22 +668,27 @@ data Seat { name: Name, good: Good = :ox, clerk: Clerk = :abdi, coins: Size = 0 
 fn with_traders(seats: [Seat], scenario: fn()) {
   settings: [Str] = ["--listen", "127.0.0.1:8090", "--no-scribes"]
   scenarios.run(main, autostart: false, settings: settings, () => {
-    main_host().run_function(() => save_traders(seats))
+    edit_saved_town(town => {
+      for seat in seats {
+        errand = Errand { good: seat.good, clerk: seat.clerk }
+        state.seat_trader(edit town, seat.name, errand, seat.coins)
+      }
+    })
+
     start([])
     for seat in seats { sign_in(seat.name) }
     scenario()
   })
 }
 
-fn save_traders(seats: [Seat]) {
-  with saved_state.Store = saved_state_disk.open_in(database, "data") {
-    database.upkeep().run(() => database.change(rules.no_caller(), (town, _) => {
-      for seat in seats {
-        errand = Errand { good: seat.good, clerk: seat.clerk }
-        state.seat_trader(edit town, seat.name, errand, seat.coins)
-      }
-    }))
-  }
+// Changes what's on a stopped server's disk.
+fn edit_saved_town(make_edit: fn(edit State)) {
+  main_host().run_function(() => {
+    with saved_state.Store = saved_state_disk.open_in(database, "data") {
+      database.upkeep()
+        .run(() => database.change(rules.no_caller(), (town, _) => make_edit(edit town)))
+    }
+  })
 }
 
 fn sign_in(name: Str) {
@@ -1281,12 +1286,38 @@ test "a redraw's line keeps the wall when all its copyists withdraw" {
     }
 
     replies = List.filled_by(12, i => send(copyists()[i].name, "withdraw #{8 + i}"))
-    expect replies[..11].all(reply => reply.ends_with("The wall has #19 for an ox."))
-    expect replies[11]
-      == "That's the last sign in its line that any clerk remembers, "
-        + "so it stays until they learn another."
+    for i, seat in copyists() {
+      clerk = seat.clerk.title
+      expect replies[i]
+        == if i is 1 | 5 | 11 {
+          "That's all that {clerk} knows of an ox, so it stays until they learn another."
+        } else {
+          "{clerk} forgets #{8 + i}. The wall has #19 for an ox."
+        }
+    }
+
     expect send("ann", "errand").contains("The wall has #19:")
     expect send("ann", "picture ox {diamond}").starts_with("There's a sign for that.")
+  })
+}
+
+test "a town that was saved with one ox left opens as it was, and keeps that ox" {
+  with_traders(copyists(), () => {
+    for seat in copyists() { expect send(seat.name, "copy").contains("You earn ") }
+    close("hannof")
+    send_sigterm()
+    edit_saved_town(town => {
+      for id in 7..18 { state.force_out(edit town, id) }
+    })
+
+    start([])
+    sign_in("hannof")
+    expect send("hannof", "withdraw #18")
+      == "That's the last sign in its line that any clerk remembers, "
+        + "so it stays until they learn another."
+    expect pages("hannof")[2..].map(page => numbers_in(page))
+      == ["#2 #3 #4 #5 #6", "#2 #3 #4 #5 #6", "#18 #2 #3 #4 #5 #6"]
+    expect send("hannof", "wall ox").starts_with("#18 was copied from #1 ")
   })
 }
 
@@ -1338,18 +1369,20 @@ test "of withdrawals that are sent together, all but the last go through, howeve
   seats = copyists()
   with_traders(seats + redrawers(["ann"]), () => {
     for seat in seats { expect send(seat.name, "copy").contains("You earn ") }
-    for i in 3..12 {
-      expect send(seats[i].name, "withdraw #{7 + i}").contains(" forgets ")
+    for i in 6..9 {
+      expect send(seats[i].name, "withdraw #{7 + i}").starts_with("Hanno forgets ")
     }
 
     if each(false, true) { set_disk_fault(:slow(1s)) }
-    replies =
-      simulate(only: [], () => tasks.map_index(3, i => send(seats[i].name, "withdraw #{7 + i}")))
+    replies = simulate(
+      only: [],
+      () => tasks.map_index(3, i => send(seats[9 + i].name, "withdraw #{16 + i}")),
+    )
 
-    kept = replies.find_where(reply => reply.starts_with("That's the last sign in its line "))
+    kept = replies.find_where(reply => reply.starts_with("That's all that Hanno knows of an ox, "))
       else panic("none was refused: {replies}")
-    expect replies.count(reply => reply.contains(" forgets ")) == 2
-    expect send("ann", "errand").contains("The wall has #{7 + kept}:")
+    expect replies.count(reply => reply.starts_with("Hanno forgets ")) == 2
+    expect send("ann", "errand").contains("The wall has #{16 + kept}:")
   })
 }
 

@@ -35,6 +35,7 @@ pub type Refusal =
   | first_picture
   | not_remembered
   | last_in_line
+  | only_example(Clerk, Good)
 
 pub fn Refusal.message(self) -> Text {
   match self {
@@ -72,6 +73,8 @@ pub fn Refusal.message(self) -> Text {
     :not_remembered => "No clerk remembers that sign."
     :last_in_line => "That's the last sign in its line that any clerk remembers, "
       + "so it stays until they learn another."
+    :only_example(clerk, good) =>
+      "That's all that {clerk.title} knows of {good.phrase}, so it stays until they learn another."
     :not_joined => "Only a trader can do that. Type: join NAME"
   }
 }

@@ -16,6 +16,14 @@ pub fn seat_trader(edit town: State, name: Name, errand: Errand, coins: Size) {
   town.traders.put(name, Trader { seal: seals.hash(name), errand, coins })
 }
 
+// Makes a clerk forget a sign, even their last of its good, as they may have in a saved town.
+pub fn force_out(edit town: State, id: SignId) {
+  (clerk, example) = town.find_example(id) else panic("it's remembered")
+  var memory = town.memory(clerk)
+  memory.forget(example)
+  town.memories.put(clerk.name, memory)
+}
+
 // Returns whether the rules allow an edit to a new town in which Ann trades.
 fn is_allowed(make_edit: fn(edit State) fails Refusal) -> Bool {
   before = town_with_ann()

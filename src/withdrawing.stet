@@ -22,13 +22,19 @@ spec fn State.has_stand_in(self, example: Example) -> Bool {
   }
 }
 
-// Whether this sign is remembered, and isn't the last in its line.
+// Whether this sign is remembered, and isn't the last in its line or all that its clerk knows of
+// its good.
 spec fn State.can_spare(self, id: SignId) -> Bool {
   (any clerk: Clerk {
     any example in @memory(clerk).examples { example.sign == id }
   })
     and every clerk: Clerk {
-      every example in @memory(clerk).examples { example.sign != id or @has_stand_in(example) }
+      every example in @memory(clerk).examples {
+        example.sign != id
+          or (@has_stand_in(example) and any other in @memory(clerk).examples {
+            other.sign != id and other.good == example.good
+          })
+      }
     }
 }
 
@@ -40,7 +46,7 @@ pub fn State.withdraw(edit self, name: Name, id: SignId) -> Withdrawal {
       and sign.origin != :picture
   }
 
-  // They can do so whenever it's remembered, unless it's the last in its line.
+  // They can do so whenever it's remembered, unless its line or its clerk can't spare it.
   claim if (old self).signs.row(id) is some(sign)
       and id <= (old self).signs.size()
       and sign.author == :trader(name)
@@ -68,6 +74,10 @@ pub fn State.withdraw(edit self, name: Name, id: SignId) -> Withdrawal {
   if @is_last_in_line(example) { fail Refusal.last_in_line }
 
   var memory = @memory(clerk)
+  if not memory.examples.any(other => other.sign != id and other.good == example.good) {
+    fail Refusal.only_example(clerk, example.good)
+  }
+
   memory.forget(example)
   @memories.put(clerk.name, memory)
   shown = @current_sign(example.good) else panic("another example is remembered")

@@ -88,6 +88,19 @@ test "a sign from a line that has been replaced can be withdrawn, even the last 
   expect town.withdraw_as_ann(8) == (:abdi, 17)
 }
 
+test "each clerk keeps their last example of a good, whichever it is" {
+  var town = new_town()
+  clerk = each(Clerk.all)
+  for _ in 0..clerk.span { town.copy_wall(:door, clerk) }
+  last = each(7, 6 + clerk.span)
+  for id in 7..7 + clerk.span {
+    if id != last { _ = town.withdraw_as_ann(id) }
+  }
+
+  expect town.withdraw("bob", last) fails :not_yours
+  expect town.withdraw("ann", last) fails :only_example(clerk, :door)
+}
+
 test "the last sign that's remembered for a good stays, until a clerk learns another" {
   var town = new_town()
   expect town.redraw_ox() == 7
@@ -97,7 +110,7 @@ test "the last sign that's remembered for a good stays, until a clerk learns ano
 
   last = each(8, 13, 19)
   for id in 8..=19 {
-    if id != last { _ = town.withdraw_as_ann(id) }
+    if id != last { force_out(edit town, id) }
   }
 
   expect town.withdraw("ann", last) fails :last_in_line
@@ -123,7 +136,7 @@ test "a clerk who has been left with no example at all reads nothing, and can be
     for _ in 0..2 { town.copy_wall(sign.good, :abdi) }
   }
 
-  for id in 7..=18 { _ = town.withdraw_as_ann(id) }
+  for id in 7..=18 { force_out(edit town, id) }
   expect wall.show(town, :clerk(:abdi)).trim_end()
     == "Abdi remembers the last 2 signs for each good:"
   expect wall.show(town, :script).count("Abdi can't read the sign for ") == 6
@@ -152,10 +165,16 @@ fn State.plain_refusal(self, name: Name, id: SignId) -> Refusal? {
   if sign.source() is none { return :first_picture }
   if not @examples().any(it => it.sign == id) { return :not_remembered }
 
-  // The ticket doesn't have this reason, which is rule 7 in NOTES.md.
   line = plain_wall(@examples(), sign.good)?.picture
   later_line = plain_wall(@examples().filter(it => it.sign != id), sign.good)?.picture
-  if later_line != line { :last_in_line } else { none }
+  if later_line != line { return :last_in_line }
+
+  for clerk in Clerk.all {
+    known = @memory(clerk).examples.filter(it => it.good == sign.good)
+    if known is [only] and only.sign == id { return :only_example(clerk, sign.good) }
+  }
+
+  none
 }
 
 fn State.expect_as_modeled(edit self, name: Name, id: SignId) {
@@ -175,13 +194,15 @@ fn State.expect_as_modeled(edit self, name: Name, id: SignId) {
 }
 
 // Each round has a run of orders and then a run of withdrawals. Both are often long enough to
-// empty a memory of its oxen, since the last one is seldom reached otherwise.
+// reach a clerk's last ox. Half of the towns then lose that too, as a saved town may have, since
+// the last in a line isn't reached otherwise.
 test "among fickle traders, withdrawals go as the model says, and the latest ox keeps the wall" (
   seed: Int,
 ) {
   set_time_limit(120s)
   var town = town_with_worn_jar(), rng = random.new(seed), latest = 1
   names: List<Name> = ["ann", "bob"]
+  is_old_town = rng.below(2) == 0
   for _ in 0..4 {
     if rng.below(2) == 0 { latest = town.redraw_ox() }
     for _ in 0..rng.below(50) {
@@ -193,7 +214,13 @@ test "among fickle traders, withdrawals go as the model says, and the latest ox 
     var ids = town.examples().map(it => it.sign) + [rng.below(town.signs.size() + 1) + 1]
     rng.shuffle(edit ids)
     for id in ids[rng.below(3)..] {
-      for name in names { town.expect_as_modeled(name, id) }
+      for name in names {
+        town.expect_as_modeled(name, id)
+        if is_old_town and town.plain_refusal(name, id) is some(:only_example(_, _)) {
+          force_out(edit town, id)
+        }
+      }
+
       expect town.current_signs().size == 6 and town.current_sign(:ox)?.picture == latest
     }
   }

@@ -74,7 +74,7 @@ fn withdraw_all(clients: [net.Conn], signs: [Text]) {
   after = remembered(clients[0])
   for i, sign in signs {
     expected: Text = if after.has(sign) {
-      "That's the last sign in its line "
+      "That's all that "
     } else if before.has(sign) {
       " forgets {sign}. "
     } else {
