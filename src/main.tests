@@ -1062,6 +1062,37 @@ test "a lesson that would spoil the door says what to teach first" {
   })
 }
 
+test "when each lesson would spoil another sign, a trader is told to place an order first" {
+  orders = [
+    (Seat { name: "bob", good: :jar, clerk: :hanno }, "a1-e1 e3-c5"),
+    (Seat { name: "cy", good: :ox, clerk: :hanno }, "a2-d2 d3-d5"),
+    (Seat { name: "di", good: :door, clerk: :batnoam }, "b1-e1 d1-d5"),
+    (Seat { name: "ed", good: :jar, clerk: :hanno }, "a1-e1"),
+  ]
+  others = [Seat { name: "ann", coins: 5 }, Seat { name: "fay", good: :door }]
+  with_traders(orders.map(order => order.0) + others, () => {
+    for (seat, paths) in orders { expect send(seat.name, "draw {paths}").contains("You earn ") }
+    expect send("ann", "teach abdi jar")
+      == "Abdi would then bring a jar instead of a door. "
+        + "Abdi needs a faithful order for a door first."
+    expect send("ann", "teach abdi door")
+      == "Abdi would then bring a door instead of an ox. "
+        + "Abdi needs a faithful order for an ox first."
+
+    expect verdict(send("fay", "copy #9")).starts_with("Abdi reads #11 and brings a door.")
+    expect send("ann", "teach abdi jar").ends_with("Abdi #12 beside a jar, and pay 5 coins.")
+  })
+}
+
+test "a trader with no coins is still told which lesson to try first" {
+  with_worn_jar([Seat { name: "bob", good: :door, clerk: :batnoam }, Seat { name: "cy" }], () => {
+    expect send("bob", "draw b1-d1 b1-b4 d1-d4").contains("Batnoam reads #9 and brings a door.")
+    expect send("cy", "teach hanno jar")
+      == "Hanno would then bring a jar instead of a door. Try first: teach hanno door"
+    expect send("ann", "teach hanno door").ends_with("Hanno #10 beside a door, and pay 5 coins.")
+  })
+}
+
 test "a lesson in a drawing that the door has too says to change one of them" {
   with_worn_jar([Seat { name: "bob", good: :door, clerk: :batnoam }], () => {
     expect send("bob", "draw {worn_jar}").contains("Batnoam reads #9 and brings a door.")
