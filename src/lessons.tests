@@ -7,7 +7,8 @@ import ./helpers {
 }
 import ./news
 import ./pictures { Picture }
-import ./state { State }
+import ./protocol
+import ./state { Order, State }
 import ./traders { Errand }
 import ./wall
 
@@ -237,5 +238,48 @@ test "among reckless traders, each lesson is refused just as the model says, or 
     for _ in 0..rng.below(5) { order_recklessly(edit town, edit rng) }
     outcomes = Clerk.all.flat_map(clerk => begun.map(sign => town.after_lesson(clerk, sign)))
     town = rng.choice(outcomes) else panic("there are clerks and signs")
+  }
+}
+
+// What Ann is told if she asks for this lesson, or none if it's given. The town stays as it is.
+fn State.refusal_of(self, clerk: Clerk, good: Good) -> Text? {
+  var town = copy self
+  _ = town.teach_as_ann(clerk, good) catch refusal { return refusal.message() }
+  none
+}
+
+// Does as a refusal says, with coins enough, and expects that to work.
+fn State.follow_advice(self, refusal: Str) {
+  var town = copy self
+  town.give_ann(5)
+  if refusal.cut_text("Try first: ").1 is some(line) {
+    :teach(clerk, good) = protocol.parse(line) else panic("that isn't a lesson: {line}")
+    expect town.refusal_of(clerk, good) == none
+  }
+
+  for clerk in Clerk.all {
+    for shown in @current_signs() {
+      if refusal.ends_with("{clerk.title} needs a faithful order for {shown.good.phrase} first.") {
+        expect town.refusal_of(clerk, shown.good) is not none
+        receipt =
+          town.deliver(:trader("ann"), Order { source: shown.sign, drawing: shown.drawing }, clerk)
+        expect town.remembered(clerk)[0] == receipt.sign
+      }
+    }
+  }
+}
+
+test "among reckless traders, what a refused lesson says to do first can be done" (seed: Int) {
+  set_time_limit(120s)
+  var town = town_to_teach(), rng = random.new(seed)
+  wear(edit town, :door, worn_door, :batnoam)
+  for _ in 0..20 {
+    town.give_ann(rng.below(10))
+    for _ in 0..rng.below(10) { order_recklessly(edit town, edit rng) }
+    for clerk in Clerk.all {
+      for shown in town.current_signs() {
+        if town.refusal_of(clerk, shown.good) is some(refusal) { town.follow_advice(refusal) }
+      }
+    }
   }
 }
