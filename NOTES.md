@@ -18,6 +18,7 @@ None.
 12. A withdrawal takes that one example out of one memory, and changes nothing else that's saved. One that's refused changes nothing.
 13. An order that's read by a replaced sign never changes the drawing on the wall.
 14. A withdrawal never takes a clerk's last example of a good.
+15. A lesson that I'm told to try first is accepted, if I have the coins and nothing has changed.
 
 ## Other rules
 - Strokes that continue or overlap one another along a line count as one.
@@ -34,7 +35,7 @@ None.
 - A first picture has no source. It has 5 to 9 strokes, and is refused if it's at least 80% like a remembered example of another good.
 - A lesson is a faithful copy in the trader's name, whose source is the wall's sign when the writing began. One clerk learns it as they would a kept delivery, so it goes on the wall and counts as a copy in its line. It earns nothing, and leaves the errand and the sign shown with it as they were. Scribes give no lessons.
 - A lesson is checked before the writing and again when it ends, and is refused for the first of these that applies: the wall's sign has a different drawing or first picture than when the writing began; the clerk remembers that very drawing for that good and reads it rightly; the clerk would stop reading another good's wall sign rightly, and the first such good in the wall's order is named; the trader has under 5 coins.
-- If the good that's named in such a refusal has the very same drawing on the wall as the lesson, the trader is told to change one of them first. Otherwise they're told to teach that good first.
+- If the good that's named in such a refusal has the very same drawing on the wall as the lesson, the trader is told to change one of them first. Otherwise they're told to teach that good first if that lesson would be accepted now from a trader with enough coins, and else that the clerk needs a faithful order for it first.
 - Ahead of those, `teach` is refused for an unknown clerk or a missing or extra word, then an unknown good, a player who hasn't joined, a pen that's in use, and a good that isn't drawn.
 - A withdrawal makes the clerk who learned an order or a lesson forget it. It holds the pen while it's saved, but takes no other time, moves no coins, and makes no sign and no news. The reply names the sign that's then on the wall. The clerk's other examples keep their order, none that was pushed out comes back, and copies of the withdrawn sign stay remembered. It keeps its page and its line in the news, and can still be copied. The trader's errand and the sign shown with it stay as they were.
 - `withdraw` is refused for the first of these that applies: it isn't followed by just `#` and digits; the player hasn't joined; their pen is in use; no sign has that number; somebody else made it; it's a first picture; no clerk remembers it; it's the last that's remembered from the wall's line; it's its clerk's only example of that good. As with `copy`, a number that no sign could ever have, such as #0, is refused as soon as the line is read.

@@ -41,7 +41,7 @@ The clerk at the counter compares your strokes with the examples that they remem
 
 Six goods start with a picture, and ten wait for a player to draw them. For 20 coins, `redraw` starts a good again from a picture of your own. Copies of the old sign are then outdated: they're still read and paid for, but no clerk learns them, so your picture's line keeps the wall until the next redraw. So is an order that its clerk reads by an old sign for that good, whichever sign it was copied from, unless it's the very drawing that's on the wall. If someone else's redraw of that good goes up while you're writing yours, yours is refused and costs nothing. `wall` shows every sign beside its first picture, and the pairs most easily confused. `wall ox` shows each change in between, and who made it.
 
-A clerk learns an order only if they read it rightly, so one who falls behind needs a lesson. `teach hanno jar` writes out the wall's sign for the jar, at a second a stroke, and shows it to Hanno beside a jar. That costs 5 coins, and makes a new sign in your name, which Hanno alone learns and which goes on the wall. A lesson is refused, for free, if the wall's sign changes while you write, if the clerk already knows it, or if it would make them misread another good's sign that they can read now. An errand suggests a lesson when its clerk would get its sign wrong.
+A clerk learns an order only if they read it rightly, so one who falls behind needs a lesson. `teach hanno jar` writes out the wall's sign for the jar, at a second a stroke, and shows it to Hanno beside a jar. That costs 5 coins, and makes a new sign in your name, which Hanno alone learns and which goes on the wall. A lesson is refused, for free, if the wall's sign changes while you write, if the clerk already knows it, or if it would make them misread another good's sign that they can read now. In that last case you're told which good to teach first or, if that lesson would be refused too, to order faithfully from that clerk first. An errand suggests a lesson when its clerk would get its sign wrong.
 
 If you regret an order or a lesson, `withdraw #8` makes the clerk who learned it forget it. That takes no time, and neither costs nor returns coins. The wall then shows the newest sign that's still remembered from the same line, and the reply names it. Nothing that your sign pushed out comes back, and copies that were made from it are still remembered. It keeps its page and its line in `news`, and can still be copied. You can't withdraw somebody else's sign, a first picture, or one that no clerk remembers. Nor can you withdraw a clerk's only example of a good, or the last sign that any clerk remembers from the line on the wall, until they learn another.
 
@@ -61,6 +61,7 @@ A letter is a sign on the wall that has at most three strokes, and that all thre
 - A lesson does no harm to the signs on the wall. Afterwards the wall has the same drawings, that clerk reads the taught one rightly, and every clerk still reads rightly each wall sign that they did just before. A sign that has left the wall isn't protected, even if it was shown with your errand.
 - A lesson that's given is learned, costs its trader 5 coins, and leaves their errand and its sign alone. One that's refused changes nothing. No change to the town makes a lesson that isn't a faithful copy, or that no trader pays for.
 - When the writing ends, a lesson is refused just when one of these is true: the wall's sign has a different drawing or first picture now; the clerk already remembers that drawing for that good and reads it rightly; they would stop reading another wall sign rightly; or the trader has under 5 coins. It's only tested that these are also checked before the writing, and that the lesson copies the sign that was on the wall then.
+- A lesson that a refusal tells you to try first passes those rules, if you have the coins and nothing has changed. It's only tested that you're told of it whenever it would.
 - A sign counts as a letter just when it has at most three strokes and all three clerks would read it rightly.
 
 **Withdrawals**

@@ -24,28 +24,49 @@ pub spec fn spoils_nothing(clerk: Clerk, memory: Memory, taught: Example, wall: 
   }
 }
 
-// Fails unless a trader with `coins` may teach this example to a clerk who has this memory.
-pub fn check(clerk: Clerk, memory: Memory, taught: Example, wall: [Example], coins: Int) {
-  claim succeeds
-    == (coins >= 5
-      and not already_knows(memory, taught)
-      and spoils_nothing(clerk, memory, taught, wall))
+spec fn is_teachable(clerk: Clerk, memory: Memory, taught: Example, wall: [Example]) -> Bool {
+  not already_knows(memory, taught) and spoils_nothing(clerk, memory, taught, wall)
+}
 
-  is_remembered =
-    memory.examples.any(known => known.good == taught.good and known.drawing == taught.drawing)
-  if is_remembered and memory.reads_rightly(taught) { fail Refusal.already_known(clerk) }
+fn is_known(memory: Memory, taught: Example) -> Bool {
+  memory.examples.any(known => known.good == taught.good and known.drawing == taught.drawing)
+    and memory.reads_rightly(taught)
+}
 
-  // A reading that was right can only be lost to the new example, so that's what would be brought.
+// The first sign on the wall that the clerk reads rightly now, and wouldn't after this lesson.
+fn first_spoiled(clerk: Clerk, memory: Memory, taught: Example, wall: [Example]) -> Example? {
+  claim (result is none) == spoils_nothing(clerk, memory, taught, wall)
+  claim if result is some(sign) { wall.has(sign) }
+
   var later = copy memory
   later.remember(taught, clerk.span)
-  for sign in wall {
-    if memory.reads_rightly(sign) and not later.reads_rightly(sign) {
-      if sign.drawing == taught.drawing {
-        fail Refusal.same_sign(clerk, brought: taught.good, meant: sign.good)
-      }
+  wall.first_where(sign => memory.reads_rightly(sign) and not later.reads_rightly(sign))
+}
 
-      fail Refusal.would_confuse(clerk, brought: taught.good, meant: sign.good)
+// Fails unless a trader with `coins` may teach this example to a clerk who has this memory.
+pub fn check(clerk: Clerk, memory: Memory, taught: Example, wall: [Example], coins: Int) {
+  claim succeeds == (coins >= 5 and is_teachable(clerk, memory, taught, wall))
+
+  // A lesson that a trader is told to try first would pass, if they had the coins.
+  claim if fails Refusal.would_confuse(pupil, _, meant) {
+    pupil == clerk and any sign in wall {
+      sign.good == meant
+        and is_teachable(clerk, memory, Example { ..sign, sign: taught.sign }, wall)
     }
+  }
+
+  if is_known(memory, taught) { fail Refusal.already_known(clerk) }
+
+  // A reading that was right can only be lost to the new example, so that's what would be brought.
+  if first_spoiled(clerk, memory, taught, wall) is some(spoiled) {
+    (brought, meant) = (taught.good, spoiled.good)
+    if spoiled.drawing == taught.drawing { fail Refusal.same_sign(clerk, brought, meant) }
+    instead = Example { ..spoiled, sign: taught.sign }
+    if is_known(memory, instead) or first_spoiled(clerk, memory, instead, wall) is not none {
+      fail Refusal.needs_order(clerk, brought, meant)
+    }
+
+    fail Refusal.would_confuse(clerk, brought, meant)
   }
 
   if coins < price { fail Refusal.too_few_coins(price) }

@@ -88,7 +88,8 @@ test "a lesson that would spoil two signs names the first on the wall" {
   memory.remember(sample(:ox, "a5-a1-e1"), 6)
   memory.remember(sample(:door, "a1-e1-e5"), 6)
   (ox, door, jar) = (sample(:ox, "a2-a1-e1"), sample(:door, "a1-e1-e2"), sample(:jar, "a1-e1"))
-  expect check(:hanno, memory, jar, [ox, door, jar], 5) fails :would_confuse(:hanno, :jar, :ox)
+  expect check(:hanno, memory, ox, [ox, door, jar], 5) fails _
+  expect check(:hanno, memory, jar, [ox, door, jar], 5) fails :needs_order(:hanno, :jar, :ox)
   expect check(:hanno, memory, jar, [door, jar], 5) fails :would_confuse(:hanno, :jar, :door)
 }
 
@@ -143,7 +144,8 @@ test "a refusal says that two goods have the same sign only if it names that pai
   memory.remember(sample(:ox, "a5-a1-e1"), 6)
   memory.remember(sample(:door, "a1-e1 c1-c2"), 6)
   (ox, door, jar) = (sample(:ox, "a3-a1-e1"), sample(:door, "a2-a1-e1"), sample(:jar, "a2-a1-e1"))
-  expect check(:hanno, memory, jar, [ox, door, jar], 5) fails :would_confuse(:hanno, :jar, :ox)
+  expect check(:hanno, memory, ox, [ox, door, jar], 5) fails _
+  expect check(:hanno, memory, jar, [ox, door, jar], 5) fails :needs_order(:hanno, :jar, :ox)
   expect check(:hanno, memory, jar, [door, jar], 5) fails :same_sign(:hanno, :jar, :door)
 }
 
@@ -166,25 +168,19 @@ fn plain_reading(examples: [Example], drawing: Drawing) -> Good? {
   good
 }
 
-// Why Ann may not teach `begun`, which was on the wall when she began to write.
-fn State.plain_refusal(self, clerk: Clerk, begun: Example) -> Refusal? {
-  wall_signs = @current_signs()
-  shown = wall_signs.first_where(sign => sign.good == begun.good) else panic("it has a sign")
-  if (shown.drawing, shown.picture) != (begun.drawing, begun.picture) {
-    return :just_changed(begun.good)
-  }
-
+// Why nobody may teach this wall sign, whatever their coins. It gives no advice.
+fn State.plain_objection(self, clerk: Clerk, shown: Example) -> Refusal? {
   known = copy @memory(clerk).examples
-  alike = known.filter(example => example.good == begun.good)
-  if alike.any(example => example.drawing == begun.drawing)
-      and plain_reading(known, begun.drawing) == begun.good {
+  alike = known.filter(example => example.good == shown.good)
+  if alike.any(example => example.drawing == shown.drawing)
+      and plain_reading(known, shown.drawing) == shown.good {
     return :already_known(clerk)
   }
 
   kept = alike.first_items(2 * Int(clerk) + 1)
-  later = [begun] + known.filter(example => example.good != begun.good or kept.has(example))
-  for sign in wall_signs {
-    if sign.good != begun.good and plain_reading(known, sign.drawing) == sign.good {
+  later = [shown] + known.filter(example => example.good != shown.good or kept.has(example))
+  for sign in @current_signs() {
+    if sign.good != shown.good and plain_reading(known, sign.drawing) == sign.good {
       brought = plain_reading(later, sign.drawing) else panic("its example is still remembered")
       if brought == sign.good { continue }
       if sign.drawing == shown.drawing { return :same_sign(clerk, brought, sign.good) }
@@ -192,7 +188,23 @@ fn State.plain_refusal(self, clerk: Clerk, begun: Example) -> Refusal? {
     }
   }
 
-  if @trader("ann").coins < 5 { :too_few_coins(5) } else { none }
+  none
+}
+
+// Why Ann may not teach `begun`, which was on the wall when she began to write.
+fn State.plain_refusal(self, clerk: Clerk, begun: Example) -> Refusal? {
+  shown = @current_sign(begun.good) else panic("it has a sign")
+  if (shown.drawing, shown.picture) != (begun.drawing, begun.picture) {
+    return :just_changed(begun.good)
+  }
+
+  objection = @plain_objection(clerk, shown)
+  if objection is some(:would_confuse(_, brought, meant)) {
+    named = @current_sign(meant) else panic("it has a sign")
+    if @plain_objection(clerk, named) is not none { return :needs_order(clerk, brought, meant) }
+  }
+
+  if objection is none and @trader("ann").coins < 5 { :too_few_coins(5) } else { objection }
 }
 
 fn State.expect_no_harm(self, before: State, clerk: Clerk, taught: Example) {

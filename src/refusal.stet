@@ -30,6 +30,7 @@ pub type Refusal =
   | just_changed(Good)
   | already_known(Clerk)
   | would_confuse(Clerk, brought: Good, meant: Good)
+  | needs_order(Clerk, brought: Good, meant: Good)
   | same_sign(Clerk, brought: Good, meant: Good)
   | not_yours
   | first_picture
@@ -66,6 +67,8 @@ pub fn Refusal.message(self) -> Text {
     :already_known(clerk) => "{clerk.title} already knows that sign."
     :would_confuse(clerk, brought, meant) =>
       "{mix_up(clerk, brought, meant)} Try first: teach {clerk} {meant}"
+    :needs_order(clerk, brought, meant) => "{mix_up(clerk, brought, meant)} "
+      + "{clerk.title} needs a faithful order for {meant.phrase} first."
     :same_sign(clerk, brought, meant) =>
       "{mix_up(clerk, brought, meant)} They have the same sign, so change one first."
     :not_yours => "That sign isn't yours."

@@ -15,6 +15,18 @@ pub fn State.plan_lesson(self, name: Name, clerk: Clerk, good: Good) -> Lesson {
 
 // Fails unless the trader may give this lesson now. Returns what the clerk would learn.
 fn State.check_lesson(self, name: Name, lesson: Lesson) -> Example {
+  // A lesson that the trader is told to try first meets all that `give_lesson` asks, given 5 coins.
+  claim if fails Refusal.would_confuse(clerk, _, meant) {
+    @current_sign(meant) is some(shown)
+      and lessons.check(
+        clerk,
+        @memory(clerk),
+        Example { ..shown, sign: @next_id() },
+        @current_signs(),
+        5,
+      ) succeeds
+  }
+
   Lesson { clerk, source } = lesson
   original = @sign(source)
   taught = Example {
