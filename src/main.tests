@@ -1434,3 +1434,24 @@ test "whatever fails, a withdrawal takes its one example or none, and a confirme
     expect is_saved or not reply.contains("Abdi forgets ")
   })
 }
+
+// ## The wall's pairs
+
+test "the wall says how alike the two signs of each pair are" {
+  seats = [
+    Seat { name: "cy", good: :door, clerk: :batnoam },
+    Seat { name: "di", good: :door, clerk: :hanno },
+  ]
+  with_worn_town(seats, () => {
+    expect send("cy", "draw {worn_jar}").contains("Batnoam reads #9 and brings a door.")
+    expect send("di", "copy #2").contains("Hanno reads #10 and brings a door.")
+    expect send("ann", "wall").lines().last_items(6) == [
+      "  door         jar          ox           door         door         tent",
+      "  #10          #8           #1           #10          #10          #5",
+      "  61% alike                 56% alike                 51% alike",
+      "",
+      "Batnoam would bring a door instead of a jar.",
+      "Hanno would bring a door instead of a jar.",
+    ]
+  })
+}
