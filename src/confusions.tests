@@ -30,7 +30,9 @@ test "in a worn town, the pairs that are misread come first, and then the most a
   town = worn_town(each(0..20))
   pairs = ranked(town)
   expect pairs.size == 15
-  expect pairs.map(pair => (-town.clerks_fooled_by(pair), -pair.likeness)).is_sorted()
+  expect pairs
+    .map(pair => (-town.clerks_fooled_by(pair.first, pair.second), -pair.likeness))
+    .is_sorted()
   for pair in pairs {
     var scores = List<Int>(), mistakes = 0
     for (sign, other) in [(pair.first, pair.second.good), (pair.second, pair.first.good)] {
@@ -74,10 +76,10 @@ test "a pair that two clerks misread comes before one that a single clerk misrea
 }
 
 // Asks each clerk to read both signs, and counts those who take either for the other.
-fn State.clerks_fooled_by(self, pair: Confusion) -> Int {
+fn State.clerks_fooled_by(self, first: Example, second: Example) -> Int {
   Clerk.all.count(clerk => {
-    @memory(clerk).reading(pair.first.drawing) == pair.second.good
-      or @memory(clerk).reading(pair.second.drawing) == pair.first.good
+    @memory(clerk).reading(first.drawing) == second.good
+      or @memory(clerk).reading(second.drawing) == first.good
   })
 }
 
@@ -86,6 +88,42 @@ test "however recklessly traders write, the pairs that fool the most clerks come
   var town = new_town(), rng = random.new(each(0..20))
   for _ in 0..150 {
     order_recklessly(edit town, edit rng)
-    expect ranked(town).map(pair => (-town.clerks_fooled_by(pair), -pair.likeness)).is_sorted()
+    expect ranked(town)
+      .map(pair => (-town.clerks_fooled_by(pair.first, pair.second), -pair.likeness))
+      .is_sorted()
+  }
+}
+
+// The numbers and figures that belong under the wall's three pairs, in the order that they're read.
+fn State.plain_captions(self) -> List<Text> {
+  var pairs = List<(Example, Example)>()
+  for first in @current_signs() {
+    for second in @current_signs() {
+      if Int(first.good) < Int(second.good) { pairs.push((first, second)) }
+    }
+  }
+
+  pairs.sort_by(
+    ((a, b)) => (
+      -@clerks_fooled_by(a, b),
+      -likeness(a.drawing, b.drawing),
+      Int(a.good),
+      Int(b.good),
+    )
+  )
+  pairs[..3].flat_map(((a, b)) => ["#{a.sign}", "#{b.sign}"])
+    + pairs[..3].map(((a, b)) => "{likeness(@sign(a.sign).drawing, @sign(b.sign).drawing)}%")
+}
+
+test "however recklessly traders write, the wall measures and ranks the signs that it draws" (
+  seed: Int,
+) {
+  set_time_limit(120s)
+  var town = new_town(), rng = random.new(seed)
+  for _ in 0..40 {
+    order_recklessly(edit town, edit rng)
+    pairs = wall.show(town, :wall).cut_text("MOST EASILY CONFUSED").1 else panic("it has pairs")
+    expect pairs.words().filter(word => word.starts_with("#") or word.ends_with("%")).join(" ")
+      == town.plain_captions().join(" ")
   }
 }
