@@ -41,7 +41,7 @@ None.
 - `withdraw` is refused for the first of these that applies: it isn't followed by just `#` and digits; the player hasn't joined; their pen is in use; no sign has that number; somebody else made it; it's a first picture; no clerk remembers it; it's the last that's remembered from the wall's line; it's its clerk's only example of that good. As with `copy`, a number that no sign could ever have, such as #0, is refused as soon as the line is read.
 - A letter is a wall sign of at most three strokes that all three clerks would read rightly now. It pays as any sign does. `script` counts letters out of the goods that are drawn, and its warnings go by good and then Abdi, Batnoam, Hanno.
 - An errand whose clerk would get its sign wrong ends with that warning and the offer of a lesson, even if the lesson would be refused.
-- The wall shows three confused pairs: first those that the most clerks would misread now, and then the most alike.
+- The wall shows three confused pairs: first those that the most clerks would misread now, then the most alike, and then in the wall's order. The figure under a pair is the likeness of the two signs above it.
 - Scribes work only while someone is connected and has sent a command. They never cut a sign below three strokes, and they add a stroke to one that's shorter.
 - When the server stops, a sign that's being written has about three seconds to be finished. Otherwise it isn't saved, and costs nothing.
 - History has no limit: every sign is kept.

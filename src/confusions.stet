@@ -18,7 +18,7 @@ pub fn Misreading.warning(self) -> Text {
   "{@clerk.title} would bring {brought.phrase} instead of {@meant.phrase}."
 }
 
-// `likeness` is the closest that either sign comes to a remembered example of the other good.
+// `likeness` is that of the two signs.
 pub data Confusion {
   first: Example,
   second: Example,
@@ -32,10 +32,9 @@ fn Confusion.clerk_count(self) -> Int {
 }
 
 // Every pair of signs in use. Those that the most clerks misread come first, and then the most
-// alike.
+// alike. Ties stay in the wall's order.
 pub fn ranked(state: State) -> List<Confusion> {
   current = state.current_signs()
-  examples = state.examples()
   mistakes = misreadings(state, current)
   var pairs = List<Confusion>()
   for index, first in current {
@@ -44,7 +43,7 @@ pub fn ranked(state: State) -> List<Confusion> {
       pairs.push(Confusion {
         first,
         second,
-        likeness: max(closest(first, second.good, examples), closest(second, first.good, examples)),
+        likeness: likeness(first.drawing, second.drawing),
         misreadings: mistakes.filter(
           mistake => goods.has(mistake.meant) and mistake.brought is some(good) and goods.has(good)
         ),
@@ -53,15 +52,6 @@ pub fn ranked(state: State) -> List<Confusion> {
   }
 
   pairs.sorted_by(pair => (-pair.clerk_count(), -pair.likeness))
-}
-
-fn closest(sign: Example, other: Good, examples: [Example]) -> Percent {
-  var best: Percent = 0
-  for example in examples {
-    if example.good == other { best = max(best, likeness(sign.drawing, example.drawing)) }
-  }
-
-  best
 }
 
 fn misreadings(state: State, current: [Example]) -> List<Misreading> {

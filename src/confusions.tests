@@ -34,18 +34,13 @@ test "in a worn town, the pairs that are misread come first, and then the most a
     .map(pair => (-town.clerks_fooled_by(pair.first, pair.second), -pair.likeness))
     .is_sorted()
   for pair in pairs {
-    var scores = List<Int>(), mistakes = 0
+    var mistakes = 0
     for (sign, other) in [(pair.first, pair.second.good), (pair.second, pair.first.good)] {
-      for clerk in Clerk.all {
-        memory = town.memory(clerk)
-        if memory.reading(sign.drawing) == other { mistakes += 1 }
-        for known in memory.examples {
-          if known.good == other { scores.push(likeness(sign.drawing, known.drawing)) }
-        }
-      }
+      mistakes += Clerk.all.count(clerk => town.memory(clerk).reading(sign.drawing) == other)
     }
 
-    expect pair.misreadings.size == mistakes and scores.max() == pair.likeness
+    expect pair.misreadings.size == mistakes
+    expect pair.likeness == likeness(pair.first.drawing, pair.second.drawing)
   }
 }
 
