@@ -1455,3 +1455,53 @@ test "the wall says how alike the two signs of each pair are" {
     ]
   })
 }
+
+// ## One trader on several connections
+
+// The errand that a reply shows.
+fn errand_in(reply: Str) -> Errand {
+  for good in Good.all {
+    for clerk in Clerk.all {
+      if reply.contains("A customer wants {good.phrase}, and {clerk.title} is at the counter.") {
+        return Errand { good, clerk }
+      }
+    }
+  }
+
+  panic("no errand in: {reply}")
+}
+
+fn sign_in_again(connection: Str) {
+  connect(connection)
+  expect send(connection, "resume ann ann").starts_with("Welcome back, ann.")
+}
+
+test "an order is refused if its connection was told of another clerk" {
+  with_traders([Seat { name: "ann" }], () => {
+    sign_in_again("twin")
+    loop {
+      errand = errand_in(send("ann", "copy"))
+      if errand == (Errand { good: :ox, clerk: :batnoam }) { break }
+      if errand.good != :ox {
+        expect send("twin", "copy")
+          == "That's a sign for an ox, which isn't wanted now. Type: errand"
+      }
+    }
+
+    (before, id, since) = (pages("ann"), newest_sign("ann") + 1, checkpoint())
+    for line in ["copy", "try copy", "copy #1", "draw {founders_ox}"] {
+      expect send("twin", line) == "Batnoam is at the counter now. Type: errand"
+    }
+
+    expect checkpoint().at - since.at < 1000 and pages("ann") == before
+
+    // Every other refusal comes first.
+    expect send("twin", "copy #999") == "There's no sign with that number."
+    expect send("twin", "copy -9") == "That sign's strokes are numbered from 1 to 8."
+    expect send("twin", "draw") == "That needs 1 to 9 strokes."
+    expect send("twin", "draw a5-b4").starts_with("That has nothing in common ")
+
+    _ = send("twin", "errand")
+    expect verdict(send("twin", "copy")).starts_with("Batnoam reads #{id} and brings an ox.")
+  })
+}
