@@ -1505,3 +1505,43 @@ test "an order is refused if its connection was told of another clerk" {
     expect verdict(send("twin", "copy")).starts_with("Batnoam reads #{id} and brings an ox.")
   })
 }
+
+type Desk = left | middle | right
+type Move = asking | copying | trying | copying_wanted | trying_wanted
+
+test "on any of a trader's connections, an order goes just to the clerk that it last named" (
+  moves: List<(Desk, Move)>,
+) {
+  set_time_limit(120s)
+  with_traders([Seat { name: "ann" }], () => {
+    var told = Desk.all.map(_ => Errand { good: :ox, clerk: :abdi })
+    for desk in Desk.all { sign_in_again(desk.name) }
+    for (desk, move) in moves.first_items(20) {
+      now = errand_in(send("ann", "errand"))
+      shown = told[Int(desk)]
+      founders_sign = Int(now.good) + 1
+      reply = send(desk.name, match move {
+        :asking => "errand"
+        :copying => "copy"
+        :trying => "try copy"
+        :copying_wanted => "copy #{founders_sign}"
+        :trying_wanted => "try copy #{founders_sign}"
+      })
+
+      if move is :asking {
+        told[Int(desk)] = errand_in(reply)
+      } else if move is :copying | :trying and shown.good != now.good {
+        expect reply
+          == "That's a sign for {shown.good.phrase}, which isn't wanted now. Type: errand"
+      } else if shown.clerk != now.clerk {
+        expect reply == "{now.clerk.title} is at the counter now. Type: errand"
+        expect errand_in(send("ann", "errand")) == now
+      } else if move is :trying | :trying_wanted {
+        expect reply.contains("That would earn ")
+      } else {
+        expect verdict(reply).starts_with("{shown.clerk.title} reads #")
+        told[Int(desk)] = errand_in(reply)
+      }
+    }
+  })
+}
