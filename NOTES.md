@@ -31,6 +31,7 @@ None.
 - A redraw erases no memory. Old examples stay until newer ones push them out, or they're withdrawn.
 - A saved town opens with the wall and memories that it had. If its wall shows an older line than a good's latest picture, neither line is outdated, so a kept copy of the later one takes the wall. A clerk who was saved with no example of a good has none until they learn one.
 - An order's source is the sign that was shown with the errand, even if the wall has moved on, unless the player names another sign for that good. A drawing with no likeness at all to its source is refused.
+- An order, or a `try` of one, is refused if the clerk at the counter isn't the one whom that connection last showed with an errand, even if it names its source. That comes after every other refusal and before any writing. No warning is given if only the clerk's memory has changed since the errand.
 - A misread order is still recorded as a sign. It earns nothing, and the next customer comes. Two customers in a row never want the same good.
 - A first picture has no source. It has 5 to 9 strokes, and is refused if it's at least 80% like a remembered example of another good.
 - A lesson is a faithful copy in the trader's name, whose source is the wall's sign when the writing began. One clerk learns it as they would a kept delivery, so it goes on the wall and counts as a copy in its line. It earns nothing, and leaves the errand and the sign shown with it as they were. Scribes give no lessons.

@@ -49,6 +49,7 @@ A letter is a sign on the wall that has at most three strokes, and that all thre
 
 ## What's proved
 **Reading**
+- An order is read only by the clerk that you were last shown with an errand on that connection. It's only tested that one for another clerk is refused before any writing, and that nothing but an errand changes whom you expect.
 - What a clerk brings depends only on the drawing and that clerk's memory. It's the good of the closest example, and the newest in a tie, or nothing if none is at least 50% alike.
 - The same strokes in another order get the same reading. So do two accepted `copy` lines, or two `draw` lines, that give the same strokes and numbers, however the strokes are ordered, reversed or chained. It's only tested that if one such line is accepted then so is the other, and that a long stroke may be typed in pieces.
 

@@ -22,6 +22,7 @@ test "the richest trader is listed first" {
   town.join("ann", [1; 32], edit rng)
   town.join("bo", [2; 32], edit rng)
   model = town.current_sign(town.trader("ann").errand.good) else panic("it has a sign")
-  _ = town.run_errand("ann", Order { source: model.sign, drawing: model.drawing }, edit rng)
+  order = Order { source: model.sign, drawing: model.drawing }
+  _ = town.run_errand("ann", order, town.trader("ann").errand.clerk, edit rng)
   expect show(town).ends_with("Most coins: ann {10 - model.drawing.stroke_count()}, bo 0")
 }

@@ -17,6 +17,7 @@ pub type Refusal =
   | no_such_sign
   | not_a_copy
   | wrong_good(Good)
+  | other_clerk(Clerk)
   | no_such_stroke(count: Int)
   | two_sources
   | not_joined
@@ -54,6 +55,7 @@ pub fn Refusal.message(self) -> Text {
     :no_such_sign => "There's no sign with that number."
     :not_a_copy => "That has nothing in common with the sign that you're copying."
     :wrong_good(good) => "That's a sign for {good.phrase}, which isn't wanted now. Type: errand"
+    :other_clerk(clerk) => "{clerk.title} is at the counter now. Type: errand"
     :no_such_stroke(count) => "That sign's strokes are numbered from 1 to {count}."
     :two_sources => "A copy is made from just one sign."
     :pen_in_use => "You have only one pen, and you're writing with it on another connection."

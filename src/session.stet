@@ -26,12 +26,14 @@ import ./wall
 
 const joins = rate.Rate { name: "joins", n: 200, per: 1h }
 
+// The sign and the clerk that were shown with an errand. The wall may move on while the player
+// thinks, but their stroke numbers still refer to this sign, and their order is meant for this
+// clerk.
+data Briefing { model: SignId, clerk: Clerk }
+
 pub type Session {
   trader: Name? = none,
-
-  // The sign that was shown with the errand. The wall may move on while the player thinks, but
-  // their stroke numbers still refer to this one.
-  model: SignId? = none,
+  briefing: Briefing? = none,  // the latest on this connection
   pub readonly has_quit: Bool = false,
 }
 
@@ -61,22 +63,25 @@ pub fn Session.run(edit self, edit connection: listener.Connection, command: Com
       and State.plan_lesson(_, name, clerk, good) returned lesson
   }
 
-  claim if command is :teach(_, _) { @model == old @model }
+  claim if command is :teach(_, _) { @briefing == old @briefing }
 
   // A trader withdraws only in their own name, and just the sign that they named. That takes no
   // time, and leaves the errand's sign be.
   claim before State.withdraw(_, name, id) { command == :withdraw(id) and name == old @trader }
-  claim if command is :withdraw(_) { @model == old @model and crowd.write never called }
+  claim if command is :withdraw(_) { @briefing == old @briefing and crowd.write never called }
 
   // An order's source is the sign that the player named, or else the one that they were last shown.
   // Its drawing is what their design makes of that same sign.
   claim before State.run_errand(_, _, order) {
     command is :order(design)
-      and order.source == (design.source else old @model)
+      and order.source == (design.source else (old @briefing)?.model)
       and any State.sign(_, id) returned original {
         id == order.source and Design.drawing(design, original.drawing) returned order.drawing
       }
   }
+
+  // An order is handed only to the clerk that they were last shown.
+  claim before State.run_errand(_, _, _, clerk) { clerk == (old @briefing)?.clerk }
 
   // A connection becomes a trader's only once, by joining or by showing the seal for that name.
   claim @trader == old @trader
@@ -159,25 +164,32 @@ fn Session.name(self) -> Name { @trader else fail Refusal.not_joined }
 // ## Trading
 
 fn Session.show_errand(edit self) -> Text {
-  // The sign that's remembered for the next copy is the one in the reply.
+  // The sign and the clerk that are remembered for the next order are those in the reply.
   claim if succeeds {
-    any counter.errand(_, shown) returned reply { reply == result and @model == shown.sign }
+    any counter.errand(told, shown) returned reply {
+      reply == result and @briefing == Briefing { model: shown.sign, clerk: told.errand.clerk }
+    }
   }
 
   town = database.state()
   trader = town.trader(@name())
   model = town.current_sign(trader.errand.good) else panic("an errand's good has a sign")
-  @model = model.sign
+  @briefing = Briefing { model: model.sign, clerk: trader.errand.clerk }
   counter.errand(trader, model, Misreading.of(town, trader.errand.clerk, model))
+}
+
+fn Session.last_briefing(self) -> Briefing {
+  @briefing else panic("a trader is shown an errand on signing in")
 }
 
 // Works out the order that a design describes, and fails if it would be refused.
 fn Session.prepare(self, design: Design) -> Order {
   name = @name()
-  source = design.source else (@model else panic("a trader is shown an errand on signing in"))
+  Briefing { model, clerk } = @last_briefing()
+  source = design.source else model
   store.read_state(database.state(), state => {
     order = Order { source, drawing: design.drawing(state.sign(source).drawing) }
-    state.check_order(name, order)
+    state.check_order(name, order, clerk)
     order
   })
 }
@@ -195,10 +207,11 @@ fn Session.place_order(edit self, edit connection: listener.Connection, design: 
   name = @name()
   pen = Market.take_pen(name) else fail Refusal.pen_in_use
   order = @prepare(design)
+  clerk = @last_briefing().clerk
   write_with(pen, edit connection, order.drawing)
   receipt = database.change(rules.no_caller(), (state, _) => {
     var rng = dice.new_rng()
-    state.run_errand(name, order, edit rng)
+    state.run_errand(name, order, clerk, edit rng)
   })
 
   "{counter.outcome(receipt, order.drawing)}\n\n{@show_errand()}"

@@ -334,15 +334,27 @@ fn State.new_errand(self, last: Good?, edit rng: Rng) -> Errand {
   }
 }
 
-// Fails unless the trader may hand in this order.
-pub fn State.check_order(self, name: Name, order: Order) {
+// Fails unless the trader may hand this order to this clerk.
+pub fn State.check_order(self, name: Name, order: Order, clerk: Clerk) {
+  errand = @trader(name).errand
   original = @sign(order.source)
-  if original.good != @trader(name).errand.good { fail Refusal.wrong_good(original.good) }
+  if original.good != errand.good { fail Refusal.wrong_good(original.good) }
   original.check_copy(order.drawing)
+  if clerk != errand.clerk { fail Refusal.other_clerk(errand.clerk) }
 }
 
-// Whatever the clerk brings, the customer leaves and the next one comes.
-pub fn State.run_errand(edit self, name: Name, order: Order, edit rng: Rng) -> Receipt {
+// `clerk` is who the trader expects at the counter. Whatever they bring, the customer leaves and
+// the next one comes.
+pub fn State.run_errand(
+  edit self,
+  name: Name,
+  order: Order,
+  clerk: Clerk,
+  edit rng: Rng,
+) -> Receipt {
+  // The order goes to that clerk or to nobody.
+  claim if succeeds { result.delivery.clerk == clerk }
+
   // The errand's clerk reads the order without regard to what the customer wants.
   claim if succeeds and (old self).traders.row(name) is some(before) {
     result.delivery.good == (old self).memory(before.errand.clerk).reading(order.drawing)
@@ -375,7 +387,7 @@ pub fn State.run_errand(edit self, name: Name, order: Order, edit rng: Rng) -> R
       and sign.source() == order.source
   }
 
-  @check_order(name, order)
+  @check_order(name, order, clerk)
   var trader = @trader(name)
   receipt = @deliver(:trader(name), order, trader.errand.clerk)
   if receipt.is_right() { trader.coins += traders.pay_for(order.drawing) }

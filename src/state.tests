@@ -119,7 +119,7 @@ test "a source can't be missing, later, the copy itself or a sign for another go
 
 fn State.order_as_ann(edit self, source: SignId, paths: Str, seed: Int = 0) -> Receipt {
   var rng = random.new(seed)
-  @run_errand("ann", Order { source, drawing: drawn(paths) }, edit rng)
+  @run_errand("ann", Order { source, drawing: drawn(paths) }, :hanno, edit rng)
 }
 
 test "each stroke that's left out earns a coin, but only if the right good comes" {

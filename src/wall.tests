@@ -13,9 +13,10 @@ fn sights(anns_seal: SealHash, seed: Int) -> List<Text> {
   for name in turns {
     seen.push(show(town, :news))
     model = town.current_sign(town.trader(name).errand.good) else panic("it has a sign")
-    mistake = Misreading.of(town, town.trader(name).errand.clerk, model)
+    clerk = town.trader(name).errand.clerk
+    mistake = Misreading.of(town, clerk, model)
     seen.push(counter.errand(town.trader(name), model, mistake))
-    _ = town.run_errand(name, Order { source: model.sign, drawing: model.drawing }, edit rng)
+    _ = town.run_errand(name, Order { source: model.sign, drawing: model.drawing }, clerk, edit rng)
   }
 
   var looks: List<Look> = [:wall, :news, :script]
