@@ -39,9 +39,9 @@ A customer asks you for a good, and you order it by copying its sign. A sign is 
 
 The clerk at the counter compares your strokes with the examples that they remember, and brings whatever is closest. If it's right, and your copy isn't outdated by a redraw, they remember yours, and it goes on the wall for the next person to copy. The three clerks see different orders, so a shortcut that Abdi has got used to may fetch an ox from Hanno. `clerk hanno` shows what he knows. Three town scribes order goods too, and are no more patient than you.
 
-Six goods start with a picture, and ten wait for a player to draw them. For 20 coins, `redraw` starts a good again from a picture of your own. Copies of the old sign are then outdated: they're still read and paid for, but no clerk learns them, so your picture's line keeps the wall until the next redraw. So is an order that its clerk reads by an old sign for that good, whichever sign it was copied from, unless it's the very drawing that's on the wall. If someone else's redraw of that good goes up while you're writing yours, yours is refused and costs nothing. `wall` shows every sign beside its first picture, and the pairs most easily confused. `wall ox` shows each change in between, and who made it.
+Six goods start with a picture, and ten wait for a player to draw them. For 20 coins, `redraw` starts a good again from a picture of your own. Copies of the old sign are then outdated: they're still read and paid for, but no clerk learns them, so your picture's line keeps the wall until the next redraw. An order is also outdated if its clerk reads it by an old sign for that good, whichever sign it was copied from, unless it's the very drawing that's on the wall. If someone else's redraw of that good goes up while you're writing yours, yours is refused and costs nothing. `wall` shows every sign beside its first picture, and the pairs most easily confused. `wall ox` shows each change in between, and who made it.
 
-A clerk learns an order only if they read it rightly, so one who falls behind needs a lesson. `teach hanno jar` writes out the wall's sign for the jar, at a second a stroke, and shows it to Hanno beside a jar. That costs 5 coins, and makes a new sign in your name, which Hanno alone learns and which goes on the wall. A lesson is refused, for free, if the wall's sign changes while you write, if the clerk already knows it, or if it would make them misread another good's sign that they can read now. In that last case you're told which good to teach first or, if that lesson would be refused too, to order faithfully from that clerk first. An errand suggests a lesson when its clerk would get its sign wrong.
+A clerk learns an order only if they read it rightly, so one who falls behind needs a lesson. `teach hanno jar` writes out the wall's sign for the jar, at a second a stroke, and shows it to Hanno beside a jar. That costs 5 coins, and makes a new sign in your name, which Hanno alone learns and which goes on the wall. A lesson is refused, for free, if the wall's sign changes while you write, if the clerk already knows it, or if it would make them misread another good's sign that they can read now. In that last case you're told to change one sign if the two are the same. Otherwise you're told to teach the other good first or, if that lesson would be refused too, to hand that clerk a faithful order for it. An errand suggests a lesson when its clerk would get its sign wrong.
 
 If you regret an order or a lesson, `withdraw #8` makes the clerk who learned it forget it. That takes no time, and neither costs nor returns coins. The wall then shows the newest sign that's still remembered from the same line, and the reply names it. Nothing that your sign pushed out comes back, and copies that were made from it are still remembered. It keeps its page and its line in `news`, and can still be copied. You can't withdraw somebody else's sign, a first picture, or one that no clerk remembers. Nor can you withdraw a clerk's only example of a good, or the last sign that any clerk remembers from the line on the wall, until they learn another.
 
