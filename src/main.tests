@@ -1397,23 +1397,23 @@ test "a trader can't withdraw while their pen is in use, and a withdrawal doesn'
 
 test "of withdrawals that are sent together, all but the last go through, however slow the disk is" {
   set_time_limit(120s)
-  seats = copyists()
+  seats = copyists().filter(seat => seat.clerk == :hanno)
   with_traders(seats + redrawers(["ann"]), () => {
     for seat in seats { expect send(seat.name, "copy").contains("You earn ") }
-    for i in 6..9 {
+    for i in 0..3 {
       expect send(seats[i].name, "withdraw #{7 + i}").starts_with("Hanno forgets ")
     }
 
     if each(false, true) { set_disk_fault(:slow(1s)) }
     replies = simulate(
       only: [],
-      () => tasks.map_index(3, i => send(seats[9 + i].name, "withdraw #{16 + i}")),
+      () => tasks.map_index(3, i => send(seats[3 + i].name, "withdraw #{10 + i}")),
     )
 
     kept = replies.find_where(reply => reply.starts_with("That's all that Hanno knows of an ox, "))
       else panic("none was refused: {replies}")
     expect replies.count(reply => reply.starts_with("Hanno forgets ")) == 2
-    expect send("ann", "errand").contains("The wall has #{16 + kept}:")
+    expect send("ann", "errand").contains("The wall has #{10 + kept}:")
   })
 }
 
