@@ -1,10 +1,10 @@
-import ./helpers { drawn, new_town }
+import ./helpers { drawn, founders_ox, hornless_ox, new_town }
 import ./state { Order }
 
 // Three forms of an ox, which have ink in common.
 table Form | paths: Str {
-  whole    | "a1-b2 e1-d2 a2-e2 b2-b4-c5-d4-d2 b4-d4"
-  hornless | "a2-e2 b2-b4-c5-d4-d2 b4-d4"
+  whole    | founders_ox
+  hornless | hornless_ox
   bar      | "a2-e2"
 }
 

@@ -6,7 +6,23 @@ import ./goods { Good }
 import ./scribes { Scribe }
 import ./state { Order, State }
 
+// ## Drawings
+
+pub const founders_ox = "a1-b2 e1-d2 a2-e2 b2-b4-c5-d4-d2 b4-d4"
+pub const hornless_ox = "a2-e2 b2-b4-c5-d4-d2 b4-d4"
+pub const new_ox = "a1-a5 c1-c5 e1-e5 a1-e1 a3-e3"
+pub const founders_door = "b5-b1-d1-d5 c3-d3 a5-e5"
+pub const hurried_door = "b2-d2-d4-b4-b2"  // A new clerk takes this for an ox.
+pub const worn_door = "b1-d1 b1-b5 d1-d5"
+pub const new_door = "a1-e5 e1-a5 a1-e1 a5-e5 c1-c5"
+pub const half_worn_jar = "b1-d1 b1-b2 d1-d2"
+pub const worn_jar = "b1-d1 b1-b3 d1-d3"
+pub const wheel = "a3-c1-e3-c5-a3 a3-e3 c1-c5"
+pub const diamond = "c1-e3-c5-a3-c1 a3-e3"
+
 pub fn drawn(text: Str) -> Drawing { Drawing.parse(text) else panic("a test's strokes are valid") }
+
+// ## Towns
 
 // A town that has just been founded. Its ox is #1 and its door is #2.
 pub fn new_town() -> State {
@@ -21,11 +37,9 @@ pub fn wear(edit town: State, good: Good, paths: Str, clerk: Clerk) {
   expect town.deliver(:trader("ann"), Order { source, drawing: drawn(paths) }, clerk).is_right()
 }
 
-pub const worn_jar = "b1-d1 b1-b3 d1-d3"
-
 // Abdi alone sees the jar wear down, as #7 and #8. The others take #8 for a door.
 pub fn wear_jar(edit town: State) {
-  wear(edit town, :jar, "b1-d1 b1-b2 d1-d2", :abdi)
+  wear(edit town, :jar, half_worn_jar, :abdi)
   wear(edit town, :jar, worn_jar, :abdi)
 }
 

@@ -3,7 +3,8 @@ import ./descent
 import ./drawings { Drawing, likeness }
 import ./goods { Good }
 import ./helpers {
-  drawn, new_town, order_recklessly, town_with_worn_jar, warnings_in, wear, worn_jar,
+  drawn, half_worn_jar, hornless_ox, new_town, order_recklessly, town_with_worn_jar, warnings_in,
+  wear, worn_door, worn_jar,
 }
 import ./news
 import ./pictures { Picture }
@@ -60,15 +61,13 @@ test "the news and a lesson's page say who taught whom, and it counts as a copy 
 test "a clerk who reads a sign rightly but hasn't seen it can be taught, and may forget for it" {
   var town = town_to_teach()
   wear(edit town, :jar, "b1-d1-d2-e3-c5-a3-b2-b1 c1-c2", :hanno)
-  wear(edit town, :jar, "b1-d1 b1-b2 d1-d2", :hanno)
+  wear(edit town, :jar, half_worn_jar, :hanno)
   wear(edit town, :jar, "b1-d1 b1-b2 d1-d3", :hanno)
   expect warnings_in(wall.show(town, :script)).all(line => not line.starts_with("Abdi"))
   expect town.remembered(:abdi) == [8, 7, 6, 5, 3, 2, 1]
   expect town.teach_as_ann(:abdi, :jar) == 12
   expect town.remembered(:abdi) == [12, 8, 6, 5, 3, 2, 1]
 }
-
-const worn_door = "b1-d1 b1-b5 d1-d5"
 
 test "a lesson that would spoil another good's sign is refused until that one has been taught" {
   var town = town_to_teach()
@@ -118,10 +117,13 @@ test "a lesson is refused for the first reason that applies" {
 test "a lesson is refused if its good has been redrawn since it began, even as the same drawing" {
   var town = new_town()
   town.give_ann(25)
-  hornless = "a2-e2 b2-b4-c5-d4-d2 b4-d4"
-  wear(edit town, :ox, hornless, :abdi)
+  wear(edit town, :ox, hornless_ox, :abdi)
   begun = town.plan_lesson("ann", :hanno, :ox)
-  _ = town.show_picture("ann", Picture { good: :ox, drawing: drawn(hornless), is_redraw: true }, 7)
+  _ = town.show_picture(
+    "ann",
+    Picture { good: :ox, drawing: drawn(hornless_ox), is_redraw: true },
+    7,
+  )
   expect town.give_lesson("ann", begun) fails :just_changed(:ox)
 }
 

@@ -9,7 +9,10 @@ import server/scenarios {
 import ./clerks { Clerk, Memory }
 import ./drawings
 import ./goods { Good }
-import ./helpers { drawn, new_town, warnings_in, worn_jar }
+import ./helpers {
+  diamond, drawn, founders_ox, half_worn_jar, new_door, new_ox, new_town, warnings_in, wheel,
+  worn_door, worn_jar,
+}
 import ./signs { Delivery }
 import ./traders { Errand, Name }
 
@@ -94,7 +97,7 @@ const prying: List<Text> = [
   "withdraw #7",
   "picture wheel a1-e1-e3-a3-a5-e5",
   "redraw wheel a1-e1-e3-a3-a5-e5",
-  "picture hook a3-c1-e3-c5-a3 a3-e3 c1-c5",
+  "picture hook {wheel}",
   "copy",
   "news",
   "wall",
@@ -114,7 +117,7 @@ test "nobody else is sent any part of a trader's seal" {
     seal = resume.last_bytes(32)
     expect has_part_of(resume, seal)
     _ = send("ann", "copy")
-    _ = send("ann", "picture wheel a3-c1-e3-c5-a3 a3-e3 c1-c5")
+    _ = send("ann", "picture wheel {wheel}")
     connect("twin")
     expect send("twin", resume).starts_with("Welcome back, ann.")
 
@@ -273,7 +276,7 @@ test "anyone can see the script, which counts the goods that have been drawn" {
     connect("guest")
     expect send("guest", "script").ends_with("\nLetters: 0 of 6")
     _ = join("ann")
-    _ = send("ann", "picture wheel a3-c1-e3-c5-a3 a3-e3 c1-c5")
+    _ = send("ann", "picture wheel {wheel}")
     expect send("ann", "script").ends_with("\n  wheel\n  #7\n\nLetters: 0 of 7")
   })
 }
@@ -375,7 +378,7 @@ fn Writing.line(self, connection: Str) -> Text {
   match self {
     :copying => "copy"
     :drawing => "draw {listed_strokes(send(connection, "errand")).join(" ")}"
-    :picturing => "picture wheel a3-c1-e3-c5-a3 a3-e3 c1-c5"
+    :picturing => "picture wheel {wheel}"
     :redrawing => "redraw ox a2-e2 a4-e4 a1-a5 c1-c5 e1-e5"
     :teaching => {
       page = send(connection, "wall #{newest_sign(connection)}")
@@ -608,7 +611,7 @@ test "whatever fails, a sign and its pay are saved together, and a confirmed one
 test "when two traders draw a good at once, one picture goes up" {
   with_server(() => {
     for name in ["ann", "bo"] { _ = join(name) }
-    line = "picture wheel a3-c1-e3-c5-a3 a3-e3 c1-c5"
+    line = "picture wheel {wheel}"
     replies = simulate(only: [], () => tasks.map(["ann", "bo"], name => send(name, line)))
     expect replies.count(reply => reply.contains("You show the clerks #7 beside a wheel")) == 1
     expect replies.count(reply => reply.contains("There's a sign for that.")) == 1
@@ -703,8 +706,6 @@ fn copyists() -> List<Seat> {
   }))
 }
 
-const new_ox = "redraw ox a1-a5 c1-c5 e1-e5 a1-e1 a3-e3"
-
 // What the trader hears from the clerk, between the writing and the next errand.
 fn verdict(reply: Str) -> Text {
   reply.lines().first_where(line => line.contains(" reads #")) else panic("no reading in: {reply}")
@@ -725,7 +726,7 @@ test "a redraw stays on the wall when traders copy the old sign from their erran
     Seat { name: "di", clerk: :hanno },
   ]
   with_traders(copyists() + others, () => {
-    expect send("ann", new_ox).contains("You show the clerks #7 beside an ox")
+    expect send("ann", "redraw ox {new_ox}").contains("You show the clerks #7 beside an ox")
     for i, seat in copyists() {
       clerk = seat.clerk.title
       reply = send(seat.name, "copy")
@@ -764,7 +765,7 @@ fn finish_writing(connection: Str) -> Text { reply_to(connection, "") }
 test "a copy is outdated by a redraw that goes up while it's being written" {
   with_traders([Seat { name: "ann", coins: 20 }, Seat { name: "bob" }], () => {
     begin_writing("bob", "copy")
-    expect send("ann", new_ox).contains("You show the clerks #7 beside an ox")
+    expect send("ann", "redraw ox {new_ox}").contains("You show the clerks #7 beside an ox")
     expect verdict(finish_writing("bob"))
       == "Abdi reads #8 and brings an ox. You earn 2 coins. "
         + "That sign has been replaced, so Abdi won't remember it."
@@ -773,8 +774,6 @@ test "a copy is outdated by a redraw that goes up while it's being written" {
   })
 }
 
-const founders_ox = "a1-b2 e1-d2 a2-e2 b2-b4-c5-d4-d2 b4-d4"
-
 test "the old drawing stays off the wall, though its writer was shown the redraw" {
   seats = [
     Seat { name: "ann", coins: 20 },
@@ -782,7 +781,7 @@ test "the old drawing stays off the wall, though its writer was shown the redraw
     Seat { name: "cy", clerk: :hanno },
   ]
   with_traders(seats, () => {
-    expect send("ann", new_ox).contains("You show the clerks #7 beside an ox")
+    expect send("ann", "redraw ox {new_ox}").contains("You show the clerks #7 beside an ox")
     expect send("bob", "errand").contains("The wall has #7:")
     expect verdict(send("bob", "draw {founders_ox}"))
       == "Abdi reads #8 and brings an ox. You earn 2 coins. "
@@ -808,7 +807,7 @@ test "an order that's read by the old sign is learned only if it's the drawing o
     Seat { name: "ed", clerk: :hanno },
   ]
   with_traders(seats, () => {
-    expect send("ann", new_ox).contains("You show the clerks #7 beside an ox")
+    expect send("ann", "redraw ox {new_ox}").contains("You show the clerks #7 beside an ox")
     expect verdict(send("bob", "copy #7")) == "Abdi reads #8 and brings an ox. You earn 5 coins."
     expect verdict(send("cy", "draw #8 {cross}"))
       == "Hanno reads #9 and brings an ox. You earn 8 coins. "
@@ -824,9 +823,6 @@ test "an order that's read by the old sign is learned only if it's the drawing o
   })
 }
 
-const anns_door = "redraw door a1-e5 e1-a5 a1-e1 a5-e5 c1-c5"
-const diamond = "c1-e3-c5-a3-c1 a3-e3"
-
 // Each has just enough for one redraw.
 fn redrawers(names: [Name]) -> List<Seat> { names.map(name => Seat { name, coins: 20 }) }
 
@@ -834,7 +830,7 @@ fn coins_of(connection: Str) -> Int { number_after(send(connection, "errand"), "
 
 test "a redraw is refused, for free, if another of that good goes up while it's being written" {
   with_traders(redrawers(["ann", "bob"]), () => {
-    begin_writing("ann", anns_door)
+    begin_writing("ann", "redraw door {new_door}")
     expect send("bob", "redraw door {diamond}")
       == "You write 5 strokes...\nSomeone has just redrawn that. Look at it first: wall door"
     expect finish_writing("ann").contains("You show the clerks #7 beside a door")
@@ -849,17 +845,17 @@ test "a redraw is refused, for free, if another of that good goes up while it's 
 
 test "redraws of two goods can be written at once" {
   with_traders(redrawers(["ann", "bob"]), () => {
-    begin_writing("ann", anns_door)
+    begin_writing("ann", "redraw door {new_door}")
     expect send("bob", "redraw fish {diamond}").contains("You show the clerks #8 beside a fish")
     expect finish_writing("ann").contains("You show the clerks #7 beside a door")
     expect coins_of("ann") == 0 and coins_of("bob") == 0
   })
 }
 
-table Redraw | good: Str | paths: Str                      | seconds: Int {
-  quick_ox   | "ox"      | "a1-a5 c1-c5 e1-e5 a1-e1 a3-e3" | 5
-  slow_ox    | "ox"      | "a1-a5 c1-c5 e1-e5 a1-e1 a3-e3 a5-e5 b1-b2 d1-d2 b4-b5" | 9
-  door       | "door"    | "c1-e3-c5-a3-c1 a3-e3"          | 5
+table Redraw | good: Str | paths: Str                         | seconds: Int {
+  quick_ox   | "ox"      | new_ox                             | 5
+  slow_ox    | "ox"      | "{new_ox} a5-e5 b1-b2 d1-d2 b4-b5" | 9
+  door       | "door"    | diamond                            | 5
 }
 
 data Attempt { redraw: Redraw, delay: Delay }
@@ -907,7 +903,7 @@ test "of redraws that are begun together, one goes up, however slow the disk is"
   names: List<Name> = ["ann", "bob", "cy"]
   with_traders(redrawers(names), () => {
     if each(false, true) { set_disk_fault(:slow(1s)) }
-    replies = simulate(only: [], () => tasks.map(names, name => send(name, new_ox)))
+    replies = simulate(only: [], () => tasks.map(names, name => send(name, "redraw ox {new_ox}")))
     for i, name in names {
       expect coins_of(name) == if replies[i].contains("You show the clerks #7 ") { 0 } else { 20 }
     }
@@ -949,7 +945,7 @@ fn saved_memories() -> List<Memory> {
 test "a restart leaves the wall and every memory just as they were" {
   with_traders(redrawers(["ann"]), () => {
     for _ in 0..10 { _ = send("ann", "copy -1") }
-    expect send("ann", new_ox).contains("You show the clerks #17 ")
+    expect send("ann", "redraw ox {new_ox}").contains("You show the clerks #17 ")
     wall = send("ann", "wall")
     stop_gently_or_not()
     memories = saved_memories()
@@ -970,7 +966,7 @@ test "a restart leaves the wall and every memory just as they were" {
 fn with_worn_jar(others: [Seat], scenario: fn()) {
   seats = [Seat { name: "ann", coins: 10 }] + others
   with_traders(seats + [Seat { name: "yon", good: :jar }, Seat { name: "zed", good: :jar }], () => {
-    expect send("yon", "draw b1-d1 b1-b2 d1-d2").contains("Abdi reads #7 and brings a jar.")
+    expect send("yon", "draw {half_worn_jar}").contains("Abdi reads #7 and brings a jar.")
     expect send("zed", "draw #7 {worn_jar}").contains("Abdi reads #8 and brings a jar.")
     for seat in seats { _ = send(seat.name, "errand") }
     scenario()
@@ -1054,7 +1050,7 @@ test "two lessons make the worn jar a letter, which lasts through a restart" {
 
 test "a lesson that would spoil the door says what to teach first" {
   with_worn_jar([Seat { name: "bob", good: :door, clerk: :batnoam }], () => {
-    expect send("bob", "draw b1-d1 b1-b5 d1-d5").contains("Batnoam reads #9 and brings a door.")
+    expect send("bob", "draw {worn_door}").contains("Batnoam reads #9 and brings a door.")
     expect send("ann", "teach hanno jar")
       == "Hanno would then bring a jar instead of a door. Try first: teach hanno door"
     expect send("ann", "teach hanno door").ends_with("Hanno #10 beside a door, and pay 5 coins.")
@@ -1166,7 +1162,7 @@ test "a lesson that another trader has just given is refused when the writing en
 
 test "a lesson is refused if it has come to spoil another sign while it was being written" {
   with_worn_jar([Seat { name: "bob", good: :door, clerk: :batnoam }], () => {
-    begin_writing("bob", "draw b1-d1 b1-b5 d1-d5")
+    begin_writing("bob", "draw {worn_door}")
     expect send("ann", "teach hanno jar")
       == "You write 3 strokes...\n"
         + "Hanno would then bring a jar instead of a door. Try first: teach hanno door"
@@ -1216,7 +1212,7 @@ fn with_worn_town(others: [Seat], scenario: fn()) {
   with_traders(
     [Seat { name: "ann", good: :jar }, Seat { name: "bob", good: :jar }] + others,
     () => {
-      expect send("bob", "draw b1-d1 b1-b2 d1-d2").contains("Abdi reads #7 and brings a jar.")
+      expect send("bob", "draw {half_worn_jar}").contains("Abdi reads #7 and brings a jar.")
       expect send("ann", "draw #7 {worn_jar}").contains("Abdi reads #8 and brings a jar.")
       for seat in others { _ = send(seat.name, "errand") }
       scenario()
@@ -1269,7 +1265,7 @@ test "only a sign's author can withdraw it, and only while it's a copy that's re
     }
 
     expect pages("ann") == before
-    expect send("ann", "picture wheel a3-c1-e3-c5-a3 a3-e3 c1-c5").contains("the clerks #9 ")
+    expect send("ann", "picture wheel {wheel}").contains("the clerks #9 ")
     expect send("ann", "withdraw #9") == "A first picture can't be withdrawn."
     expect send("ann", "withdraw #8") == eight_withdrawn
     expect send("ann", "withdraw #8") == "No clerk remembers that sign."
@@ -1311,7 +1307,7 @@ test "a withdrawal can part two goods that have the same sign" {
 
 test "a redraw's line keeps the wall when all its copyists withdraw" {
   with_traders(copyists() + redrawers(["ann"]), () => {
-    expect send("ann", new_ox).contains("You show the clerks #7 beside an ox")
+    expect send("ann", "redraw ox {new_ox}").contains("You show the clerks #7 beside an ox")
     for seat in copyists() {
       expect send(seat.name, "copy #7").contains("You earn 5 coins.")
     }

@@ -1,10 +1,10 @@
 import random
-import ./helpers { drawn, new_town }
+import ./helpers { drawn, founders_door, hurried_door, new_town }
 import ./state { Order }
 
 test "the news has the latest signs, with what changed and what went wrong" {
   var town = new_town()
-  for paths in ["b5-b1-d1-d5 c3-d3 a5-e5", "b5-b1-d1-d5 c3-d3 a5-d5", "b2-d2-d4-b4-b2", "c3-d3"] {
+  for paths in [founders_door, "b5-b1-d1-d5 c3-d3 a5-d5", hurried_door, "c3-d3"] {
     _ = town.deliver(:scribe(:mago), Order { source: 2, drawing: drawn(paths) }, :abdi)
   }
 

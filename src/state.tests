@@ -1,4 +1,6 @@
-import ./helpers { drawn, new_town }
+import ./helpers {
+  drawn, founders_door, hornless_ox, hurried_door, new_door, new_ox, new_town, wheel,
+}
 
 fn trader_with_seal(byte: u8) -> Trader {
   Trader { seal: [byte; 32], errand: Errand { good: :door, clerk: :hanno } }
@@ -61,9 +63,6 @@ fn State.hand_in(edit self, source: SignId, paths: Str, clerk: Clerk = :abdi) ->
   @deliver(:trader("ann"), Order { source, drawing: drawn(paths) }, clerk)
 }
 
-const hornless_ox = "a2-e2 b2-b4-c5-d4-d2 b4-d4"
-const hurried_door = "b2-d2-d4-b4-b2"
-
 test "a copy that's understood becomes the sign in use, and only its clerk learns it" {
   var town = new_town()
   receipt = town.hand_in(1, hornless_ox)
@@ -124,7 +123,7 @@ fn State.order_as_ann(edit self, source: SignId, paths: Str, seed: Int = 0) -> R
 
 test "each stroke that's left out earns a coin, but only if the right good comes" {
   (paths, coins) = each(
-    ("b5-b1-d1-d5 c3-d3 a5-e5", 5),
+    (founders_door, 5),
     ("b5-b1-d1-d5 a5-e5", 6),
     ("b5-b1-d1-d5", 7),
     (hurried_door, 0),
@@ -145,8 +144,6 @@ test "a trader can't order what their customer didn't ask for" {
   var town = town_with_ann()
   expect town.order_as_ann(1, hornless_ox) fails :wrong_good(:ox)
 }
-
-const wheel = "a3-c1-e3-c5-a3 a3-e3 c1-c5"
 
 fn State.picture_as_ann(edit self, good: Good, paths: Str, is_redraw: Bool = false) -> SignId {
   @show_picture("ann", Picture { good, drawing: drawn(paths), is_redraw }, @signs.size())
@@ -209,9 +206,6 @@ test "Abdi, Batnoam and Hanno remember the last 2, 4 and 6 examples of each good
   expect town.memory(clerk).examples.map(example => "{example.sign}").join(" ")
     == "{kept} 6 5 4 3 2"
 }
-
-const new_ox = "a1-a5 c1-c5 e1-e5 a1-e1 a3-e3"
-const new_door = "a1-e5 e1-a5 a1-e1 a5-e5 c1-c5"
 
 // Ann is given just enough coins for this.
 fn State.redraw_as_ann(edit self, good: Good, paths: Str) -> SignId {

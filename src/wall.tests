@@ -1,6 +1,8 @@
 import random
 import ./counter
-import ./helpers { new_town, town_with_worn_jar, warnings_in, wear, worn_town }
+import ./helpers {
+  half_worn_jar, new_town, town_with_worn_jar, warnings_in, wear, worn_jar, worn_town,
+}
 import ./state { Order }
 import ./traders { Name, SealHash }
 
@@ -92,7 +94,7 @@ test "a sign is a letter only while it has at most three strokes and every clerk
   ]
 
   // The door stays on the wall as it was, but Hanno comes to take it for a jar.
-  for paths in ["b1-d1 b1-b2 d1-d2", "b1-d1 b1-b3 d1-d3", "b1-d1 b1-b4 d1-d4"] {
+  for paths in [half_worn_jar, worn_jar, "b1-d1 b1-b4 d1-d4"] {
     wear(edit town, :jar, paths, :hanno)
   }
 

@@ -1,4 +1,4 @@
-import ./helpers { drawn, new_town, town_with_worn_jar, wear, worn_jar }
+import ./helpers { drawn, new_ox, new_town, town_with_worn_jar, worn_jar }
 import ./wall
 
 fn State.remembered(self, clerk: Clerk) -> List<Int> {
@@ -41,8 +41,6 @@ test "a clerk fills the place of a withdrawn example before forgetting another" 
   town.copy_wall(:jar, :abdi)
   expect town.remembered(:abdi) == [9, 7, 6, 5, 3, 2, 1]
 }
-
-const new_ox = "a1-a5 c1-c5 e1-e5 a1-e1 a3-e3"
 
 fn State.redraw_ox(edit self) -> SignId { @add_picture(:trader("ann"), :ox, drawn(new_ox)) }
 
