@@ -1,5 +1,5 @@
 import random
-import ./helpers { drawn, new_town, order_recklessly, worn_town }
+import ./helpers { drawn, new_town, order_recklessly, town_after_scribes }
 import ./state { Order }
 import ./wall
 
@@ -26,8 +26,8 @@ test "a door that has worn toward the ox goes to the top, with the clerks who mi
   expect wall.show(town, :wall).contains("\nHanno would bring an ox instead of a door.")
 }
 
-test "in a worn town, the pairs that are misread come first, and then the most alike" {
-  town = worn_town(each(0..20))
+test "after the scribes' copying, the pairs that are misread come first, and then the most alike" {
+  town = town_after_scribes(each(0..20))
   pairs = ranked(town)
   expect pairs.size == 15
   expect pairs

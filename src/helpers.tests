@@ -1,4 +1,4 @@
-// Helpers for tests that work on a plain State.
+// The drawings, towns and ways of looking at them that several files of tests share.
 import random { Rng }
 import ./clerks { Clerk, SignId }
 import ./drawings { Drawing, likeness }
@@ -37,27 +37,16 @@ pub fn wear(edit town: State, good: Good, paths: Str, clerk: Clerk) {
   expect town.deliver(:trader("ann"), Order { source, drawing: drawn(paths) }, clerk).is_right()
 }
 
-// Abdi alone sees the jar wear down, as #7 and #8. The others take #8 for a door.
-pub fn wear_jar(edit town: State) {
-  wear(edit town, :jar, half_worn_jar, :abdi)
-  wear(edit town, :jar, worn_jar, :abdi)
-}
-
+// Abdi alone has seen Ann wear the jar down, as #7 and #8. The others take #8 for a door.
 pub fn town_with_worn_jar() -> State {
   var town = new_town()
-  wear_jar(edit town)
+  wear(edit town, :jar, half_worn_jar, :abdi)
+  wear(edit town, :jar, worn_jar, :abdi)
   town
 }
 
-// The lines of a page that say who would get a sign wrong.
-pub fn warnings_in(page: Str) -> List<Text> {
-  page.lines()
-    .filter(line => Clerk.all.any(clerk => line.starts_with(clerk.title)))
-    .map(line => "{line}")
-}
-
 // A town whose scribes have had time to wear its signs down.
-pub fn worn_town(seed: Int) -> State {
+pub fn town_after_scribes(seed: Int) -> State {
   var town = new_town(), rng = random.new(seed)
   for round in 0..200 {
     scribe = Scribe.all[round % Scribe.all.size]
@@ -81,4 +70,30 @@ pub fn order_recklessly(edit town: State, edit rng: Rng) {
 
   order = Order { source: model.sign, drawing: Drawing.of(kept) }
   if likeness(order.drawing, model.drawing) > 0 { _ = town.deliver(:trader("ann"), order, clerk) }
+}
+
+// ## Looking at a town and its pages
+
+// The signs that a clerk remembers, newest first.
+pub fn remembered(town: State, clerk: Clerk) -> List<Int> {
+  town.memory(clerk).examples.map(example => Int(example.sign))
+}
+
+// Follows a sign's sources, one at a time.
+pub fn first_picture_of(town: State, id: SignId) -> SignId {
+  var first = id
+  while town.sign(first).source() is some(source) { first = source }
+  first
+}
+
+// The signs that a page names, in order.
+pub fn numbers_in(page: Str) -> List<Int> {
+  page.words().filter_map(word => word.strip_prefix("#")?.to_int())
+}
+
+// The lines of a page that say who would get a sign wrong.
+pub fn warnings_in(page: Str) -> List<Text> {
+  page.lines()
+    .filter(line => Clerk.all.any(clerk => line.starts_with(clerk.title)))
+    .map(line => "{line}")
 }

@@ -3,8 +3,8 @@ import ./descent
 import ./drawings { Drawing, likeness }
 import ./goods { Good }
 import ./helpers {
-  drawn, half_worn_jar, hornless_ox, new_town, order_recklessly, town_with_worn_jar, warnings_in,
-  wear, worn_door, worn_jar,
+  drawn, half_worn_jar, hornless_ox, new_town, order_recklessly, remembered, town_with_worn_jar,
+  warnings_in, wear, worn_door, worn_jar,
 }
 import ./news
 import ./pictures { Picture }
@@ -28,10 +28,6 @@ fn State.teach_as_ann(edit self, clerk: Clerk, good: Good) -> SignId {
   @give_lesson("ann", @plan_lesson("ann", clerk, good))
 }
 
-fn State.remembered(self, clerk: Clerk) -> List<Int> {
-  @memory(clerk).examples.map(example => Int(example.sign))
-}
-
 test "a lesson is a faithful copy that one clerk learns, and it goes on the wall" {
   before = town_to_teach()
   var town = copy before
@@ -39,7 +35,7 @@ test "a lesson is a faithful copy that one clerk learns, and it goes on the wall
   expect town.sign(9).source() == 8 and town.sign(9).drawing == drawn(worn_jar)
   expect town.current_sign(:jar)?.sign == 9
   expect town.trader("ann").coins == 5 and town.trader("ann").errand == before.trader("ann").errand
-  expect town.remembered(:hanno) == [9, 6, 5, 4, 3, 2, 1]
+  expect remembered(town, :hanno) == [9, 6, 5, 4, 3, 2, 1]
   for other in [Clerk.abdi, :batnoam] { expect town.memory(other) == before.memory(other) }
   expect town.teach_as_ann(each(Clerk.hanno, :abdi), :jar) fails :already_known(_)
 }
@@ -64,9 +60,9 @@ test "a clerk who reads a sign rightly but hasn't seen it can be taught, and may
   wear(edit town, :jar, half_worn_jar, :hanno)
   wear(edit town, :jar, "b1-d1 b1-b2 d1-d3", :hanno)
   expect warnings_in(wall.show(town, :script)).all(line => not line.starts_with("Abdi"))
-  expect town.remembered(:abdi) == [8, 7, 6, 5, 3, 2, 1]
+  expect remembered(town, :abdi) == [8, 7, 6, 5, 3, 2, 1]
   expect town.teach_as_ann(:abdi, :jar) == 12
-  expect town.remembered(:abdi) == [12, 8, 6, 5, 3, 2, 1]
+  expect remembered(town, :abdi) == [12, 8, 6, 5, 3, 2, 1]
 }
 
 test "a lesson that would spoil another good's sign is refused until that one has been taught" {
@@ -156,7 +152,7 @@ test "a lesson in a drawing that two goods share is given to a clerk who reads i
   expect check(:hanno, Memory(), jar, [door, jar], 5) succeeds
 }
 
-// ## A plain model, from the ticket's words
+// ## A plain model of the rules, which is kept apart from the code that it checks
 
 fn plain_reading(examples: [Example], drawing: Drawing) -> Good? {
   var best = 49, good: Good? = none
@@ -277,7 +273,7 @@ fn State.follow_advice(self, refusal: Str) {
         expect town.refusal_of(clerk, shown.good) is not none
         receipt =
           town.deliver(:trader("ann"), Order { source: shown.sign, drawing: shown.drawing }, clerk)
-        expect town.remembered(clerk)[0] == receipt.sign
+        expect remembered(town, clerk)[0] == receipt.sign
       }
     }
   }

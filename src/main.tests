@@ -10,8 +10,8 @@ import ./clerks { Clerk, Memory }
 import ./drawings
 import ./goods { Good }
 import ./helpers {
-  diamond, drawn, founders_ox, half_worn_jar, new_door, new_ox, new_town, warnings_in, wheel,
-  worn_door, worn_jar,
+  diamond, drawn, founders_ox, half_worn_jar, new_door, new_ox, new_town, numbers_in, warnings_in,
+  wheel, worn_door, worn_jar,
 }
 import ./signs { Delivery }
 import ./traders { Errand, Name }
@@ -694,9 +694,11 @@ fn edit_saved_town(make_edit: fn(edit State)) {
   })
 }
 
-fn sign_in(name: Str) {
-  connect(name)
-  expect send(name, "resume {name} {name}").starts_with("Welcome back, {name}.")
+// Signs in a trader who was seated, on a new connection. That has their name, unless `on` names it.
+fn sign_in(name: Str, on: Str? = none) {
+  connection = on else name
+  connect(connection)
+  expect send(connection, "resume {name} {name}").starts_with("Welcome back, {name}.")
 }
 
 // As many traders at each counter as its clerk remembers oxen.
@@ -1149,8 +1151,7 @@ test "a lesson keeps its source if a faithful copy goes up while it's being writ
 
 test "a lesson that another trader has just given is refused when the writing ends" {
   with_worn_jar([Seat { name: "bob", coins: 10 }], () => {
-    connect("twin")
-    _ = send("twin", "resume ann ann")
+    sign_in("ann", on: "twin")
     begin_writing("ann", "teach hanno jar")
     expect send("twin", "copy").starts_with("You have only one pen")
     expect send("bob", "teach hanno jar")
@@ -1220,9 +1221,6 @@ fn with_worn_town(others: [Seat], scenario: fn()) {
   )
 }
 
-// The numbers on a clerk's page. A good's come together and newest first, in the wall's order.
-fn numbers_in(page: Str) -> Text { page.words().filter(word => word.starts_with("#")).join(" ") }
-
 const eight_withdrawn = "Abdi forgets #8. The wall has #7 for a jar."
 
 test "a withdrawal takes a careless copy off the wall at once, and lasts through a restart" {
@@ -1237,7 +1235,7 @@ test "a withdrawal takes a careless copy off the wall at once, and lasts through
     expect send("ann", "withdraw #8") == eight_withdrawn
     expect checkpoint().at - since.at < 1000
     expect coins_of("ann") == 7 and send("ann", "errand") == errand
-    expect numbers_in(send("ann", "clerk abdi")) == "#1 #2 #3 #7 #5 #6"
+    expect numbers_in(send("ann", "clerk abdi")) == [1, 2, 3, 7, 5, 6]
 
     after = pages("ann")
     expect warnings_in(after[0]) == [] and after[0].ends_with("\nLetters: 1 of 6")
@@ -1278,7 +1276,7 @@ test "Abdi's only jar can't be withdrawn until he has learned another" {
     before = pages("ann")
     expect send("ann", "withdraw #8")
       == "That's all that Abdi knows of a jar, so it stays until they learn another."
-    expect pages("ann") == before and numbers_in(before[2]) == "#1 #2 #3 #8 #5 #6"
+    expect pages("ann") == before and numbers_in(before[2]) == [1, 2, 3, 8, 5, 6]
 
     expect verdict(send("cy", "copy")) == "Abdi reads #9 and brings a jar. You earn 7 coins."
     expect send("ann", "withdraw #8") == "Abdi forgets #8. The wall has #9 for a jar."
@@ -1290,7 +1288,7 @@ test "a lesson can be withdrawn, and its coins don't come back" {
     expect send("ann", "teach hanno jar") == jar_lesson(:hanno, 9)
     expect send("ann", "withdraw #9") == "Hanno forgets #9. The wall has #8 for a jar."
     expect coins_of("ann") == 2
-    expect numbers_in(send("ann", "clerk hanno")) == "#1 #2 #3 #4 #5 #6"
+    expect numbers_in(send("ann", "clerk hanno")) == [1, 2, 3, 4, 5, 6]
   })
 }
 
@@ -1343,7 +1341,7 @@ test "a town that was saved with one ox left opens as it was, and keeps that ox"
       == "That's the last sign in its line that any clerk remembers, "
         + "so it stays until they learn another."
     expect pages("hannof")[2..].map(page => numbers_in(page))
-      == ["#2 #3 #4 #5 #6", "#2 #3 #4 #5 #6", "#18 #2 #3 #4 #5 #6"]
+      == [[2, 3, 4, 5, 6], [2, 3, 4, 5, 6], [18, 2, 3, 4, 5, 6]]
     expect send("hannof", "wall ox").starts_with("#18 was copied from #1 ")
   })
 }
@@ -1379,8 +1377,7 @@ test "a trader who withdraws the sign that was shown with their errand still cop
 
 test "a trader can't withdraw while their pen is in use, and a withdrawal doesn't keep it" {
   with_worn_town([], () => {
-    connect("twin")
-    _ = send("twin", "resume ann ann")
+    sign_in("ann", on: "twin")
     begin_writing("ann", "copy")
     expect send("twin", each("withdraw #8", "withdraw #7", "withdraw #99"))
       == "You have only one pen, and you're writing with it on another connection."
@@ -1424,8 +1421,7 @@ test "whatever fails, a withdrawal takes its one example or none, and a confirme
     expect number_after(send("later", "resume ann ann"), "You have ") == 7
     after = pages("later")
     is_saved = after[2] != before[2]
-    expect numbers_in(after[2])
-      == if is_saved { "#1 #2 #3 #7 #5 #6" } else { "#1 #2 #3 #8 #7 #5 #6" }
+    expect numbers_in(after[2]) == if is_saved { [1, 2, 3, 7, 5, 6] } else { [1, 2, 3, 8, 7, 5, 6] }
     expect after[1] == before[1] and after[3..] == before[3..]
     expect is_saved or not reply.contains("Abdi forgets ")
   })
@@ -1467,14 +1463,9 @@ fn errand_in(reply: Str) -> Errand {
   panic("no errand in: {reply}")
 }
 
-fn sign_in_again(connection: Str) {
-  connect(connection)
-  expect send(connection, "resume ann ann").starts_with("Welcome back, ann.")
-}
-
 test "an order is refused if its connection was told of another clerk" {
   with_traders([Seat { name: "ann" }], () => {
-    sign_in_again("twin")
+    sign_in("ann", on: "twin")
     loop {
       errand = errand_in(send("ann", "copy"))
       if errand == (Errand { good: :ox, clerk: :batnoam }) { break }
@@ -1511,7 +1502,7 @@ test "on any of a trader's connections, an order goes just to the clerk that it 
   set_time_limit(120s)
   with_traders([Seat { name: "ann" }], () => {
     var told = Desk.all.map(_ => Errand { good: :ox, clerk: :abdi })
-    for desk in Desk.all { sign_in_again(desk.name) }
+    for desk in Desk.all { sign_in("ann", on: desk.name) }
     for (desk, move) in moves.first_items(20) {
       now = errand_in(send("ann", "errand"))
       shown = told[Int(desk)]

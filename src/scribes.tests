@@ -1,5 +1,5 @@
 import ./drawings { max_strokes }
-import ./helpers { drawn, new_town, worn_town }
+import ./helpers { drawn, new_town, town_after_scribes }
 import ./clerks { Clerk }
 
 expect piece_count(drawn("a1-e1 a3-e3")) == 2
@@ -39,7 +39,7 @@ test "a scribe adds a tail to a lone stroke" (stroke: Stroke, scribe: Scribe, se
 }
 
 test "a scribe's source is the sign in use, and their copy changes at most one of its strokes" {
-  town = worn_town(each(1, 2, 3))
+  town = town_after_scribes(each(1, 2, 3))
   scribe = each(Scribe.all)
   var rng = random.new(0)
   for _ in 0..50 {

@@ -1,5 +1,6 @@
 import ./helpers {
-  drawn, founders_door, hornless_ox, hurried_door, new_door, new_ox, new_town, wheel,
+  drawn, first_picture_of, founders_door, hornless_ox, hurried_door, new_door, new_ox, new_town,
+  wheel,
 }
 
 fn trader_with_seal(byte: u8) -> Trader {
@@ -292,13 +293,6 @@ test "a redraw that was overtaken is refused for that, even if it has also becom
   expect town.show_picture("ann", late, signs_seen: 7) fails :too_alike(:wheel)
 }
 
-// Follows a sign's sources, one at a time.
-fn State.first_picture_of(self, id: SignId) -> SignId {
-  var first = id
-  while @sign(first).source() is some(source) { first = source }
-  first
-}
-
 // A scribe's copy of any sign for an ox or a door, however old.
 fn State.any_order(self, edit rng: Rng) -> Order {
   loop {
@@ -326,7 +320,7 @@ test "whatever is copied, the wall's sign descends from its good's latest pictur
     author = rng.choice([Author.trader("ann"), :scribe(:mago)]) else panic("there are two")
     _ = town.deliver(author, town.any_order(edit rng), Clerk.at_random(edit rng))
     for shown in town.current_signs() {
-      expect latest.get(shown.good.name) == town.first_picture_of(shown.sign)
+      expect latest.get(shown.good.name) == first_picture_of(town, shown.sign)
     }
   }
 }

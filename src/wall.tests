@@ -1,7 +1,8 @@
 import random
 import ./counter
 import ./helpers {
-  half_worn_jar, new_town, town_with_worn_jar, warnings_in, wear, worn_jar, worn_town,
+  first_picture_of, half_worn_jar, new_town, numbers_in, remembered, town_after_scribes,
+  town_with_worn_jar, warnings_in, wear, worn_jar,
 }
 import ./state { Order }
 import ./traders { Name, SealHash }
@@ -32,18 +33,11 @@ test "nothing that the town shows depends on a seal" (a: SealHash, b: SealHash, 
   expect sights(a, seed) == sights(b, seed)
 }
 
-// The signs that a page names, in order.
-fn numbers_in(page: Str) -> List<Int> {
-  page.words().filter_map(word => word.strip_prefix("#")?.to_int())
-}
-
 test "the wall has each sign beside the picture that it came from, and then three pairs" {
-  town = worn_town(each(1, 2, 3))
+  town = town_after_scribes(each(1, 2, 3))
   var expected = List<Int>()
   for current in town.current_signs() {
-    var first = current.sign
-    while town.sign(first).source() is some(source) { first = source }
-    expected.append([first, current.sign])
+    expected.append([first_picture_of(town, current.sign), current.sign])
   }
 
   for pair in confusions.ranked(town)[..3] { expected.append([pair.first.sign, pair.second.sign]) }
@@ -51,10 +45,9 @@ test "the wall has each sign beside the picture that it came from, and then thre
 }
 
 test "a clerk's page has just what that clerk remembers" {
-  town = worn_town(1)
+  town = town_after_scribes(1)
   clerk = each(Clerk.all)
-  expect numbers_in(show(town, :clerk(clerk))).sorted()
-    == town.memory(clerk).examples.map(example => Int(example.sign)).sorted()
+  expect numbers_in(show(town, :clerk(clerk))).sorted() == remembered(town, clerk).sorted()
 }
 
 test "a new town's script has its six pictures, and no letter or warning" {
@@ -104,8 +97,8 @@ test "a sign is a letter only while it has at most three strokes and every clerk
   expect not later.contains("letter") and later.ends_with(": 0 of 6")
 }
 
-test "in a worn town, the script agrees with handing each clerk a copy of each sign" {
-  town = worn_town(each(0..20))
+test "after the scribes' copying, the script agrees with handing each clerk a copy of each sign" {
+  town = town_after_scribes(each(0..20))
   var warnings = List<Text>(), count = 0
   for sign in town.current_signs() {
     var is_shared = sign.drawing.strokes().size <= 3

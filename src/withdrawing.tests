@@ -1,9 +1,5 @@
-import ./helpers { drawn, new_ox, new_town, town_with_worn_jar, worn_jar }
+import ./helpers { drawn, founders_ox, new_ox, new_town, remembered, town_with_worn_jar, worn_jar }
 import ./wall
-
-fn State.remembered(self, clerk: Clerk) -> List<Int> {
-  @memory(clerk).examples.map(example => Int(example.sign))
-}
 
 // Withdraws one of Ann's signs, and returns who forgot it and the number that's then on the wall.
 fn State.withdraw_as_ann(edit self, id: SignId) -> (Clerk, Int) {
@@ -22,9 +18,9 @@ test "a withdrawal takes one example out, keeps the rest in order, and brings no
   before = town_with_worn_jar()
   var town = copy before
   town.copy_wall(:ox, :abdi)
-  expect town.remembered(:abdi) == [9, 8, 7, 6, 5, 3, 2, 1]
+  expect remembered(town, :abdi) == [9, 8, 7, 6, 5, 3, 2, 1]
   expect town.withdraw_as_ann(8) == (:abdi, 7)
-  expect town.remembered(:abdi) == [9, 7, 6, 5, 3, 2, 1]
+  expect remembered(town, :abdi) == [9, 7, 6, 5, 3, 2, 1]
   for other in [Clerk.batnoam, :hanno] { expect town.memory(other) == before.memory(other) }
   expect town.signs.size() == 9 and town.sign(8) == before.sign(8)
 }
@@ -32,14 +28,14 @@ test "a withdrawal takes one example out, keeps the rest in order, and brings no
 test "a copy of a withdrawn sign is still remembered, and keeps the wall" {
   var town = town_with_worn_jar()
   expect town.withdraw_as_ann(7) == (:abdi, 8)
-  expect town.sign(8).source() == 7 and town.remembered(:abdi) == [8, 6, 5, 3, 2, 1]
+  expect town.sign(8).source() == 7 and remembered(town, :abdi) == [8, 6, 5, 3, 2, 1]
 }
 
 test "a clerk fills the place of a withdrawn example before forgetting another" {
   var town = town_with_worn_jar()
   _ = town.withdraw_as_ann(8)
   town.copy_wall(:jar, :abdi)
-  expect town.remembered(:abdi) == [9, 7, 6, 5, 3, 2, 1]
+  expect remembered(town, :abdi) == [9, 7, 6, 5, 3, 2, 1]
 }
 
 fn State.redraw_ox(edit self) -> SignId { @add_picture(:trader("ann"), :ox, drawn(new_ox)) }
@@ -118,12 +114,9 @@ test "the last sign that's remembered for a good stays, until a clerk learns ano
   expect town.withdraw_as_ann(last).1 == 20
 }
 
-// As a town may have been saved: the ox was redrawn as #7, and no clerk remembers that.
 test "a withdrawal doesn't take the wall back to an older line" {
-  var town = new_town()
-  drawing = town.sign(1).drawing
-  town.signs.insert(7, Sign { good: :ox, drawing, author: :trader("bob"), origin: :picture })
-  _ = town.deliver(:trader("ann"), Order { source: 7, drawing }, :abdi)
+  var town = town_with_lost_redraw()
+  _ = town.hand_in(7, founders_ox)
   expect town.current_sign(:ox)?.picture == 7
   expect town.withdraw("ann", 8) fails :last_in_line
 }
@@ -147,10 +140,10 @@ test "a clerk who has been left with no example at all reads nothing, and can be
   })
 
   expect town.give_lesson("ann", town.plan_lesson("ann", :abdi, :jar)) == 19
-  expect town.remembered(:abdi) == [19]
+  expect remembered(town, :abdi) == [19]
 }
 
-// ## A plain model, from the ticket's words
+// ## A plain model of the rules, which is kept apart from the code that it checks
 
 // The sign that the wall would have, if the clerks remembered just these.
 fn plain_wall(examples: [Example], good: Good) -> Example? {
@@ -184,7 +177,7 @@ fn State.expect_as_modeled(edit self, name: Name, id: SignId) {
   }
 
   expect before.plain_refusal(name, id) is none
-  expect Clerk.all.filter(clerk => before.remembered(clerk).has(id)) == [withdrawal.clerk]
+  expect Clerk.all.filter(clerk => remembered(before, clerk).has(id)) == [withdrawal.clerk]
   expect withdrawal.shown == plain_wall(@examples(), before.sign(id).good)
   for clerk in Clerk.all {
     expect @memory(clerk).examples == before.memory(clerk).examples.filter(it => it.sign != id)
