@@ -963,14 +963,14 @@ test "a restart leaves the wall and every memory just as they were" {
 
 // ## Lessons
 
-// Runs a town in which Abdi alone has seen the jar wear down, as #7 and #8. Ann is there with 10
-// coins, and the others are too. Each has been shown their errand since.
+// Runs a town in which Abdi alone has seen the jar wear down, as Bob's #7 and then Ann's #8. That
+// leaves each of them with 10 coins. The others have been shown their errands since.
 fn with_worn_jar(others: [Seat], scenario: fn()) {
-  seats = [Seat { name: "ann", coins: 10 }] + others
-  with_traders(seats + [Seat { name: "yon", good: :jar }, Seat { name: "zed", good: :jar }], () => {
-    expect send("yon", "draw {half_worn_jar}").contains("Abdi reads #7 and brings a jar.")
-    expect send("zed", "draw #7 {worn_jar}").contains("Abdi reads #8 and brings a jar.")
-    for seat in seats { _ = send(seat.name, "errand") }
+  writers = [Seat { name: "ann", good: :jar, coins: 3 }, Seat { name: "bob", good: :jar, coins: 3 }]
+  with_traders(writers + others, () => {
+    expect send("bob", "draw {half_worn_jar}").contains("Abdi reads #7 and brings a jar.")
+    expect send("ann", "draw #7 {worn_jar}").contains("Abdi reads #8 and brings a jar.")
+    for seat in others { _ = send(seat.name, "errand") }
     scenario()
   })
 }
@@ -1003,15 +1003,15 @@ test "a lesson that can't be given is refused before any writing" {
 }
 
 test "a lesson takes 5 coins, and not 4" {
-  with_worn_jar([Seat { name: "bob", coins: 4 }, Seat { name: "cy", coins: 5 }], () => {
-    expect send("bob", "teach hanno jar") == "That costs 5 coins, which is more than you have."
-    expect send("cy", "teach hanno jar") == jar_lesson(:hanno, 9)
-    expect coins_of("bob") == 4 and coins_of("cy") == 0
+  with_worn_jar([Seat { name: "cy", coins: 4 }, Seat { name: "di", coins: 5 }], () => {
+    expect send("cy", "teach hanno jar") == "That costs 5 coins, which is more than you have."
+    expect send("di", "teach hanno jar") == jar_lesson(:hanno, 9)
+    expect coins_of("cy") == 4 and coins_of("di") == 0
   })
 }
 
 test "two lessons make the worn jar a letter, which lasts through a restart" {
-  with_worn_jar([Seat { name: "bob", good: :jar, clerk: :hanno }], () => {
+  with_worn_jar([Seat { name: "cy", good: :jar, clerk: :hanno }], () => {
     errand = send("ann", "errand")
     before = pages("ann")
     since = checkpoint()
@@ -1041,18 +1041,18 @@ test "two lessons make the worn jar a letter, which lasts through a restart" {
       "Letters: 1 of 6",
     ]
 
-    close("bob")
+    close("cy")
     stop_gently_or_not()
     start([])
-    sign_in("bob")
-    expect pages("bob") == taught
-    expect verdict(send("bob", "copy #10")) == "Hanno reads #11 and brings a jar. You earn 7 coins."
+    sign_in("cy")
+    expect pages("cy") == taught
+    expect verdict(send("cy", "copy #10")) == "Hanno reads #11 and brings a jar. You earn 7 coins."
   })
 }
 
 test "a lesson that would spoil the door says what to teach first" {
-  with_worn_jar([Seat { name: "bob", good: :door, clerk: :batnoam }], () => {
-    expect send("bob", "draw {worn_door}").contains("Batnoam reads #9 and brings a door.")
+  with_worn_jar([Seat { name: "cy", good: :door, clerk: :batnoam }], () => {
+    expect send("cy", "draw {worn_door}").contains("Batnoam reads #9 and brings a door.")
     expect send("ann", "teach hanno jar")
       == "Hanno would then bring a jar instead of a door. Try first: teach hanno door"
     expect send("ann", "teach hanno door").ends_with("Hanno #10 beside a door, and pay 5 coins.")
@@ -1083,17 +1083,17 @@ test "when each lesson would spoil another sign, a trader is told to place an or
 }
 
 test "a trader with no coins is still told which lesson to try first" {
-  with_worn_jar([Seat { name: "bob", good: :door, clerk: :batnoam }, Seat { name: "cy" }], () => {
-    expect send("bob", "draw b1-d1 b1-b4 d1-d4").contains("Batnoam reads #9 and brings a door.")
-    expect send("cy", "teach hanno jar")
+  with_worn_jar([Seat { name: "cy", good: :door, clerk: :batnoam }, Seat { name: "di" }], () => {
+    expect send("cy", "draw b1-d1 b1-b4 d1-d4").contains("Batnoam reads #9 and brings a door.")
+    expect send("di", "teach hanno jar")
       == "Hanno would then bring a jar instead of a door. Try first: teach hanno door"
     expect send("ann", "teach hanno door").ends_with("Hanno #10 beside a door, and pay 5 coins.")
   })
 }
 
 test "a lesson in a drawing that the door has too says to change one of them" {
-  with_worn_jar([Seat { name: "bob", good: :door, clerk: :batnoam }], () => {
-    expect send("bob", "draw {worn_jar}").contains("Batnoam reads #9 and brings a door.")
+  with_worn_jar([Seat { name: "cy", good: :door, clerk: :batnoam }], () => {
+    expect send("cy", "draw {worn_jar}").contains("Batnoam reads #9 and brings a door.")
     expect send("ann", "teach hanno jar")
       == "Hanno would then bring a jar instead of a door. "
         + "They have the same sign, so change one first."
@@ -1102,33 +1102,33 @@ test "a lesson in a drawing that the door has too says to change one of them" {
 }
 
 test "after a lesson, a trader still copies the sign that was shown with their errand" {
-  with_worn_jar([Seat { name: "bob", good: :jar, coins: 5 }], () => {
-    expect send("bob", "teach hanno jar") == jar_lesson(:hanno, 9)
-    expect verdict(send("bob", "copy")) == "Abdi reads #10 and brings a jar. You earn 7 coins."
-    expect send("bob", "wall #10").starts_with("#10 was copied from #8 by bob, ")
+  with_worn_jar([Seat { name: "cy", good: :jar, coins: 5 }], () => {
+    expect send("cy", "teach hanno jar") == jar_lesson(:hanno, 9)
+    expect verdict(send("cy", "copy")) == "Abdi reads #10 and brings a jar. You earn 7 coins."
+    expect send("cy", "wall #10").starts_with("#10 was copied from #8 by cy, ")
   })
 }
 
 test "an errand ends with the offer of a lesson just when its clerk would get the sign wrong" {
-  seats = [Seat { name: "bob", good: :jar, clerk: :hanno }, Seat { name: "cy", good: :jar }]
+  seats = [Seat { name: "cy", good: :jar, clerk: :hanno }, Seat { name: "di", good: :jar }]
   with_worn_jar(seats, () => {
     offer = "You have 0 coins. Type `copy` to earn 7, or leave strokes out, as in `copy -1`."
     advice = "A lesson costs 5 coins: teach hanno jar"
-    expect send("bob", "errand")
+    expect send("cy", "errand")
       .ends_with("\n{offer}\nHanno would bring a door instead of a jar. {advice}")
-    expect send("cy", "errand").ends_with("\n{offer}")
+    expect send("di", "errand").ends_with("\n{offer}")
 
-    expect send("cy", "draw b1-d1 b1-b3").contains("Abdi reads #9 and brings a jar.")
-    expect send("bob", "errand").ends_with("`.\nHanno can't read the sign for a jar. {advice}")
+    expect send("di", "draw b1-d1 b1-b3").contains("Abdi reads #9 and brings a jar.")
+    expect send("cy", "errand").ends_with("`.\nHanno can't read the sign for a jar. {advice}")
     expect send("ann", "teach hanno jar").ends_with("Hanno #10 beside a jar, and pay 5 coins.")
-    expect send("bob", "errand").ends_with("to earn 8, or leave strokes out, as in `copy -1`.")
+    expect send("cy", "errand").ends_with("to earn 8, or leave strokes out, as in `copy -1`.")
   })
 }
 
 test "a lesson is refused, for free, if the wall's drawing changes while it's being written" {
-  with_worn_jar([Seat { name: "bob", good: :jar }], () => {
+  with_worn_jar([Seat { name: "cy", good: :jar }], () => {
     replies = tasks.map(
-      [("ann", "teach hanno jar"), ("bob", "draw b1-d1 b1-b3")],
+      [("ann", "teach hanno jar"), ("cy", "draw b1-d1 b1-b3")],
       ((who, line)) => send(who, line),
     )
     expect replies[0]
@@ -1141,16 +1141,16 @@ test "a lesson is refused, for free, if the wall's drawing changes while it's be
 }
 
 test "a lesson keeps its source if a faithful copy goes up while it's being written" {
-  with_worn_jar([Seat { name: "bob", good: :jar }], () => {
-    begin_writing("bob", "copy")
+  with_worn_jar([Seat { name: "cy", good: :jar }], () => {
+    begin_writing("cy", "copy")
     expect send("ann", "teach hanno jar") == jar_lesson(:hanno, 10)
-    expect verdict(finish_writing("bob")).starts_with("Abdi reads #9 and brings a jar.")
+    expect verdict(finish_writing("cy")).starts_with("Abdi reads #9 and brings a jar.")
     expect send("ann", "wall jar").starts_with("#10 was copied from #8 by ann, ")
   })
 }
 
 test "a lesson that another trader has just given is refused when the writing ends" {
-  with_worn_jar([Seat { name: "bob", coins: 10 }], () => {
+  with_worn_jar([], () => {
     sign_in("ann", on: "twin")
     begin_writing("ann", "teach hanno jar")
     expect send("twin", "copy").starts_with("You have only one pen")
@@ -1162,8 +1162,8 @@ test "a lesson that another trader has just given is refused when the writing en
 }
 
 test "a lesson is refused if it has come to spoil another sign while it was being written" {
-  with_worn_jar([Seat { name: "bob", good: :door, clerk: :batnoam }], () => {
-    begin_writing("bob", "draw {worn_door}")
+  with_worn_jar([Seat { name: "cy", good: :door, clerk: :batnoam }], () => {
+    begin_writing("cy", "draw {worn_door}")
     expect send("ann", "teach hanno jar")
       == "You write 3 strokes...\n"
         + "Hanno would then bring a jar instead of a door. Try first: teach hanno door"
@@ -1173,7 +1173,7 @@ test "a lesson is refused if it has come to spoil another sign while it was bein
 
 test "of lessons that are begun together, one is paid for at each counter, however slow the disk is" {
   lines = [("ann", Clerk.hanno), ("bob", :hanno), ("cy", :batnoam), ("di", :batnoam)]
-  names: List<Name> = ["bob", "cy", "di"]
+  names: List<Name> = ["cy", "di"]
   with_worn_jar(names.map(name => Seat { name, coins: 10 }), () => {
     if each(false, true) { set_disk_fault(:slow(1s)) }
     replies =
@@ -1207,24 +1207,10 @@ test "whatever fails, a lesson is saved, learned and paid for together, and a co
 
 // ## Withdrawals
 
-// Runs a town in which Abdi has learned Bob's jar as #7, and then Ann's as #8. Each of them has 7
-// coins. The others have been shown their errands since.
-fn with_worn_town(others: [Seat], scenario: fn()) {
-  with_traders(
-    [Seat { name: "ann", good: :jar }, Seat { name: "bob", good: :jar }] + others,
-    () => {
-      expect send("bob", "draw {half_worn_jar}").contains("Abdi reads #7 and brings a jar.")
-      expect send("ann", "draw #7 {worn_jar}").contains("Abdi reads #8 and brings a jar.")
-      for seat in others { _ = send(seat.name, "errand") }
-      scenario()
-    },
-  )
-}
-
 const eight_withdrawn = "Abdi forgets #8. The wall has #7 for a jar."
 
 test "a withdrawal takes a careless copy off the wall at once, and lasts through a restart" {
-  with_worn_town([], () => {
+  with_worn_jar([], () => {
     (errand, page, before) = (send("ann", "errand"), send("ann", "wall #8"), pages("ann"))
     expect warnings_in(before[0]) == [
       "Batnoam would bring a door instead of a jar.",
@@ -1234,7 +1220,7 @@ test "a withdrawal takes a careless copy off the wall at once, and lasts through
     since = checkpoint()
     expect send("ann", "withdraw #8") == eight_withdrawn
     expect checkpoint().at - since.at < 1000
-    expect coins_of("ann") == 7 and send("ann", "errand") == errand
+    expect coins_of("ann") == 10 and send("ann", "errand") == errand
     expect numbers_in(send("ann", "clerk abdi")) == [1, 2, 3, 7, 5, 6]
 
     after = pages("ann")
@@ -1250,7 +1236,7 @@ test "a withdrawal takes a careless copy off the wall at once, and lasts through
 }
 
 test "only a sign's author can withdraw it, and only while it's a copy that's remembered" {
-  with_worn_town([], () => {
+  with_worn_jar([], () => {
     before = pages("ann")
     connect("guest")
     expect send("guest", each("withdraw #8", "withdraw #99"))
@@ -1271,7 +1257,7 @@ test "only a sign's author can withdraw it, and only while it's a copy that's re
 }
 
 test "Abdi's only jar can't be withdrawn until he has learned another" {
-  with_worn_town([Seat { name: "cy", good: :jar }], () => {
+  with_worn_jar([Seat { name: "cy", good: :jar }], () => {
     expect send("bob", "withdraw #7") == "Abdi forgets #7. The wall has #8 for a jar."
     before = pages("ann")
     expect send("ann", "withdraw #8")
@@ -1284,16 +1270,16 @@ test "Abdi's only jar can't be withdrawn until he has learned another" {
 }
 
 test "a lesson can be withdrawn, and its coins don't come back" {
-  with_worn_town([], () => {
+  with_worn_jar([], () => {
     expect send("ann", "teach hanno jar") == jar_lesson(:hanno, 9)
     expect send("ann", "withdraw #9") == "Hanno forgets #9. The wall has #8 for a jar."
-    expect coins_of("ann") == 2
+    expect coins_of("ann") == 5
     expect numbers_in(send("ann", "clerk hanno")) == [1, 2, 3, 4, 5, 6]
   })
 }
 
 test "a withdrawal can part two goods that have the same sign" {
-  with_worn_town([Seat { name: "cy", good: :door, clerk: :batnoam }], () => {
+  with_worn_jar([Seat { name: "cy", good: :door, clerk: :batnoam }], () => {
     expect send("cy", "draw {worn_jar}").contains("Batnoam reads #9 and brings a door.")
     expect send("ann", "teach hanno jar")
       == "Hanno would then bring a jar instead of a door. "
@@ -1347,7 +1333,7 @@ test "a town that was saved with one ox left opens as it was, and keeps that ox"
 }
 
 test "a sign that's withdrawn while it's being copied is still that copy's source" {
-  with_worn_town([Seat { name: "cy", good: :jar }], () => {
+  with_worn_jar([Seat { name: "cy", good: :jar }], () => {
     begin_writing("cy", "copy")
     expect send("ann", "withdraw #8") == eight_withdrawn
     expect verdict(finish_writing("cy")) == "Abdi reads #9 and brings a jar. You earn 7 coins."
@@ -1357,16 +1343,16 @@ test "a sign that's withdrawn while it's being copied is still that copy's sourc
 }
 
 test "a lesson is refused, for free, if its drawing is withdrawn while it's being written" {
-  with_worn_town([], () => {
+  with_worn_jar([], () => {
     begin_writing("bob", "teach hanno jar")
     expect send("ann", "withdraw #8") == eight_withdrawn
     expect finish_writing("bob") == "That sign has just changed. Look at it first: wall jar"
-    expect coins_of("bob") == 7
+    expect coins_of("bob") == 10
   })
 }
 
 test "a trader who withdraws the sign that was shown with their errand still copies it" {
-  with_worn_town([Seat { name: "cy", good: :jar, coins: 5 }], () => {
+  with_worn_jar([Seat { name: "cy", good: :jar, coins: 5 }], () => {
     expect send("cy", "teach hanno jar") == jar_lesson(:hanno, 9)
     expect send("cy", "errand").contains("The wall has #9:")
     expect send("cy", "withdraw #9") == "Hanno forgets #9. The wall has #8 for a jar."
@@ -1376,7 +1362,7 @@ test "a trader who withdraws the sign that was shown with their errand still cop
 }
 
 test "a trader can't withdraw while their pen is in use, and a withdrawal doesn't keep it" {
-  with_worn_town([], () => {
+  with_worn_jar([], () => {
     sign_in("ann", on: "twin")
     begin_writing("ann", "copy")
     expect send("twin", each("withdraw #8", "withdraw #7", "withdraw #99"))
@@ -1413,12 +1399,12 @@ test "of withdrawals that are sent together, all but the last go through, howeve
 // This runs many times, with a crash, a power loss or a bad disk at each step of the withdrawal.
 test "whatever fails, a withdrawal takes its one example or none, and a confirmed one is kept" {
   set_time_limit(120s)
-  with_worn_town([], () => {
+  with_worn_jar([], () => {
     before = pages("ann")
     reply = simulate(() => send("ann", "withdraw #8"))
 
     connect("later")
-    expect number_after(send("later", "resume ann ann"), "You have ") == 7
+    expect number_after(send("later", "resume ann ann"), "You have ") == 10
     after = pages("later")
     is_saved = after[2] != before[2]
     expect numbers_in(after[2]) == if is_saved { [1, 2, 3, 7, 5, 6] } else { [1, 2, 3, 8, 7, 5, 6] }
@@ -1434,7 +1420,7 @@ test "the wall says how alike the two signs of each pair are" {
     Seat { name: "cy", good: :door, clerk: :batnoam },
     Seat { name: "di", good: :door, clerk: :hanno },
   ]
-  with_worn_town(seats, () => {
+  with_worn_jar(seats, () => {
     expect send("cy", "draw {worn_jar}").contains("Batnoam reads #9 and brings a door.")
     expect send("di", "copy #2").contains("Hanno reads #10 and brings a door.")
     expect send("ann", "wall").lines().last_items(6) == [
