@@ -13,39 +13,94 @@ import ./helpers {
   diamond, drawn, founders_ox, half_worn_jar, new_door, new_ox, new_town, numbers_in, warnings_in,
   wheel, worn_door, worn_jar,
 }
+import ./scenes/players {
+  begin_writing, coins_of, connect, errand_in, finish_writing, join, last_words, listed_strokes,
+  newest_sign, number_after, pages, send, sign_in, verdict, wait_for_sign,
+}
 import ./signs { Delivery }
 import ./traders { Errand, Name }
 
 with scenarios
 
+// ## Towns to play in
+
 // With no scribes, a test knows which number each sign will get.
-fn with_server(scenario: fn()) {
+pub fn with_server(scenario: fn()) {
   scenarios.run(main, settings: ["--listen", "127.0.0.1:8090", "--no-scribes"], scenario)
 }
 
-fn with_scribes(scenario: fn()) {
+pub fn with_scribes(scenario: fn()) {
   scenarios.run(main, settings: ["--listen", "127.0.0.1:8090"], scenario)
 }
 
-// Sends a line on the named connection, and returns all that arrives before the next prompt.
-fn send(connection: Str, line: Str) -> Text { reply_to(connection, "{line}\n") }
+pub data Seat { name: Name, good: Good = :ox, clerk: Clerk = :abdi, coins: Size = 0 }
 
-fn reply_to(connection: Str, text: Str) -> Text {
-  reply = write_bytes_until(connection, text, 20s, so_far => so_far.bytes().ends_with("\n> "))
-  reply.bytes().utf8_lossy().trim_suffix("> ").trim_end()
+// Runs a new town that has these traders already, so that they can have coins before there's a #7.
+// Each is signed in on a connection of their own name, and has been shown a founders' picture.
+pub fn with_traders(seats: [Seat], scenario: fn()) {
+  settings: [Str] = ["--listen", "127.0.0.1:8090", "--no-scribes"]
+  scenarios.run(main, autostart: false, settings: settings, () => {
+    edit_saved_town(town => {
+      for seat in seats {
+        errand = Errand { good: seat.good, clerk: seat.clerk }
+        state.seat_trader(edit town, seat.name, errand, seat.coins)
+      }
+    })
+
+    start([])
+    for seat in seats { sign_in(seat.name) }
+    scenario()
+  })
 }
 
-// Opens the named connection, and reads past the welcome. After `simulate`, the simulator may start
-// the connection's task seconds late, so this waits as long as for any reply.
-fn connect(connection: Str) {
-  expect reply_to(connection, "").starts_with("FROM OX TO LETTER\n")
+// Runs a town in which Abdi alone has seen the jar wear down, as Bob's #7 and then Ann's #8. That
+// leaves each of them with 10 coins. The others have been shown their errands since.
+pub fn with_worn_jar(others: [Seat], scenario: fn()) {
+  writers = [Seat { name: "ann", good: :jar, coins: 3 }, Seat { name: "bob", good: :jar, coins: 3 }]
+  with_traders(writers + others, () => {
+    expect send("bob", "draw {half_worn_jar}").contains("Abdi reads #7 and brings a jar.")
+    expect send("ann", "draw #7 {worn_jar}").contains("Abdi reads #8 and brings a jar.")
+    for seat in others { _ = send(seat.name, "errand") }
+    scenario()
+  })
 }
 
-// Joins on a connection of the same name, and returns the line that signs in again.
-fn join(name: Str) -> Text {
-  connect(name)
-  send(name, "join {name}").lines()[1].trim()
+// As many traders at each counter as its clerk remembers oxen.
+pub fn copyists() -> List<Seat> {
+  Clerk.all.flat_map(clerk => List.filled_by(clerk.span, i => {
+    Seat { name: "{clerk.name}{Char(u8('a' + i))}", clerk }
+  }))
 }
+
+// Each has just enough for one redraw.
+pub fn redrawers(names: [Name]) -> List<Seat> { names.map(name => Seat { name, coins: 20 }) }
+
+// ## A server that has stopped
+
+pub fn stop_gently_or_not() {
+  if each(true, false) { send_sigterm() } else { power_loss() }
+}
+
+// Changes what's on a stopped server's disk.
+pub fn edit_saved_town(make_edit: fn(edit State)) {
+  main_host().run_function(() => {
+    with saved_state.Store = saved_state_disk.open_in(database, "data") {
+      database.upkeep()
+        .run(() => database.change(rules.no_caller(), (town, _) => make_edit(edit town)))
+    }
+  })
+}
+
+// Reads the memories from a stopped server's disk, since no page shows their whole order.
+pub fn saved_memories() -> List<Memory> {
+  main_host().run_function(() => {
+    with saved_state.Store = saved_state_disk.open_in(database, "data") {
+      Clerk.all.map(clerk => database.state().memory(clerk))
+    }
+  })
+}
+
+// ## Scenes
 
 test "a trader comes back with their seal, even after a power failure" {
   with_server(() => {
@@ -281,12 +336,6 @@ test "anyone can see the script, which counts the goods that have been drawn" {
   })
 }
 
-// The number that follows `label` in a reply.
-fn number_after(reply: Str, label: Str) -> Int {
-  rest = reply.cut_text(label).1 else panic("no '{label}' in: {reply}")
-  rest[..rest.skip(0, ascii_set("0123456789"))].to_int() else panic("no number in: {reply}")
-}
-
 test "a faithful copy earns what the errand offered, and brings a new customer" {
   with_server(() => {
     _ = join("ann")
@@ -314,13 +363,6 @@ test "an order that's refused changes nothing" {
     expect send("ann", "draw") == "That needs 1 to 9 strokes."
     expect send("ann", "errand") == errand
   })
-}
-
-// The strokes that a reply lists beside its first drawing, each as two pegs, such as "a1-c3".
-fn listed_strokes(reply: Str) -> List<Text> {
-  rest = reply.cut_text("    a b c d e\n").1 else panic("no drawing in: {reply}")
-  legend = rest.lines().first_items(9).filter(line => line.contains(": "))
-  legend.map(line => "{line.last_bytes(5)}")
 }
 
 test "the same strokes fetch an ox, however they're typed and whatever the customer wants" {
@@ -388,11 +430,6 @@ fn Writing.line(self, connection: Str) -> Text {
   }
 }
 
-fn newest_sign(connection: Str) -> Int {
-  signs = send(connection, "news").lines().filter(line => line.starts_with("  #"))
-  number_after(signs[signs.size - 1], "#")
-}
-
 test "each stroke takes a second" {
   with_server(() => {
     _ = join("ann")
@@ -428,16 +465,6 @@ test "however a trader makes a sign, it goes up only after a second for each str
     count = listed_strokes(wait_for_sign("guest", id)).size
     expect count >= 4 and (checkpoint().at - since.at) / 1000 == count
   })
-}
-
-// Watches the wall until a sign is there, and returns its page.
-fn wait_for_sign(connection: Str, id: Int) -> Text {
-  for _ in 0..300 {
-    page = send(connection, "wall #{id}")
-    if page.starts_with("#{id} ") { return page }
-  }
-
-  panic("#{id} never went up")
 }
 
 test "a scribe's sign goes up only after a rest, and a second for each stroke" {
@@ -501,11 +528,6 @@ test "a sign that a shutdown cuts short isn't saved" {
     connect("later")
     expect newest_sign("later") == id
   })
-}
-
-// All that a connection is sent from now until it's closed.
-fn last_words(connection: Str) -> Text {
-  write_bytes_until(connection, "", 20s, so_far => so_far.is_closed()).bytes().utf8_lossy()
 }
 
 test "a trader whose sign is cut short is told that the market is closing" {
@@ -664,55 +686,6 @@ test "the scribes carry on after the disk was full, and don't hold up a shutdown
   })
 }
 
-data Seat { name: Name, good: Good = :ox, clerk: Clerk = :abdi, coins: Size = 0 }
-
-// Runs a new town that has these traders already, so that they can have coins before there's a #7.
-// Each is signed in on a connection of their own name, and has been shown a founders' picture.
-fn with_traders(seats: [Seat], scenario: fn()) {
-  settings: [Str] = ["--listen", "127.0.0.1:8090", "--no-scribes"]
-  scenarios.run(main, autostart: false, settings: settings, () => {
-    edit_saved_town(town => {
-      for seat in seats {
-        errand = Errand { good: seat.good, clerk: seat.clerk }
-        state.seat_trader(edit town, seat.name, errand, seat.coins)
-      }
-    })
-
-    start([])
-    for seat in seats { sign_in(seat.name) }
-    scenario()
-  })
-}
-
-// Changes what's on a stopped server's disk.
-fn edit_saved_town(make_edit: fn(edit State)) {
-  main_host().run_function(() => {
-    with saved_state.Store = saved_state_disk.open_in(database, "data") {
-      database.upkeep()
-        .run(() => database.change(rules.no_caller(), (town, _) => make_edit(edit town)))
-    }
-  })
-}
-
-// Signs in a trader who was seated, on a new connection. That has their name, unless `on` names it.
-fn sign_in(name: Str, on: Str? = none) {
-  connection = on else name
-  connect(connection)
-  expect send(connection, "resume {name} {name}").starts_with("Welcome back, {name}.")
-}
-
-// As many traders at each counter as its clerk remembers oxen.
-fn copyists() -> List<Seat> {
-  Clerk.all.flat_map(clerk => List.filled_by(clerk.span, i => {
-    Seat { name: "{clerk.name}{Char(u8('a' + i))}", clerk }
-  }))
-}
-
-// What the trader hears from the clerk, between the writing and the next errand.
-fn verdict(reply: Str) -> Text {
-  reply.lines().first_where(line => line.contains(" reads #")) else panic("no reading in: {reply}")
-}
-
 // The numbers of the oxen on a clerk's page, which come first and fill at most a row.
 fn oxen_of(clerk: Clerk) -> List<Text> {
   lines = send("ann", "clerk {clerk.name}").lines().map(line => line.words().map(word => "{word}"))
@@ -754,15 +727,6 @@ test "a redraw stays on the wall when traders copy the old sign from their erran
         + "That sign has been replaced, so Hanno won't remember it."
   })
 }
-
-// Sends a line that makes a sign, and returns a second later, while it's still being written.
-fn begin_writing(connection: Str, line: Str) {
-  expect write_bytes(connection, "{line}\n", 1s).bytes().starts_with("You write ")
-  wait(900ms)
-}
-
-// Waits for the rest of the reply.
-fn finish_writing(connection: Str) -> Text { reply_to(connection, "") }
 
 test "a copy is outdated by a redraw that goes up while it's being written" {
   with_traders([Seat { name: "ann", coins: 20 }, Seat { name: "bob" }], () => {
@@ -824,11 +788,6 @@ test "an order that's read by the old sign is learned only if it's the drawing o
     expect oxen_of(:hanno) == ["#11", "#7", "#1"]
   })
 }
-
-// Each has just enough for one redraw.
-fn redrawers(names: [Name]) -> List<Seat> { names.map(name => Seat { name, coins: 20 }) }
-
-fn coins_of(connection: Str) -> Int { number_after(send(connection, "errand"), "You have ") }
 
 test "a redraw is refused, for free, if another of that good goes up while it's being written" {
   with_traders(redrawers(["ann", "bob"]), () => {
@@ -915,10 +874,6 @@ test "of redraws that are begun together, one goes up, however slow the disk is"
   })
 }
 
-fn stop_gently_or_not() {
-  if each(true, false) { send_sigterm() } else { power_loss() }
-}
-
 test "a tie goes to the newer example, before a restart and after it" {
   tie = "a1-e1 a2-e2 b1-b5"
   for id in 1..=2 {
@@ -932,15 +887,6 @@ test "a tie goes to the newer example, before a restart and after it" {
     start([])
     sign_in("bob")
     expect verdict(send("bob", "draw {tie}")).starts_with("Hanno reads #8 and brings a door.")
-  })
-}
-
-// Reads the memories from a stopped server's disk, since no page shows their whole order.
-fn saved_memories() -> List<Memory> {
-  main_host().run_function(() => {
-    with saved_state.Store = saved_state_disk.open_in(database, "data") {
-      Clerk.all.map(clerk => database.state().memory(clerk))
-    }
   })
 }
 
@@ -963,27 +909,9 @@ test "a restart leaves the wall and every memory just as they were" {
 
 // ## Lessons
 
-// Runs a town in which Abdi alone has seen the jar wear down, as Bob's #7 and then Ann's #8. That
-// leaves each of them with 10 coins. The others have been shown their errands since.
-fn with_worn_jar(others: [Seat], scenario: fn()) {
-  writers = [Seat { name: "ann", good: :jar, coins: 3 }, Seat { name: "bob", good: :jar, coins: 3 }]
-  with_traders(writers + others, () => {
-    expect send("bob", "draw {half_worn_jar}").contains("Abdi reads #7 and brings a jar.")
-    expect send("ann", "draw #7 {worn_jar}").contains("Abdi reads #8 and brings a jar.")
-    for seat in others { _ = send(seat.name, "errand") }
-    scenario()
-  })
-}
-
 // The reply to a lesson in the worn jar that's accepted as this sign.
 fn jar_lesson(clerk: Clerk, id: Int) -> Text {
   "You write 3 strokes...\nYou show {clerk.title} #{id} beside a jar, and pay 5 coins."
-}
-
-fn pages(connection: Str) -> List<Text> {
-  ["script", "news", "clerk abdi", "clerk batnoam", "clerk hanno"].map(
-    line => send(connection, line)
-  )
 }
 
 test "a lesson that can't be given is refused before any writing" {
@@ -1435,19 +1363,6 @@ test "the wall says how alike the two signs of each pair are" {
 }
 
 // ## One trader on several connections
-
-// The errand that a reply shows.
-fn errand_in(reply: Str) -> Errand {
-  for good in Good.all {
-    for clerk in Clerk.all {
-      if reply.contains("A customer wants {good.phrase}, and {clerk.title} is at the counter.") {
-        return Errand { good, clerk }
-      }
-    }
-  }
-
-  panic("no errand in: {reply}")
-}
 
 test "an order is refused if its connection was told of another clerk" {
   with_traders([Seat { name: "ann" }], () => {
