@@ -1121,7 +1121,7 @@ test "of lessons that are begun together, one is paid for at each counter, howev
 // This runs many times, with a crash, a power loss or a bad disk at each step of the lesson.
 test "whatever fails, a lesson is saved, learned and paid for together, and a confirmed one is kept" {
   set_time_limit(120s)
-  with_worn_jar([], () => {
+  with_worn_jar([Seat { name: "cy" }], () => {
     reply = simulate(() => send("ann", "teach hanno jar"))
 
     connect("later")
