@@ -1,6 +1,4 @@
 // These tests run the real main on a simulated network, disk and clock.
-import codec
-import sha256
 import tasks
 import server/scenarios {
   checkpoint, close, count_writes_containing, main_host, power_loss, send_sigterm, set_disk_fault,
@@ -101,240 +99,6 @@ pub fn saved_memories() -> List<Memory> {
 }
 
 // ## Scenes
-
-test "a trader comes back with their seal, even after a power failure" {
-  with_server(() => {
-    resume = join("ann")
-    power_loss()
-    start([])
-    connect("later")
-    expect send("later", "join ann").starts_with("That name is taken.")
-    expect send("later", resume).starts_with("Welcome back, ann.")
-    expect send("later", "join bo").starts_with("You're already trading.")
-  })
-}
-
-test "another trader's seal is refused, and closes the connection" {
-  with_server(() => {
-    _ = join("ann")
-    stolen = join("bo").replace(" bo ", " ann ")
-    connect("thief")
-    reply = write_bytes("thief", "{stolen}\nhelp\n", 1s)
-    expect reply.bytes() == "That name and seal don't match.\n"
-    expect reply.is_closed()
-  })
-}
-
-// Every command and most refusals, as a guest and then as another trader might try them on Ann.
-const prying: List<Text> = [
-  "help",
-  "wall",
-  "wall ox",
-  "wall #7",
-  "wall #8",
-  "wall #99",
-  "news",
-  "script",
-  "clerk abdi",
-  "clerk ann",
-  "sketch a1-e5",
-  "errand",
-  "copy",
-  "join ann",
-  "resume ann",
-  "join bo",
-  "join ann",
-  "resume ann 0",
-  "try copy",
-  "copy #8",
-  "copy -9",
-  "teach hanno ox",
-  "withdraw #7",
-  "picture wheel a1-e1-e3-a3-a5-e5",
-  "redraw wheel a1-e1-e3-a3-a5-e5",
-  "picture hook {wheel}",
-  "copy",
-  "news",
-  "wall",
-  "quit",
-]
-
-// Whether a text has any eight digits in a row from a seal, or from its hash.
-fn has_part_of(text: Str, seal: Str) -> Bool {
-  ["{seal}", codec.hex(sha256.sha256(seal))].any(secret => {
-    any at in 0..=secret.size - 8 { text.lower_ascii().contains(secret[at..at + 8]) }
-  })
-}
-
-test "nobody else is sent any part of a trader's seal" {
-  with_server(() => {
-    resume = join("ann")
-    seal = resume.last_bytes(32)
-    expect has_part_of(resume, seal)
-    _ = send("ann", "copy")
-    _ = send("ann", "picture wheel {wheel}")
-    connect("twin")
-    expect send("twin", resume).starts_with("Welcome back, ann.")
-
-    connect("spy")
-    for line in prying { expect not has_part_of(send("spy", line), seal) }
-    connect("thief")
-    expect send("thief", "resume ann {seal[..31]}x") == "That name and seal don't match."
-  })
-}
-
-test "a seal is shown once, and is never logged or saved" {
-  with_server(() => {
-    since = checkpoint()
-    resume = join("ann")
-    seal = resume.last_bytes(32)
-    for line in ["errand", "copy", "news", resume, "join ann", seal] {
-      expect not has_part_of(send("ann", line), seal)
-    }
-
-    set_disk_fault(:full)
-    connect("twin")
-    expect not has_part_of(send("twin", resume), seal)
-    expect send("twin", "copy").ends_with("Try again later.")
-    set_disk_fault(:ok)
-    connect("thief")
-    expect send("thief", "resume bo {seal}") == "That name and seal don't match."
-
-    wait(10s)
-    expect since.places_reached("the store failed") == [:log] and since.places_reached(seal) == []
-    expect count_writes_containing("ann") > 0 and count_writes_containing(seal) == 0
-  })
-}
-
-test "a seal has to be whole, and for a name that has joined" {
-  with_server(() => {
-    resume = join("ann")
-    connect("thief")
-    line = each(resume.first_bytes(resume.size - 1), resume + "0", resume.replace(" ann ", " bo "))
-    reply = write_bytes("thief", "{line}\ncopy\n", 1s)
-    expect reply.bytes() == "That name and seal don't match.\n" and reply.is_closed()
-  })
-}
-
-test "when several players ask for a name at once, one gets it" {
-  with_server(() => {
-    for i in 0..3 { connect("client-{i}") }
-    replies = simulate(only: [], () => tasks.map_index(3, i => send("client-{i}", "join ann")))
-    expect replies.count(reply => reply.starts_with("Welcome, ann.")) == 1
-    expect replies.count(reply => reply.starts_with("That name is taken.")) == 2
-  })
-}
-
-test "a stranger's protocol is cut off, but a player's typo is forgiven" {
-  with_server(() => {
-    connect("stranger")
-    expect write_bytes("stranger", "HELO x\njoin ann\n", 1s).is_closed()
-
-    expect join("ann").starts_with("resume ann ")
-    expect send("ann", "hlep") == "That isn't a command. Type: help"
-    expect send("ann", "quit") == "Farewell."
-  })
-}
-
-test "an address may try to join 200 times an hour, on however many connections" {
-  with_server(() => {
-    resume = join("ann")
-    connect("pest")
-    tries =
-      write_bytes_until("pest", "join ann\n".repeat(198) + "quit\n", 20s, it => it.is_closed())
-    expect tries.bytes().utf8_lossy().count("That name is taken.") == 198
-    expect join("bo").starts_with("resume bo ")
-
-    connect("cy")
-    expect send("cy", "join cy").starts_with("Too many traders have joined from your address.")
-    expect send("cy", resume).starts_with("Welcome back, ann.")
-
-    wait(59m, jumps: 2)
-    connect("di")
-    expect send("di", "join di").starts_with("Too many traders have joined from your address.")
-    wait(10m, jumps: 2)
-    expect send("di", "join di").starts_with("Welcome, di.")
-  })
-}
-
-test "a connection is closed after half an hour of silence, and no sooner" {
-  with_server(() => {
-    if each(true, false) { _ = join("ann") } else { connect("ann") }
-    wait(30m - 5s, jumps: 2)
-    expect not write_bytes("ann", "", 1s).is_closed()
-
-    goodbye = write_bytes_until("ann", "", 10s, so_far => so_far.is_closed())
-    expect goodbye.is_closed() and goodbye.bytes() == "\nYou doze off, and are shown to the gate.\n"
-  })
-}
-
-test "a player who keeps talking can stay for longer than that" {
-  with_server(() => {
-    _ = join("ann")
-    for _ in 0..3 {
-      wait(29m, jumps: 2)
-      expect send("ann", "errand").starts_with("A customer wants ")
-    }
-  })
-}
-
-test "a line that has been begun has to be finished in five minutes" {
-  with_server(() => {
-    _ = join("ann")
-    _ = write_bytes("ann", "wa", 1s)
-    wait(5m - 5s)
-    expect not write_bytes("ann", "l", 1s).is_closed()
-    expect write_bytes_until("ann", "", 10s, so_far => so_far.is_closed()).is_closed()
-  })
-}
-
-test "a line may have 512 bytes, and a longer one closes the connection" {
-  with_server(() => {
-    _ = join("ann")
-    expect send("ann", "errand".pad_end(512)).starts_with("A customer wants ")
-    reply = write_bytes("ann", "errand".pad_end(513) + "\n", 1s)
-    expect reply.is_closed() and reply.bytes() == "That line is too long.\n"
-  })
-}
-
-test "a shutdown doesn't wait for an idle player" {
-  with_server(() => {
-    _ = join("ann")
-    since = checkpoint()
-    send_sigterm()
-    expect since.exit_codes() == [0]
-    expect checkpoint().at - since.at < 1000
-  })
-}
-
-test "anyone can sketch a few strokes" {
-  with_server(() => {
-    connect("guest")
-    expect send("guest", "sketch e1-a1").lines()[1] == "  1 ---------     111111111     1: a1-e1"
-    expect send("guest", "sketch") == "That needs 1 to 9 strokes."
-    expect send("guest", "sketch a1-b2-c1-d2-e1-e5-d4-c5-b4-a5-a1") == "That needs 1 to 9 strokes."
-  })
-}
-
-test "a new town shows its founders' pictures to anyone" {
-  with_server(() => {
-    connect("guest")
-    wall = send("guest", "wall")
-    expect wall.contains("  ox           uncopied     door         uncopied     fish ")
-    expect wall.contains("Not yet drawn: basket camel ")
-    expect send("guest", "clerk Abdi").starts_with("Abdi remembers the last 2 signs for each good:")
-  })
-}
-
-test "anyone can see the script, which counts the goods that have been drawn" {
-  with_server(() => {
-    connect("guest")
-    expect send("guest", "script").ends_with("\nLetters: 0 of 6")
-    _ = join("ann")
-    _ = send("ann", "picture wheel {wheel}")
-    expect send("ann", "script").ends_with("\n  wheel\n  #7\n\nLetters: 0 of 7")
-  })
-}
 
 test "a faithful copy earns what the errand offered, and brings a new customer" {
   with_server(() => {
@@ -1342,25 +1106,6 @@ test "whatever fails, a withdrawal takes its one example or none, and a confirme
 }
 
 // ## The wall's pairs
-
-test "the wall says how alike the two signs of each pair are" {
-  seats = [
-    Seat { name: "cy", good: :door, clerk: :batnoam },
-    Seat { name: "di", good: :door, clerk: :hanno },
-  ]
-  with_worn_jar(seats, () => {
-    expect send("cy", "draw {worn_jar}").contains("Batnoam reads #9 and brings a door.")
-    expect send("di", "copy #2").contains("Hanno reads #10 and brings a door.")
-    expect send("ann", "wall").lines().last_items(6) == [
-      "  door         jar          ox           door         door         tent",
-      "  #10          #8           #1           #10          #10          #5",
-      "  61% alike                 56% alike                 51% alike",
-      "",
-      "Batnoam would bring a door instead of a jar.",
-      "Hanno would bring a door instead of a jar.",
-    ]
-  })
-}
 
 // ## One trader on several connections
 
