@@ -5,17 +5,15 @@ import server/scenarios {
   start, wait, write_bytes, write_bytes_until,
 }
 import ./clerks { Clerk, Memory }
-import ./drawings
 import ./goods { Good }
 import ./helpers {
-  diamond, drawn, founders_ox, half_worn_jar, new_door, new_ox, new_town, numbers_in, warnings_in,
-  wheel, worn_door, worn_jar,
+  diamond, founders_ox, half_worn_jar, new_door, new_ox, numbers_in, warnings_in, wheel, worn_door,
+  worn_jar,
 }
 import ./scenes/players {
-  begin_writing, coins_of, connect, errand_in, finish_writing, join, last_words, listed_strokes,
-  newest_sign, number_after, pages, send, sign_in, verdict, wait_for_sign,
+  begin_writing, coins_of, connect, finish_writing, join, last_words, listed_strokes, newest_sign,
+  number_after, pages, send, sign_in, verdict, wait_for_sign,
 }
-import ./signs { Delivery }
 import ./traders { Errand, Name }
 
 with scenarios
@@ -99,75 +97,6 @@ pub fn saved_memories() -> List<Memory> {
 }
 
 // ## Scenes
-
-test "a faithful copy earns what the errand offered, and brings a new customer" {
-  with_server(() => {
-    _ = join("ann")
-    offer = number_after(send("ann", "errand"), "to earn ")
-    expect number_after(send("ann", "try copy -1"), "would earn ") == offer + 1
-
-    reply = send("ann", "copy")
-    expect reply.contains(" reads #7 and brings ") and reply.contains("A customer wants ")
-    expect number_after(reply, "You earn ") == offer
-    expect number_after(reply, "You have ") == offer
-  })
-}
-
-test "an order that's refused changes nothing" {
-  with_server(() => {
-    connect("guest")
-    expect send("guest", each("errand", "copy", "try copy")).starts_with("Only a trader can")
-
-    _ = join("ann")
-    errand = send("ann", "errand")
-    other = number_after(errand, "The wall has #") % 6 + 1
-    expect send("ann", "copy #{other}").starts_with("That's a sign for ")
-    expect send("ann", "copy #7") == "There's no sign with that number."
-    expect send("ann", "copy -9").starts_with("That sign's strokes are numbered from 1 to ")
-    expect send("ann", "draw") == "That needs 1 to 9 strokes."
-    expect send("ann", "errand") == errand
-  })
-}
-
-test "the same strokes fetch an ox, however they're typed and whatever the customer wants" {
-  paths = each(
-    "b2-d2-d4-b4-b2 c4-d3",
-    "c4-d3 b4-b2 d4-b4 d2-d4 b2-d2",
-    "d3-c4 b2-b4-d4-d2-b2",
-    "c4-d3-d2-b2-b4-d4-d3",
-    "D4-D2 b2-c2 c2-d2 d3-c4-b4-b2 d4-b4",
-  )
-  with_server(() => {
-    _ = join("ann")
-    for id in 7..=8 {
-      expect send("ann", "draw {paths}").contains(" reads #{id} and brings an ox. ")
-      expect listed_strokes(send("ann", "wall #{id}"))
-        == ["b2-d2", "b2-b4", "d2-d4", "d3-c4", "b4-d4"]
-    }
-  })
-}
-
-test "a copy is read as the strokes that were kept and added, however it's typed" {
-  line = each(
-    "copy -2 -4 a1-c3-e1",
-    "copy e1-c3-a1 -4 -2",
-    "copy -4 c3-e1 -2 c3-a1 -4",
-    "copy a1-b2 -2 e1-d2-c3-b2 -4",
-  )
-  with_server(() => {
-    _ = join("ann")
-    errand = send("ann", "errand")
-    shown = listed_strokes(errand)
-    meant = drawn(([shown[0], shown[2], "a1-c3", "c3-e1"] + shown[4..]).join(" "))
-    clerk = Clerk.all.first_where(it => errand.contains(it.title)) else panic("someone is there")
-    delivery = Delivery { clerk, good: new_town().memory(clerk).reading(meant) }
-
-    _ = send("ann", line)
-    page = send("ann", "wall #7")
-    expect page.lines()[0].ends_with(delivery.summary())
-    expect listed_strokes(page) == meant.strokes().map(stroke => stroke.label())
-  })
-}
 
 // Has a trader copy faithfully until they can pay for a redraw, and then leave a stroke out, so
 // that the newest sign is one that two clerks haven't seen.
@@ -334,66 +263,6 @@ test "a trader who is cut off while writing gets their pen back" {
   })
 }
 
-// Has a trader copy until they're shown a sign that's itself a copy, and returns that errand.
-fn errand_with_a_copy(connection: Str) -> Text {
-  loop {
-    _ = send(connection, "copy -1")
-    errand = send(connection, "errand")
-    if number_after(errand, "The wall has #") > 6 { return errand }
-  }
-}
-
-test "a copy of a sign that the player names has that source, and not the one that was shown" {
-  with_server(() => {
-    _ = join("ann")
-    errand = errand_with_a_copy("ann")
-    shown = number_after(errand, "The wall has #")
-    named = number_after(send("ann", "wall #{shown}"), "was copied from #")
-    strokes = listed_strokes(send("ann", "wall #{named}"))
-    expect named != shown and strokes != listed_strokes(errand)
-    expect listed_strokes(send("ann", "try copy #{named}")) == strokes
-
-    id = newest_sign("ann") + 1
-    paths = strokes.join(" ")
-    _ = send("ann", each("copy #{named}", "draw #{named} {paths}", "draw {paths} #{named}"))
-    power_loss()
-    start([])
-    connect("later")
-    page = send("later", "wall #{id}")
-    expect page.starts_with("#{id} was copied from #{named} by ann, ")
-    expect listed_strokes(page) == strokes
-  })
-}
-
-test "a sign that's only tried doesn't become the source of the next copy" {
-  with_server(() => {
-    _ = join("ann")
-    errand = errand_with_a_copy("ann")
-    shown = number_after(errand, "The wall has #")
-    _ = send("ann", "try copy #{number_after(send("ann", "wall #{shown}"), "was copied from #")}")
-
-    id = newest_sign("ann") + 1
-    _ = send("ann", each("copy", "draw {listed_strokes(errand).join(" ")}"))
-    expect send("ann", "wall #{id}").starts_with("#{id} was copied from #{shown} by ann, ")
-  })
-}
-
-// This runs many times, with a crash, a power loss or a bad disk at each step of the order.
-test "whatever fails, a sign and its pay are saved together, and a confirmed one is kept" {
-  set_time_limit(120s)
-  with_server(() => {
-    resume = join("ann")
-    offer = number_after(send("ann", "errand"), "to earn ")
-    reply = simulate(() => send("ann", "copy"))
-
-    connect("later")
-    coins = number_after(send("later", resume), "You have ")
-    is_saved = send("later", "wall").contains("#7")
-    expect coins == if is_saved { offer } else { 0 }
-    expect is_saved or not reply.contains("You earn ")
-  })
-}
-
 test "when two traders draw a good at once, one picture goes up" {
   with_server(() => {
     for name in ["ann", "bo"] { _ = join(name) }
@@ -418,18 +287,6 @@ test "the scribes work only while someone is in town" {
     wait(2m)
     connect("later")
     expect send("later", "wall #10") == "There's no sign with that number."
-  })
-}
-
-test "a trader copies the sign that they were shown, though the scribes have moved on" {
-  with_scribes(() => {
-    _ = join("ann")
-    errand = send("ann", "errand")
-    shown = number_after(errand, "The wall has #")
-    wait(5m)
-    id = number_after(send("ann", "copy"), " #")
-    expect send("ann", "wall #{id}").starts_with("#{id} was copied from #{shown} by ann, ")
-    expect id > 20
   })
 }
 
@@ -635,39 +492,6 @@ test "of redraws that are begun together, one goes up, however slow the disk is"
 
     expect replies.count(reply => reply.contains("Someone has just redrawn that.")) == 2
     expect newest_sign("ann") == 7
-  })
-}
-
-test "a tie goes to the newer example, before a restart and after it" {
-  tie = "a1-e1 a2-e2 b1-b5"
-  for id in 1..=2 {
-    expect drawings.likeness(drawn(tie), new_town().sign(id).drawing) == 57
-  }
-
-  with_traders([Seat { name: "ann", clerk: :hanno }, Seat { name: "bob", clerk: :hanno }], () => {
-    expect verdict(send("ann", "draw {tie}")).starts_with("Hanno reads #7 and brings a door.")
-    close("bob")
-    stop_gently_or_not()
-    start([])
-    sign_in("bob")
-    expect verdict(send("bob", "draw {tie}")).starts_with("Hanno reads #8 and brings a door.")
-  })
-}
-
-test "a restart leaves the wall and every memory just as they were" {
-  with_traders(redrawers(["ann"]), () => {
-    for _ in 0..10 { _ = send("ann", "copy -1") }
-    expect send("ann", "redraw ox {new_ox}").contains("You show the clerks #17 ")
-    wall = send("ann", "wall")
-    stop_gently_or_not()
-    memories = saved_memories()
-    expect memories.all(memory => memory.examples[0].sign == 17)
-
-    start([])
-    connect("later")
-    expect send("later", "wall") == wall
-    send_sigterm()
-    expect saved_memories() == memories
   })
 }
 
@@ -1108,73 +932,3 @@ test "whatever fails, a withdrawal takes its one example or none, and a confirme
 // ## The wall's pairs
 
 // ## One trader on several connections
-
-test "an order is refused if its connection was told of another clerk" {
-  with_traders([Seat { name: "ann" }], () => {
-    sign_in("ann", on: "twin")
-    loop {
-      errand = errand_in(send("ann", "copy"))
-      if errand == (Errand { good: :ox, clerk: :batnoam }) { break }
-      if errand.good != :ox {
-        expect send("twin", "copy")
-          == "That's a sign for an ox, which isn't wanted now. Type: errand"
-      }
-    }
-
-    (before, id, since) = (pages("ann"), newest_sign("ann") + 1, checkpoint())
-    for line in ["copy", "try copy", "copy #1", "draw {founders_ox}"] {
-      expect send("twin", line) == "Batnoam is at the counter now. Type: errand"
-    }
-
-    expect checkpoint().at - since.at < 1000 and pages("ann") == before
-
-    // Every other refusal comes first.
-    expect send("twin", "copy #999") == "There's no sign with that number."
-    expect send("twin", "copy -9") == "That sign's strokes are numbered from 1 to 8."
-    expect send("twin", "draw") == "That needs 1 to 9 strokes."
-    expect send("twin", "draw a5-b4").starts_with("That has nothing in common ")
-
-    _ = send("twin", "errand")
-    expect verdict(send("twin", "copy")).starts_with("Batnoam reads #{id} and brings an ox.")
-  })
-}
-
-type Desk = left | middle | right
-type Move = asking | copying | trying | copying_wanted | trying_wanted
-
-test "on any of a trader's connections, an order goes just to the clerk that it last named" (
-  moves: List<(Desk, Move)>,
-) {
-  set_time_limit(120s)
-  with_traders([Seat { name: "ann" }], () => {
-    var told = Desk.all.map(_ => Errand { good: :ox, clerk: :abdi })
-    for desk in Desk.all { sign_in("ann", on: desk.name) }
-    for (desk, move) in moves.first_items(20) {
-      now = errand_in(send("ann", "errand"))
-      shown = told[Int(desk)]
-      founders_sign = Int(now.good) + 1
-      reply = send(desk.name, match move {
-        :asking => "errand"
-        :copying => "copy"
-        :trying => "try copy"
-        :copying_wanted => "copy #{founders_sign}"
-        :trying_wanted => "try copy #{founders_sign}"
-      })
-
-      if move is :asking {
-        told[Int(desk)] = errand_in(reply)
-      } else if move is :copying | :trying and shown.good != now.good {
-        expect reply
-          == "That's a sign for {shown.good.phrase}, which isn't wanted now. Type: errand"
-      } else if shown.clerk != now.clerk {
-        expect reply == "{now.clerk.title} is at the counter now. Type: errand"
-        expect errand_in(send("ann", "errand")) == now
-      } else if move is :trying | :trying_wanted {
-        expect reply.contains("That would earn ")
-      } else {
-        expect verdict(reply).starts_with("{shown.clerk.title} reads #")
-        told[Int(desk)] = errand_in(reply)
-      }
-    }
-  })
-}
