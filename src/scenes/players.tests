@@ -105,3 +105,10 @@ pub fn pages(connection: Str) -> List<Text> {
     line => send(connection, line)
   )
 }
+
+// ## Replies that several scenes expect
+
+// The reply to a lesson in the worn jar that's accepted as this sign.
+pub fn jar_lesson(clerk: Clerk, id: Int) -> Text {
+  "You write 3 strokes...\nYou show {clerk.title} #{id} beside a jar, and pay 5 coins."
+}
