@@ -1,10 +1,6 @@
 // How a scene runs the real main on a simulated network, disk and clock. The scenes themselves are
 // in scenes/, with a file for each subject.
-import tasks
-import server/scenarios {
-  checkpoint, close, count_writes_containing, main_host, power_loss, send_sigterm, set_disk_fault,
-  start, wait, write_bytes, write_bytes_until,
-}
+import server/scenarios { main_host, power_loss, send_sigterm, start }
 import ./clerks { Clerk, Memory }
 import ./goods { Good }
 import ./helpers { half_worn_jar, worn_jar }

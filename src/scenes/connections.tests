@@ -18,6 +18,35 @@ test "a stranger's protocol is cut off, but a player's typo is forgiven" {
   })
 }
 
+test "a blank line gets just the prompt, even as the first, and a line may end in CR LF" {
+  with_server(() => {
+    connect("guest")
+    for line in ["\n", "   \n"] {
+      reply = write_bytes("guest", line, 1s)
+      expect reply.bytes() == "> " and not reply.is_closed()
+    }
+
+    expect send("guest", "wall wheel\r") == "Nobody has drawn that yet. Type: picture wheel STROKES"
+  })
+}
+
+test "a command that's written wrongly is told its form" {
+  with_server(() => {
+    connect("guest")
+    for (line, form) in [
+      ("try", "try copy -1, or try draw a1-c3-e1"),
+      ("try wall", "try copy -1, or try draw a1-c3-e1"),
+      ("redraw", "redraw GOOD STROKES"),
+      ("wall ox door", "wall, or wall ox, or wall #12"),
+      ("clerk mago", "clerk abdi, or clerk batnoam, or clerk hanno"),
+    ] {
+      expect send("guest", line) == "Write it like this: {form}"
+    }
+
+    expect send("guest", "join a") == "A name is 2 to 10 letters from a to z."
+  })
+}
+
 test "a line may have 512 bytes, and a longer one closes the connection" {
   with_server(() => {
     _ = join("ann")

@@ -78,6 +78,22 @@ test "an errand ends with the offer of a lesson just when its clerk would get th
   })
 }
 
+test "an errand offers a lesson even if it would be refused" {
+  seats = [
+    Seat { name: "cy", good: :door, clerk: :batnoam },
+    Seat { name: "di", good: :jar, clerk: :hanno },
+  ]
+  with_worn_jar(seats, () => {
+    expect send("cy", "draw {worn_jar}").contains("Batnoam reads #9 and brings a door.")
+    expect send("di", "errand").ends_with(
+      "\nHanno would bring a door instead of a jar. A lesson costs 5 coins: teach hanno jar"
+    )
+    expect send("di", "teach hanno jar")
+      == "Hanno would then bring a jar instead of a door. "
+        + "They have the same sign, so change one first."
+  })
+}
+
 test "after a lesson, a trader still copies the sign that was shown with their errand" {
   with_worn_jar([Seat { name: "cy", good: :jar, coins: 5 }], () => {
     expect send("cy", "teach hanno jar") == jar_lesson(:hanno, 9)

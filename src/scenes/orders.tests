@@ -27,6 +27,19 @@ test "a faithful copy earns what the errand offered, and brings a new customer" 
   })
 }
 
+test "an order that the clerk can't read earns nothing, and is recorded but doesn't go up" {
+  with_traders([Seat { name: "ann", good: :door, clerk: :hanno }], () => {
+    reply = send("ann", "draw c3-d3")
+    expect reply.lines()[..2] == [
+      "You write 1 stroke...",
+      "Hanno turns #7 this way and that, and can't read it. The customer leaves.",
+    ]
+    expect number_after(reply, "You have ") == 0 and errand_in(reply).good != :door
+    expect send("ann", "wall #7").lines()[0].ends_with("to order a door. Hanno couldn't read it.")
+    expect send("ann", "wall door").starts_with("#2 is a first picture of a door, by Founders.")
+  })
+}
+
 test "an order that's refused changes nothing" {
   with_server(() => {
     connect("guest")

@@ -4,7 +4,7 @@ import server/scenarios {
   checkpoint, close, send_sigterm, start, wait, write_bytes, write_bytes_until,
 }
 import ../goods { Good }
-import ../helpers { wheel }
+import ../helpers { hornless_ox, new_ox, wheel }
 import ../main { with_server }
 import ./players {
   connect, join, last_words, listed_strokes, newest_sign, number_after, send, wait_for_sign,
@@ -12,15 +12,15 @@ import ./players {
 
 with scenarios
 
-// The commands that make a sign.
-type Writing = copying | drawing | picturing | redrawing | teaching
-
 // Has a trader copy faithfully until they can pay for a redraw, and then leave a stroke out, so
 // that the newest sign is one that two clerks haven't seen.
 fn prepare_to_write(connection: Str) {
   while number_after(send(connection, "copy"), "You have ") < 20 {}
   expect send(connection, "copy -1").contains("You earn ")
 }
+
+// The commands that make a sign.
+type Writing = copying | drawing | picturing | redrawing | teaching
 
 // A line that the trader on this connection could send now, once they've prepared to write.
 fn Writing.line(self, connection: Str) -> Text {
@@ -74,6 +74,22 @@ test "lines that are sent together are written one after another" {
       .list()[1..]
       .map(reply => number_after(reply, ""))
     expect counts.size == 2 and (checkpoint().at - since.at) / 1000 == counts.sum()
+  })
+}
+
+test "a picture, a redraw or a copy that can't be made is refused before any writing" {
+  (line, refusal) = each(
+    ("picture wheel a3-c1-e3-c5-a3", "That needs 5 to 9 strokes."),
+    ("picture wheel {hornless_ox}", "That's too like a sign for an ox."),
+    ("redraw ox {new_ox}", "That costs 20 coins, which is more than you have."),
+    ("copy #1 #2", "A copy is made from just one sign."),
+  )
+  with_server(() => {
+    _ = join("ann")
+    since = checkpoint()
+    expect send("ann", line) == refusal
+    expect checkpoint().at - since.at < 1000
+    expect send("ann", "wall #7") == "There's no sign with that number."
   })
 }
 
