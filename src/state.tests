@@ -1,7 +1,4 @@
-import ./helpers {
-  drawn, first_picture_of, founders_door, hornless_ox, hurried_door, new_door, new_ox, new_town,
-  wheel,
-}
+import ./helpers { drawn, founders_door, hornless_ox, hurried_door, new_ox, new_town, wheel }
 
 fn trader_with_seal(byte: u8) -> Trader {
   Trader { seal: [byte; 32], errand: Errand { good: :door, clerk: :hanno } }
@@ -62,43 +59,6 @@ test "a sign can't be changed or removed" {
 
 fn State.hand_in(edit self, source: SignId, paths: Str, clerk: Clerk = :abdi) -> Receipt {
   @deliver(:trader("ann"), Order { source, drawing: drawn(paths) }, clerk)
-}
-
-test "a copy that's understood becomes the sign in use, and only its clerk learns it" {
-  var town = new_town()
-  receipt = town.hand_in(1, hornless_ox)
-  delivery = Delivery { clerk: :abdi, good: :ox }
-  expect receipt == Receipt { sign: 7, wanted: :ox, delivery, outdated: none }
-  expect town.sign(7).source() == 1
-  expect town.current_sign(:ox)?.sign == 7
-  expect town.memory(:abdi).examples[0].drawing == drawn(hornless_ox)
-  expect town.memory(:hanno).examples == new_town().memory(:hanno).examples
-}
-
-test "a hurried door fetches an ox, and is recorded but not learned" {
-  var town = new_town()
-  expect town.hand_in(2, hurried_door).delivery.good == :ox
-  expect town.sign(7).good == :door and town.sign(7).source() == 2
-  expect town.examples() == new_town().examples()
-}
-
-test "the same strokes fetch the same good, whatever was meant" {
-  var town = new_town()
-  expect town.hand_in(each(1..=6), hurried_door + " c4-d3").delivery.good == :ox
-}
-
-test "a form that's too worn for one clerk is read by another who saw it wear down" {
-  var town = new_town()
-  for paths in [hornless_ox, "a2-e2 b4-c5-d4"] { expect town.hand_in(1, paths).is_right() }
-  expect town.hand_in(1, "b4-c5-d4", :abdi).delivery.good == :ox
-  expect town.hand_in(1, "b4-c5-d4", :hanno).delivery.good is none
-}
-
-test "a copy needs a source that exists, and has to have something of it" {
-  var town = new_town()
-  expect town.hand_in(7, hornless_ox) fails :no_such_sign
-  expect town.hand_in(2, "a1-e5") fails :not_a_copy
-  expect town.hand_in(2, "") fails :stroke_count(1, 9)
 }
 
 fn State.forge_ox(edit self, id: SignId, source: SignId) {
@@ -199,55 +159,10 @@ test "a picture can't take over a form that only one clerk remembers" {
   expect town.picture_as_ann(:wheel, just_apart) fails :too_alike(:door)
 }
 
-test "Abdi, Batnoam and Hanno remember the last 2, 4 and 6 examples of each good" {
-  (clerk, kept) =
-    each((Clerk.abdi, "13 12"), (Clerk.batnoam, "13 12 11 10"), (Clerk.hanno, "13 12 11 10 9 8"))
-  var town = new_town()
-  for _ in 7..=13 { expect town.hand_in(1, hornless_ox, clerk).is_right() }
-  expect town.memory(clerk).examples.map(example => "{example.sign}").join(" ")
-    == "{kept} 6 5 4 3 2"
-}
-
 // Ann is given just enough coins for this.
 fn State.redraw_as_ann(edit self, good: Good, paths: Str) -> SignId {
   _ = @traders.update("ann", ann => { ann.coins = 20 })
   @picture_as_ann(good, paths, is_redraw: true)
-}
-
-test "an outdated copy leaves every memory as it was, whoever wrote it" {
-  var town = town_with_ann()
-  expect town.hand_in(1, hornless_ox).sign == 7
-  expect town.redraw_as_ann(:ox, new_ox) == 8
-  known = town.examples()
-  order = Order { source: each(1, 7), drawing: drawn(hornless_ox) }
-  receipt = town.deliver(each(Author.trader("ann"), :scribe(:mago)), order, each(Clerk.all))
-  expect receipt.is_right() and receipt.outdated == :by_source
-  expect town.sign(9).source() == order.source and town.examples() == known
-}
-
-test "a copy of the new sign that's read by an old one is recorded but not learned, whoever wrote it" {
-  var town = town_with_ann()
-  expect town.redraw_as_ann(:ox, new_ox) == 7
-  known = town.examples()
-  order = Order { source: 7, drawing: drawn(hornless_ox) }
-  receipt = town.deliver(each(Author.trader("ann"), :scribe(:mago)), order, each(Clerk.all))
-  expect receipt.is_right() and receipt.outdated == :by_reading
-  expect town.sign(8).source() == 7 and town.examples() == known
-}
-
-test "a copy that's just as like the new sign as the old one is read by the newer, and learned" {
-  var town = town_with_ann()
-  expect town.redraw_as_ann(:ox, "a1-b2 e1-d2 a2-e2 b2-b4 d2-d4") == 7
-  expect town.redraw_as_ann(:ox, "a1-b2 e1-d2 a2-e2 b2-b4 d2-d4") == 8
-  expect town.hand_in(8, "a2-e2 b2-b4 d2-d4", :hanno).outdated is none
-  expect town.current_sign(:ox)?.sign == 9
-}
-
-test "the same strokes get the same reading, whether or not their source has been replaced" {
-  var town = town_with_ann()
-  _ = town.redraw_as_ann(:ox, new_ox)
-  (paths, good) = each((new_ox, Good.ox), (hornless_ox, Good.ox), ("b5-b1-d1-d5 a5-e5", :door))
-  expect town.hand_in(each(1, 7), paths, each(Clerk.all)).delivery.good == good
 }
 
 // As a town may have been saved: the ox was redrawn as #7, and no clerk remembers that.
@@ -261,14 +176,6 @@ fn town_with_lost_redraw() -> State {
   })
 
   town
-}
-
-test "a town whose wall lost a redraw before it was saved goes on learning the line that it shows" {
-  var town = town_with_lost_redraw()
-  town.found()
-  expect town.current_sign(:ox)?.sign == 1
-  expect town.hand_in(1, hornless_ox).outdated is none
-  expect town.current_sign(:ox)?.sign == 8
 }
 
 test "a redraw isn't refused for a copy that went up while it was being written" {
@@ -291,36 +198,4 @@ test "a redraw that was overtaken is refused for that, even if it has also becom
   late = Picture { good: :ox, drawing: drawn(wheel), is_redraw: true }
   expect town.show_picture("ann", late, signs_seen: 6) fails :just_redrawn(:ox)
   expect town.show_picture("ann", late, signs_seen: 7) fails :too_alike(:wheel)
-}
-
-// A scribe's copy of any sign for an ox or a door, however old.
-fn State.any_order(self, edit rng: Rng) -> Order {
-  loop {
-    source: SignId = rng.below(@signs.size()) + 1
-    original = @sign(source)
-    if original.good is not :ox | :door { continue }
-    drawing = Scribe.mago.copy_of(original.drawing, edit rng)
-    if drawings.likeness(drawing, original.drawing) > 0 { return Order { source, drawing } }
-  }
-}
-
-// Now and then Ann redraws the ox or the door, unless that's refused. Returns her new picture.
-fn State.maybe_redraw(edit self, edit rng: Rng) -> SignId? {
-  if rng.below(30) > 0 { return none }
-  good = rng.choice([Good.ox, :door]) else panic("there are two")
-  paths = rng.choice([new_ox, new_door, wheel]) else panic("there are three")
-  some(@redraw_as_ann(good, paths)) catch :too_alike(_) { none }
-}
-
-test "whatever is copied, the wall's sign descends from its good's latest picture" (seed: Int) {
-  var town = town_with_ann(), rng = random.new(seed)
-  var latest = Map.of(town.current_signs(), first => (first.good.name, first.sign))
-  for _ in 0..200 {
-    if town.maybe_redraw(edit rng) is some(id) { latest[town.sign(id).good.name] = id }
-    author = rng.choice([Author.trader("ann"), :scribe(:mago)]) else panic("there are two")
-    _ = town.deliver(author, town.any_order(edit rng), Clerk.at_random(edit rng))
-    for shown in town.current_signs() {
-      expect latest.get(shown.good.name) == first_picture_of(town, shown.sign)
-    }
-  }
 }

@@ -1,0 +1,106 @@
+// How an order is read, recorded and learned, whether it's a trader's or a scribe's.
+part of state
+
+// A copy of the sign `source`, and so an order for that sign's good.
+pub data Order { source: SignId, drawing: Drawing }
+
+// What ties a copy to an older line than that of the wall's sign for its good: the sign that it was
+// copied from, or else the example that its clerk read it by.
+pub type Outdated = by_source | by_reading
+
+pub data Receipt { sign: SignId, wanted: Good, delivery: Delivery, outdated: Outdated? }
+
+pub fn Receipt.is_right(self) -> Bool { @delivery.good == @wanted }
+
+// Hands an order to a clerk, and records it as a new sign. If the delivery is kept, the clerk
+// remembers the sign as what they read. If it comes back or is outdated, they learn nothing.
+pub fn State.deliver(edit self, author: Author, order: Order, clerk: Clerk) -> Receipt {
+  // What's brought depends on the drawing and that clerk's memory, and on nothing else.
+  claim if succeeds {
+    result.delivery.good == (old self).memory(clerk).reading(order.drawing)
+  }
+
+  // The order is recorded as a new sign, as it was drawn, and with the source that it named.
+  claim if succeeds {
+    (old self).signs.row(result.sign) is none
+      and @signs.row(result.sign) is some(sign)
+      and sign.drawing == order.drawing
+      and sign.source() == order.source
+  }
+
+  // It's outdated by its source just when some clerk knew that good's sign from a later first
+  // picture.
+  claim if succeeds
+      and @signs.row(result.sign) is some(sign)
+      and sign.ancestry() is some(ancestry) {
+    (result.outdated == :by_source) == (old self).remembers_line(sign.good, ancestry.picture + 1)
+  }
+
+  // Any other is outdated just when it's read by a replaced sign for its own good, and isn't the
+  // drawing on the wall.
+  claim if succeeds and @signs.row(result.sign) is some(sign) and result.outdated != :by_source {
+    (result.outdated == :by_reading)
+      == (result.delivery.good == sign.good
+        and (old self).reads_by_replaced_sign(clerk, order.drawing)
+        and (old self).current_sign(sign.good)?.drawing != order.drawing)
+  }
+
+  // An order that's read by a replaced sign changes no drawing on the wall.
+  claim if succeeds
+      and (old self).is_numbered_in_order()
+      and (old self).reads_by_replaced_sign(clerk, order.drawing) {
+    @keeps_drawings(old self)
+  }
+
+  // If the delivery is kept, its clerk learns the drawing as what they read. Nobody else learns or
+  // forgets anything, and nor does a clerk whose delivery comes back, or whose copy is outdated.
+  claim if succeeds
+      and @signs.row(result.sign) is some(sign)
+      and sign.ancestry() is some(ancestry) {
+    every other: Clerk {
+      if other == clerk
+          and result.outdated is none
+          and result.delivery.good is some(brought)
+          and (old self).signs.row(order.source)?.good == brought {
+        @has_taught(old self, clerk, Example {
+          sign: result.sign,
+          picture: ancestry.picture,
+          good: brought,
+          drawing: order.drawing,
+        })
+      } else {
+        @memory(other) == (old self).memory(other)
+      }
+    }
+  }
+
+  Order { source, drawing } = order
+  original = @sign(source)
+  original.check_copy(drawing)
+
+  delivery = Delivery { clerk, good: @memory(clerk).reading(drawing) }
+  id = @next_id()
+  ancestry = Ancestry.of_copy(id, drawing, source, original)
+  origin = signs.Origin.copied(ancestry, delivery)
+  @signs.insert(id, Sign { good: original.good, drawing, author, origin })
+  copied = Example { sign: id, picture: ancestry.picture, good: original.good, drawing }
+  outdated = @why_outdated(copied, clerk)
+  if delivery.good == original.good and outdated is none { @teach(clerk, copied) }
+
+  Receipt { sign: id, wanted: original.good, delivery, outdated }
+}
+
+// Why this copy would be outdated if the clerk read it now, or none if it wouldn't be.
+fn State.why_outdated(self, copied: Example, clerk: Clerk) -> Outdated? {
+  shown = try @current_sign(copied.good)
+  if copied.picture < shown.picture { return :by_source }
+  if copied.drawing == shown.drawing { return none }
+  read_by = try @memory(clerk).closest(copied.drawing)
+  if read_by.good == copied.good and read_by.picture < shown.picture { :by_reading } else { none }
+}
+
+// A scribe copies the sign that's in use for some good.
+pub fn State.scribe_order(self, scribe: Scribe, edit rng: Rng) -> Order {
+  model = rng.choice(@current_signs()) else panic("the founders drew several goods")
+  Order { source: model.sign, drawing: scribe.copy_of(model.drawing, edit rng) }
+}

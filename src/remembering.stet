@@ -1,0 +1,68 @@
+// How a clerk of the town learns a sign, and which of the remembered signs are on the wall.
+part of state
+
+// Whether a clerk has learned just this since `before`, and forgotten only what it crowds out.
+spec fn State.has_taught(self, before: State, clerk: Clerk, example: Example) -> Bool {
+  span = match clerk {
+    :abdi => 2
+    :batnoam => 4
+    :hanno => 6
+  }
+
+  @memory(clerk).has_learned(before.memory(clerk), example, span)
+}
+
+fn State.teach(edit self, clerk: Clerk, example: Example) {
+  claim @has_taught(old self, clerk, example)
+  claim every other: Clerk { other == clerk or @memory(other) == (old self).memory(other) }
+
+  var memory = @memory(clerk)
+  memory.remember(example, clerk.span)
+  @memories.put(clerk.name, memory)
+}
+
+// Every example that some clerk remembers.
+pub fn State.examples(self) -> List<Example> {
+  claim every example: Example {
+    result.has(example) == any clerk: Clerk { @memory(clerk).examples.has(example) }
+  }
+
+  Clerk.all.flat_map(clerk => @memory(clerk).examples)
+}
+
+// The sign that's in use for a good is the newest that any clerk remembers, from the newest line.
+pub fn State.current_sign(self, good: Good) -> Example? {
+  // It's one of that good's examples, and no clerk knows one from a later first picture.
+  claim if result is some(shown) {
+    shown.good == good and any clerk: Clerk { @memory(clerk).examples.has(shown) }
+  }
+
+  claim every clerk: Clerk {
+    every known in @memory(clerk).examples {
+      if known.good == good { result is some(shown) and known.picture <= shown.picture }
+    }
+  }
+
+  // Of those from its own first picture, it's the newest.
+  claim every clerk: Clerk {
+    every known in @memory(clerk).examples {
+      if known.good == good and result is some(shown) and known.picture == shown.picture {
+        known.sign <= shown.sign
+      }
+    }
+  }
+
+  @examples()
+    .filter(example => example.good == good)
+    .max_by(example => (example.picture, example.sign))
+}
+
+pub fn State.current_signs(self) -> List<Example> {
+  claim every good: Good {
+    if @current_sign(good) is some(shown) { result.has(shown) }
+  }
+
+  claim every shown in result { @current_sign(shown.good) == shown }
+
+  Good.all.filter_map(good => @current_sign(good))
+}
