@@ -62,7 +62,7 @@ pub fn State.deliver(edit self, author: Author, order: Order, clerk: Clerk) -> R
           and result.outdated is none
           and result.delivery.good is some(brought)
           and (old self).signs.row(order.source)?.good == brought {
-        @has_taught(old self, clerk, Example {
+        @has_learned(old self, clerk, Example {
           sign: result.sign,
           picture: ancestry.picture,
           good: brought,
@@ -85,7 +85,7 @@ pub fn State.deliver(edit self, author: Author, order: Order, clerk: Clerk) -> R
   @signs.insert(id, Sign { good: original.good, drawing, author, origin })
   copied = Example { sign: id, picture: ancestry.picture, good: original.good, drawing }
   outdated = @why_outdated(copied, clerk)
-  if delivery.good == original.good and outdated is none { @teach(clerk, copied) }
+  if delivery.good == original.good and outdated is none { @learn(clerk, copied) }
 
   Receipt { sign: id, wanted: original.good, delivery, outdated }
 }

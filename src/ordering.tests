@@ -1,5 +1,6 @@
-// ## Reading and learning
 import ./helpers { drawn, hornless_ox, hurried_door, new_ox, new_town }
+
+// ## Reading and learning
 
 test "a copy that's understood becomes the sign in use, and only its clerk learns it" {
   var town = new_town()

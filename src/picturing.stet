@@ -4,13 +4,13 @@ part of state
 // A first picture is shown to every clerk, beside the good itself.
 fn State.add_picture(edit self, author: Author, good: Good, drawing: Drawing) -> SignId {
   claim every clerk: Clerk {
-    @has_taught(old self, clerk, Example { sign: result, picture: result, good, drawing })
+    @has_learned(old self, clerk, Example { sign: result, picture: result, good, drawing })
   }
 
   id = @next_id()
   @signs.insert(id, Sign { good, drawing, author, origin: :picture })
   for clerk in Clerk.all {
-    @teach(clerk, Example { sign: id, picture: id, good, drawing })
+    @learn(clerk, Example { sign: id, picture: id, good, drawing })
   }
 
   id

@@ -1,5 +1,6 @@
-// ## First pictures
 import ./helpers { drawn, hornless_ox, new_ox, new_town, wheel }
+
+// ## First pictures
 
 test "a town is founded once, and every clerk can read the founders' pictures" {
   var town = new_town()

@@ -2,7 +2,7 @@
 part of state
 
 // Whether a clerk has learned just this since `before`, and forgotten only what it crowds out.
-spec fn State.has_taught(self, before: State, clerk: Clerk, example: Example) -> Bool {
+spec fn State.has_learned(self, before: State, clerk: Clerk, example: Example) -> Bool {
   span = match clerk {
     :abdi => 2
     :batnoam => 4
@@ -12,8 +12,9 @@ spec fn State.has_taught(self, before: State, clerk: Clerk, example: Example) ->
   @memory(clerk).has_learned(before.memory(clerk), example, span)
 }
 
-fn State.teach(edit self, clerk: Clerk, example: Example) {
-  claim @has_taught(old self, clerk, example)
+// A clerk learns a first picture, an order or a lesson in just this way.
+fn State.learn(edit self, clerk: Clerk, example: Example) {
+  claim @has_learned(old self, clerk, example)
   claim every other: Clerk { other == clerk or @memory(other) == (old self).memory(other) }
 
   var memory = @memory(clerk)

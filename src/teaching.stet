@@ -89,7 +89,7 @@ pub fn State.give_lesson(edit self, name: Name, lesson: Lesson) -> SignId {
       and sign.origin is :lesson(line, clerk)
       and line.source == lesson.source
       and clerk == lesson.clerk
-      and @has_taught(old self, clerk, Example {
+      and @has_learned(old self, clerk, Example {
         sign: result,
         picture: line.picture,
         good: sign.good,
@@ -129,7 +129,7 @@ pub fn State.give_lesson(edit self, name: Name, lesson: Lesson) -> SignId {
   trader.coins -= lessons.price
   @traders.put(name, trader)
   @signs.insert(id, Sign { good, drawing, author: :trader(name), origin })
-  @teach(clerk, taught)
+  @learn(clerk, taught)
 
   spec earlier = (old self).memory(clerk)
   proof clerks.newest_is_read_rightly(@memory(clerk), earlier, taught, clerk.span)
@@ -176,7 +176,7 @@ proof fn same_examples_give_same_sign(a: State, b: State, good: Good) {
 
 // The taught example takes its good's place on the wall, since it's the newest in the same line.
 proof fn wall_keeps_its_drawings(after: State, before: State, pupil: Clerk, taught: Example) {
-  require after.has_taught(before, pupil, taught)
+  require after.has_learned(before, pupil, taught)
   require every clerk: Clerk {
     clerk == pupil or after.memory(clerk) == before.memory(clerk)
   }
