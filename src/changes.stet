@@ -129,7 +129,7 @@ spec fn State.reads_by_replaced_sign(self, clerk: Clerk, drawing: Drawing) -> Bo
 }
 
 // Whether this is its good's newest remembered sign, from the newest line. A rule can't call
-// `current_sign`, which isn't proved to return.
+// `wall_sign`, which isn't proved to return.
 spec fn State.has_on_wall(self, sign: Example) -> Bool {
   (any clerk: Clerk { @memory(clerk).examples.has(sign) }) and every clerk: Clerk {
     every known in @memory(clerk).examples {

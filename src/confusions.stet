@@ -4,7 +4,7 @@ import ./drawings { likeness, Percent }
 import ./goods { Good }
 import ./state { State }
 
-// A clerk who would bring the wrong good, or none, for a faithful copy of the sign in use.
+// A clerk who would bring the wrong good, or none, for a faithful copy of the wall's sign.
 pub data Misreading { clerk: Clerk, meant: Good, brought: Good? }
 
 // Returns none if the clerk would read the sign rightly.
@@ -31,14 +31,14 @@ fn Confusion.clerk_count(self) -> Int {
   Clerk.all.count(clerk => @misreadings.any(mistake => mistake.clerk == clerk))
 }
 
-// Every pair of signs in use. Those that the most clerks misread come first, and then the most
+// Every pair of the wall's signs. Those that the most clerks misread come first, and then the most
 // alike. Ties stay in the wall's order.
 pub fn ranked(state: State) -> List<Confusion> {
-  current = state.current_signs()
-  mistakes = misreadings(state, current)
+  wall_signs = state.wall_signs()
+  mistakes = misreadings(state, wall_signs)
   var pairs = List<Confusion>()
-  for index, first in current {
-    for second in current[index + 1..] {
+  for index, first in wall_signs {
+    for second in wall_signs[index + 1..] {
       goods = [first.good, second.good]
       pairs.push(Confusion {
         first,
@@ -54,6 +54,6 @@ pub fn ranked(state: State) -> List<Confusion> {
   pairs.sorted_by(pair => (-pair.clerk_count(), -pair.likeness))
 }
 
-fn misreadings(state: State, current: [Example]) -> List<Misreading> {
-  Clerk.all.flat_map(clerk => current.filter_map(sign => Misreading.of(state, clerk, sign)))
+fn misreadings(state: State, wall_signs: [Example]) -> List<Misreading> {
+  Clerk.all.flat_map(clerk => wall_signs.filter_map(sign => Misreading.of(state, clerk, sign)))
 }

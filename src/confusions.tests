@@ -92,8 +92,8 @@ test "however recklessly traders write, the pairs that fool the most clerks come
 // The numbers and figures that belong under the wall's three pairs, in the order that they're read.
 fn State.plain_captions(self) -> List<Text> {
   var pairs = List<(Example, Example)>()
-  for first in @current_signs() {
-    for second in @current_signs() {
+  for first in @wall_signs() {
+    for second in @wall_signs() {
       if Int(first.good) < Int(second.good) { pairs.push((first, second)) }
     }
   }

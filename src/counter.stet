@@ -11,17 +11,17 @@ import ./traders { Trader }
 
 fn coins(count: Int) -> Text { count.with_noun("coin", "coins") }
 
-// `mistake` is what the clerk at the counter would make of the model, if they'd get it wrong.
-pub fn errand(trader: Trader, model: Example, mistake: Misreading?) -> Text {
-  can_spare = model.drawing.stroke_count() > 1
+// `mistake` is what the clerk at the counter would make of the wall's sign, if they'd get it wrong.
+pub fn errand(trader: Trader, wall_sign: Example, mistake: Misreading?) -> Text {
+  can_spare = wall_sign.drawing.stroke_count() > 1
   shortcut = if can_spare { ", or leave strokes out, as in `copy -1`" } else { "" }
   advice: Text = if mistake is some(known) { "\n{lesson_offer(known)}" } else { "" }
   """
-    A customer wants {trader.errand.good.phrase}, and {trader.errand.clerk.title} is at the counter. The wall has #{model.sign}:
+    A customer wants {trader.errand.good.phrase}, and {trader.errand.clerk.title} is at the counter. The wall has #{wall_sign.sign}:
 
-    {art.study(model.drawing)}
+    {art.study(wall_sign.drawing)}
 
-    You have {coins(trader.coins)}. Type `copy` to earn {traders.pay_for(model.drawing)}{shortcut}.{advice}
+    You have {coins(trader.coins)}. Type `copy` to earn {traders.pay_for(wall_sign.drawing)}{shortcut}.{advice}
     """
 }
 
@@ -68,6 +68,6 @@ pub fn lesson_given(id: SignId, clerk: Clerk, good: Good) -> Text {
 }
 
 pub fn withdrawn(id: SignId, withdrawal: Withdrawal) -> Text {
-  Withdrawal { clerk, shown } = withdrawal
-  "{clerk.title} forgets #{id}. The wall has #{shown.sign} for {shown.good.phrase}."
+  Withdrawal { clerk, wall_sign } = withdrawal
+  "{clerk.title} forgets #{id}. The wall has #{wall_sign.sign} for {wall_sign.good.phrase}."
 }

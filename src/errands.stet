@@ -3,7 +3,7 @@ part of state
 
 // Customers ask only for goods that have a sign, and never for the same one twice running.
 fn State.new_errand(self, last: Good?, edit rng: Rng) -> Errand {
-  choices = @current_signs().map(example => example.good).filter(good => good != last)
+  choices = @wall_signs().map(example => example.good).filter(good => good != last)
   Errand {
     good: rng.choice(choices) else panic("the founders drew several goods"),
     clerk: Clerk.at_random(edit rng),

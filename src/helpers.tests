@@ -33,7 +33,7 @@ pub fn new_town() -> State {
 
 // Hands a clerk a new form of a good's sign, which they have to read rightly.
 pub fn wear(edit town: State, good: Good, paths: Str, clerk: Clerk) {
-  source = town.current_sign(good)?.sign else panic("that good has a sign")
+  source = town.wall_sign(good)?.sign else panic("that good has a sign")
   expect town.deliver(:trader("ann"), Order { source, drawing: drawn(paths) }, clerk).is_right()
 }
 
@@ -61,15 +61,17 @@ pub fn town_after_scribes(seed: Int) -> State {
 pub fn order_recklessly(edit town: State, edit rng: Rng) {
   clerk = Clerk.at_random(edit rng)
   known = copy town.memory(clerk).examples
-  model = rng.choice(known) else panic("a clerk knows every good")
-  var kept = model.drawing.strokes()
+  original = rng.choice(known) else panic("a clerk knows every good")
+  var kept = original.drawing.strokes()
   _ = kept.remove(rng.below(kept.size))
   if rng.below(2) == 0 {
     kept.push(rng.choice(known.flat_map(it => it.drawing.strokes())) else panic("signs have ink"))
   }
 
-  order = Order { source: model.sign, drawing: Drawing.of(kept) }
-  if likeness(order.drawing, model.drawing) > 0 { _ = town.deliver(:trader("ann"), order, clerk) }
+  order = Order { source: original.sign, drawing: Drawing.of(kept) }
+  if likeness(order.drawing, original.drawing) > 0 {
+    _ = town.deliver(:trader("ann"), order, clerk)
+  }
 }
 
 // ## Looking at a town and its pages

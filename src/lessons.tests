@@ -33,7 +33,7 @@ test "a lesson is a faithful copy that one clerk learns, and it goes on the wall
   var town = copy before
   expect town.teach_as_ann(:hanno, :jar) == 9
   expect town.sign(9).source() == 8 and town.sign(9).drawing == drawn(worn_jar)
-  expect town.current_sign(:jar)?.sign == 9
+  expect town.wall_sign(:jar)?.sign == 9
   expect town.trader("ann").coins == 5 and town.trader("ann").errand == before.trader("ann").errand
   expect remembered(town, :hanno) == [9, 6, 5, 4, 3, 2, 1]
   for other in [Clerk.abdi, :batnoam] { expect town.memory(other) == before.memory(other) }
@@ -167,21 +167,21 @@ fn plain_reading(examples: [Example], drawing: Drawing) -> Good? {
 }
 
 // Why nobody may teach this wall sign, whatever their coins. It gives no advice.
-fn State.plain_objection(self, clerk: Clerk, shown: Example) -> Refusal? {
+fn State.plain_objection(self, clerk: Clerk, wall_sign: Example) -> Refusal? {
   known = copy @memory(clerk).examples
-  alike = known.filter(example => example.good == shown.good)
-  if alike.any(example => example.drawing == shown.drawing)
-      and plain_reading(known, shown.drawing) == shown.good {
+  alike = known.filter(example => example.good == wall_sign.good)
+  if alike.any(example => example.drawing == wall_sign.drawing)
+      and plain_reading(known, wall_sign.drawing) == wall_sign.good {
     return :already_known(clerk)
   }
 
   kept = alike.first_items(2 * Int(clerk) + 1)
-  later = [shown] + known.filter(example => example.good != shown.good or kept.has(example))
-  for sign in @current_signs() {
-    if sign.good != shown.good and plain_reading(known, sign.drawing) == sign.good {
+  later = [wall_sign] + known.filter(example => example.good != wall_sign.good or kept.has(example))
+  for sign in @wall_signs() {
+    if sign.good != wall_sign.good and plain_reading(known, sign.drawing) == sign.good {
       brought = plain_reading(later, sign.drawing) else panic("its example is still remembered")
       if brought == sign.good { continue }
-      if sign.drawing == shown.drawing { return :same_sign(clerk, brought, sign.good) }
+      if sign.drawing == wall_sign.drawing { return :same_sign(clerk, brought, sign.good) }
       return :would_confuse(clerk, brought, sign.good)
     }
   }
@@ -191,14 +191,14 @@ fn State.plain_objection(self, clerk: Clerk, shown: Example) -> Refusal? {
 
 // Why Ann may not teach `begun`, which was on the wall when she began to write.
 fn State.plain_refusal(self, clerk: Clerk, begun: Example) -> Refusal? {
-  shown = @current_sign(begun.good) else panic("it has a sign")
-  if (shown.drawing, shown.picture) != (begun.drawing, begun.picture) {
+  wall_sign = @wall_sign(begun.good) else panic("it has a sign")
+  if (wall_sign.drawing, wall_sign.picture) != (begun.drawing, begun.picture) {
     return :just_changed(begun.good)
   }
 
-  objection = @plain_objection(clerk, shown)
+  objection = @plain_objection(clerk, wall_sign)
   if objection is some(:would_confuse(_, brought, meant)) {
-    named = @current_sign(meant) else panic("it has a sign")
+    named = @wall_sign(meant) else panic("it has a sign")
     if @plain_objection(clerk, named) is not none { return :needs_order(clerk, brought, meant) }
   }
 
@@ -206,8 +206,8 @@ fn State.plain_refusal(self, clerk: Clerk, begun: Example) -> Refusal? {
 }
 
 fn State.expect_no_harm(self, before: State, clerk: Clerk, taught: Example) {
-  wall_signs = before.current_signs()
-  expect @current_signs().map(sign => sign.drawing) == wall_signs.map(sign => sign.drawing)
+  wall_signs = before.wall_signs()
+  expect @wall_signs().map(sign => sign.drawing) == wall_signs.map(sign => sign.drawing)
   expect @memory(clerk).reading(taught.drawing) == taught.good
   for reader in Clerk.all {
     for sign in wall_signs {
@@ -229,7 +229,7 @@ fn State.after_lesson(self, clerk: Clerk, begun: Example) -> State {
   }
 
   expect @plain_refusal(clerk, begun) is none
-  expect town.current_sign(begun.good)?.sign == id and town.sign(id).source() == begun.sign
+  expect town.wall_sign(begun.good)?.sign == id and town.sign(id).source() == begun.sign
   expect town.trader("ann").coins == @trader("ann").coins - 5
   town.expect_no_harm(self, clerk, begun)
   town
@@ -244,7 +244,7 @@ test "among reckless traders, each lesson is refused just as the model says, or 
   wear(edit town, :door, worn_door, :batnoam)
   for _ in 0..20 {
     town.give_ann(4 + rng.below(4))
-    begun = town.current_signs()
+    begun = town.wall_signs()
     for _ in 0..rng.below(5) { order_recklessly(edit town, edit rng) }
     outcomes = Clerk.all.flat_map(clerk => begun.map(sign => town.after_lesson(clerk, sign)))
     town = rng.choice(outcomes) else panic("there are clerks and signs")
@@ -268,11 +268,16 @@ fn State.follow_advice(self, refusal: Str) {
   }
 
   for clerk in Clerk.all {
-    for shown in @current_signs() {
-      if refusal.ends_with("{clerk.title} needs a faithful order for {shown.good.phrase} first.") {
-        expect town.refusal_of(clerk, shown.good) is not none
-        receipt =
-          town.deliver(:trader("ann"), Order { source: shown.sign, drawing: shown.drawing }, clerk)
+    for wall_sign in @wall_signs() {
+      if refusal.ends_with(
+        "{clerk.title} needs a faithful order for {wall_sign.good.phrase} first."
+      ) {
+        expect town.refusal_of(clerk, wall_sign.good) is not none
+        receipt = town.deliver(
+          :trader("ann"),
+          Order { source: wall_sign.sign, drawing: wall_sign.drawing },
+          clerk,
+        )
         expect remembered(town, clerk)[0] == receipt.sign
       }
     }
@@ -287,8 +292,8 @@ test "among reckless traders, what a refused lesson says to do first can be done
     town.give_ann(rng.below(10))
     for _ in 0..rng.below(10) { order_recklessly(edit town, edit rng) }
     for clerk in Clerk.all {
-      for shown in town.current_signs() {
-        if town.refusal_of(clerk, shown.good) is some(refusal) { town.follow_advice(refusal) }
+      for wall_sign in town.wall_signs() {
+        if town.refusal_of(clerk, wall_sign.good) is some(refusal) { town.follow_advice(refusal) }
       }
     }
   }

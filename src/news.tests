@@ -21,8 +21,8 @@ test "the richest trader is listed first" {
   var town = new_town(), rng = random.new(0)
   town.join("ann", [1; 32], edit rng)
   town.join("bo", [2; 32], edit rng)
-  model = town.current_sign(town.trader("ann").errand.good) else panic("it has a sign")
-  order = Order { source: model.sign, drawing: model.drawing }
+  wall_sign = town.wall_sign(town.trader("ann").errand.good) else panic("it has a sign")
+  order = Order { source: wall_sign.sign, drawing: wall_sign.drawing }
   _ = town.run_errand("ann", order, town.trader("ann").errand.clerk, edit rng)
-  expect show(town).ends_with("Most coins: ann {10 - model.drawing.stroke_count()}, bo 0")
+  expect show(town).ends_with("Most coins: ann {10 - wall_sign.drawing.stroke_count()}, bo 0")
 }

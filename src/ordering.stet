@@ -42,7 +42,7 @@ pub fn State.deliver(edit self, author: Author, order: Order, clerk: Clerk) -> R
     (result.outdated == :by_reading)
       == (result.delivery.good == sign.good
         and (old self).reads_by_replaced_sign(clerk, order.drawing)
-        and (old self).current_sign(sign.good)?.drawing != order.drawing)
+        and (old self).wall_sign(sign.good)?.drawing != order.drawing)
   }
 
   // An order that's read by a replaced sign changes no drawing on the wall.
@@ -92,15 +92,19 @@ pub fn State.deliver(edit self, author: Author, order: Order, clerk: Clerk) -> R
 
 // Why this copy would be outdated if the clerk read it now, or none if it wouldn't be.
 fn State.why_outdated(self, copied: Example, clerk: Clerk) -> Outdated? {
-  shown = try @current_sign(copied.good)
-  if copied.picture < shown.picture { return :by_source }
-  if copied.drawing == shown.drawing { return none }
+  wall_sign = try @wall_sign(copied.good)
+  if copied.picture < wall_sign.picture { return :by_source }
+  if copied.drawing == wall_sign.drawing { return none }
   read_by = try @memory(clerk).closest(copied.drawing)
-  if read_by.good == copied.good and read_by.picture < shown.picture { :by_reading } else { none }
+  if read_by.good == copied.good and read_by.picture < wall_sign.picture {
+    :by_reading
+  } else {
+    none
+  }
 }
 
-// A scribe copies the sign that's in use for some good.
+// A scribe copies the wall's sign for some good.
 pub fn State.scribe_order(self, scribe: Scribe, edit rng: Rng) -> Order {
-  model = rng.choice(@current_signs()) else panic("the founders drew several goods")
-  Order { source: model.sign, drawing: scribe.copy_of(model.drawing, edit rng) }
+  wall_sign = rng.choice(@wall_signs()) else panic("the founders drew several goods")
+  Order { source: wall_sign.sign, drawing: scribe.copy_of(wall_sign.drawing, edit rng) }
 }

@@ -2,13 +2,13 @@ import ./helpers { drawn, hornless_ox, hurried_door, new_ox, new_town }
 
 // ## Reading and learning
 
-test "a copy that's understood becomes the sign in use, and only its clerk learns it" {
+test "a copy that's understood becomes the wall's sign, and only its clerk learns it" {
   var town = new_town()
   receipt = town.hand_in(1, hornless_ox)
   delivery = Delivery { clerk: :abdi, good: :ox }
   expect receipt == Receipt { sign: 7, wanted: :ox, delivery, outdated: none }
   expect town.sign(7).source() == 1
-  expect town.current_sign(:ox)?.sign == 7
+  expect town.wall_sign(:ox)?.sign == 7
   expect town.memory(:abdi).examples[0].drawing == drawn(hornless_ox)
   expect town.memory(:hanno).examples == new_town().memory(:hanno).examples
 }
@@ -67,7 +67,7 @@ test "a copy that's just as like the new sign as the old one is read by the newe
   expect town.redraw_as_ann(:ox, "a1-b2 e1-d2 a2-e2 b2-b4 d2-d4") == 7
   expect town.redraw_as_ann(:ox, "a1-b2 e1-d2 a2-e2 b2-b4 d2-d4") == 8
   expect town.hand_in(8, "a2-e2 b2-b4 d2-d4", :hanno).outdated is none
-  expect town.current_sign(:ox)?.sign == 9
+  expect town.wall_sign(:ox)?.sign == 9
 }
 
 test "the same strokes get the same reading, whether or not their source has been replaced" {
@@ -80,7 +80,7 @@ test "the same strokes get the same reading, whether or not their source has bee
 test "a town whose wall lost a redraw before it was saved goes on learning the line that it shows" {
   var town = town_with_lost_redraw()
   town.found()
-  expect town.current_sign(:ox)?.sign == 1
+  expect town.wall_sign(:ox)?.sign == 1
   expect town.hand_in(1, hornless_ox).outdated is none
-  expect town.current_sign(:ox)?.sign == 8
+  expect town.wall_sign(:ox)?.sign == 8
 }

@@ -74,8 +74,8 @@ pub fn State.show_picture(edit self, name: Name, picture: Picture, signs_seen: S
   }
 
   if picture.is_redraw
-      and @current_sign(picture.good) is some(shown)
-      and shown.picture > signs_seen {
+      and @wall_sign(picture.good) is some(wall_sign)
+      and wall_sign.picture > signs_seen {
     fail Refusal.just_redrawn(picture.good)
   }
 

@@ -50,7 +50,7 @@ test "a sign is replaced only by someone who means to, and pays" {
   expect town.picture_as_ann(:ox, wheel) fails :already_drawn(:ox)
   expect town.picture_as_ann(:wheel, wheel, is_redraw: true) fails :not_drawn(:wheel)
   expect town.picture_as_ann(:ox, wheel, is_redraw: true) == 7
-  expect town.current_sign(:ox)?.sign == 7 and town.trader("ann").coins == 19
+  expect town.wall_sign(:ox)?.sign == 7 and town.trader("ann").coins == 19
   expect town.picture_as_ann(:ox, wheel, is_redraw: true) fails :too_few_coins(20)
 }
 
@@ -58,7 +58,7 @@ test "a redraw isn't refused for a copy that went up while it was being written"
   var town = town_with_lost_redraw()
   _ = town.traders.update("ann", ann => { ann.coins = 20 })
   _ = town.hand_in(each(1, 7), hornless_ox)
-  expect town.current_sign(:ox)?.sign == 8
+  expect town.wall_sign(:ox)?.sign == 8
   expect town.show_picture(
     "ann",
     Picture { good: :ox, drawing: drawn(wheel), is_redraw: true },

@@ -31,24 +31,26 @@ pub fn State.examples(self) -> List<Example> {
   Clerk.all.flat_map(clerk => @memory(clerk).examples)
 }
 
-// The sign that's in use for a good is the newest that any clerk remembers, from the newest line.
-pub fn State.current_sign(self, good: Good) -> Example? {
+// The wall's sign for a good is the newest that any clerk remembers, from the newest line.
+pub fn State.wall_sign(self, good: Good) -> Example? {
   // It's one of that good's examples, and no clerk knows one from a later first picture.
-  claim if result is some(shown) {
-    shown.good == good and any clerk: Clerk { @memory(clerk).examples.has(shown) }
+  claim if result is some(wall_sign) {
+    wall_sign.good == good and any clerk: Clerk { @memory(clerk).examples.has(wall_sign) }
   }
 
   claim every clerk: Clerk {
     every known in @memory(clerk).examples {
-      if known.good == good { result is some(shown) and known.picture <= shown.picture }
+      if known.good == good {
+        result is some(wall_sign) and known.picture <= wall_sign.picture
+      }
     }
   }
 
   // Of those from its own first picture, it's the newest.
   claim every clerk: Clerk {
     every known in @memory(clerk).examples {
-      if known.good == good and result is some(shown) and known.picture == shown.picture {
-        known.sign <= shown.sign
+      if known.good == good and result is some(wall_sign) and known.picture == wall_sign.picture {
+        known.sign <= wall_sign.sign
       }
     }
   }
@@ -58,12 +60,12 @@ pub fn State.current_sign(self, good: Good) -> Example? {
     .max_by(example => (example.picture, example.sign))
 }
 
-pub fn State.current_signs(self) -> List<Example> {
+pub fn State.wall_signs(self) -> List<Example> {
   claim every good: Good {
-    if @current_sign(good) is some(shown) { result.has(shown) }
+    if @wall_sign(good) is some(wall_sign) { result.has(wall_sign) }
   }
 
-  claim every shown in result { @current_sign(shown.good) == shown }
+  claim every wall_sign in result { @wall_sign(wall_sign.good) == wall_sign }
 
-  Good.all.filter_map(good => @current_sign(good))
+  Good.all.filter_map(good => @wall_sign(good))
 }

@@ -30,13 +30,13 @@ fn State.maybe_redraw(edit self, edit rng: Rng) -> SignId? {
 
 test "whatever is copied, the wall's sign descends from its good's latest picture" (seed: Int) {
   var town = town_with_ann(), rng = random.new(seed)
-  var latest = Map.of(town.current_signs(), first => (first.good.name, first.sign))
+  var latest = Map.of(town.wall_signs(), first => (first.good.name, first.sign))
   for _ in 0..200 {
     if town.maybe_redraw(edit rng) is some(id) { latest[town.sign(id).good.name] = id }
     author = rng.choice([Author.trader("ann"), :scribe(:mago)]) else panic("there are two")
     _ = town.deliver(author, town.any_order(edit rng), Clerk.at_random(edit rng))
-    for shown in town.current_signs() {
-      expect latest.get(shown.good.name) == first_picture_of(town, shown.sign)
+    for wall_sign in town.wall_signs() {
+      expect latest.get(wall_sign.good.name) == first_picture_of(town, wall_sign.sign)
     }
   }
 }

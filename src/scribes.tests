@@ -28,7 +28,7 @@ test "left to the scribes, every picture wears down, and most orders still arriv
     if not receipt.is_right() { mistakes += 1 }
   }
 
-  expect town.current_signs().all(current => 3 <= current.drawing.stroke_count() <= 4)
+  expect town.wall_signs().all(wall_sign => 3 <= wall_sign.drawing.stroke_count() <= 4)
   expect 1 <= mistakes <= 90
 }
 
@@ -38,14 +38,14 @@ test "a scribe adds a tail to a lone stroke" (stroke: Stroke, scribe: Scribe, se
   expect scribe.copy_of(original, edit rng).stroke_count() == 2
 }
 
-test "a scribe's source is the sign in use, and their copy changes at most one of its strokes" {
+test "a scribe's source is the wall's sign, and their copy changes at most one of its strokes" {
   town = town_after_scribes(each(1, 2, 3))
   scribe = each(Scribe.all)
   var rng = random.new(0)
   for _ in 0..50 {
     order = town.scribe_order(scribe, edit rng)
     source = town.sign(order.source)
-    expect town.current_sign(source.good)?.sign == order.source
+    expect town.wall_sign(source.good)?.sign == order.source
     ink = order.drawing.strokes()
     expect source.drawing.strokes().count(stroke => Drawing.of(ink + [stroke]) != order.drawing)
       <= 1

@@ -29,7 +29,7 @@ const joins = rate.Rate { name: "joins", n: 200, per: 1h }
 // The sign and the clerk that were shown with an errand. The wall may move on while the player
 // thinks, but their stroke numbers still refer to this sign, and their order is meant for this
 // clerk.
-data Briefing { model: SignId, clerk: Clerk }
+data Briefing { sign: SignId, clerk: Clerk }
 
 pub type Session {
   trader: Name? = none,
@@ -74,7 +74,7 @@ pub fn Session.run(edit self, edit connection: listener.Connection, command: Com
   // Its drawing is what their design makes of that same sign.
   claim before State.run_errand(_, _, order) {
     command is :order(design)
-      and order.source == (design.source else (old @briefing)?.model)
+      and order.source == (design.source else (old @briefing)?.sign)
       and any State.sign(_, id) returned original {
         id == order.source and Design.drawing(design, original.drawing) returned order.drawing
       }
@@ -166,27 +166,27 @@ fn Session.name(self) -> Name { @trader else fail Refusal.not_joined }
 fn Session.show_errand(edit self) -> Text {
   // The sign and the clerk that are remembered for the next order are those in the reply.
   claim if succeeds {
-    any counter.errand(told, shown) returned reply {
-      reply == result and @briefing == Briefing { model: shown.sign, clerk: told.errand.clerk }
+    any counter.errand(told, wall_sign) returned reply {
+      reply == result and @briefing == Briefing { sign: wall_sign.sign, clerk: told.errand.clerk }
     }
   }
 
   town = database.state()
   trader = town.trader(@name())
-  model = town.current_sign(trader.errand.good) else panic("an errand's good has a sign")
-  @briefing = Briefing { model: model.sign, clerk: trader.errand.clerk }
-  counter.errand(trader, model, Misreading.of(town, trader.errand.clerk, model))
+  wall_sign = town.wall_sign(trader.errand.good) else panic("an errand's good has a sign")
+  @briefing = Briefing { sign: wall_sign.sign, clerk: trader.errand.clerk }
+  counter.errand(trader, wall_sign, Misreading.of(town, trader.errand.clerk, wall_sign))
 }
 
 fn Session.last_briefing(self) -> Briefing {
-  @briefing else panic("a trader is shown an errand on signing in")
+  @briefing else panic("a trader is wall_sign an errand on signing in")
 }
 
 // Works out the order that a design describes, and fails if it would be refused.
 fn Session.prepare(self, design: Design) -> Order {
   name = @name()
-  Briefing { model, clerk } = @last_briefing()
-  source = design.source else model
+  Briefing { sign, clerk } = @last_briefing()
+  source = design.source else sign
   store.read_state(database.state(), state => {
     order = Order { source, drawing: design.drawing(state.sign(source).drawing) }
     state.check_order(name, order, clerk)

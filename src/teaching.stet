@@ -4,11 +4,11 @@ part of state
 // The lesson that a trader would begin to write now. Fails if it would be refused.
 pub fn State.plan_lesson(self, name: Name, clerk: Clerk, good: Good) -> Lesson {
   claim if succeeds {
-    result.clerk == clerk and @current_sign(good)?.sign == result.source
+    result.clerk == clerk and @wall_sign(good)?.sign == result.source
   }
 
-  shown = @current_sign(good) else fail Refusal.not_drawn(good)
-  lesson = Lesson { clerk, source: shown.sign }
+  wall_sign = @wall_sign(good) else fail Refusal.not_drawn(good)
+  lesson = Lesson { clerk, source: wall_sign.sign }
   _ = @check_lesson(name, lesson)
   lesson
 }
@@ -17,12 +17,12 @@ pub fn State.plan_lesson(self, name: Name, clerk: Clerk, good: Good) -> Lesson {
 fn State.check_lesson(self, name: Name, lesson: Lesson) -> Example {
   // A lesson that the trader is told to try first meets all that `give_lesson` asks, given 5 coins.
   claim if fails Refusal.would_confuse(clerk, _, meant) {
-    @current_sign(meant) is some(shown)
+    @wall_sign(meant) is some(wall_sign)
       and lessons.check(
         clerk,
         @memory(clerk),
-        Example { ..shown, sign: @next_id() },
-        @current_signs(),
+        Example { ..wall_sign, sign: @next_id() },
+        @wall_signs(),
         5,
       ) succeeds
   }
@@ -36,12 +36,12 @@ fn State.check_lesson(self, name: Name, lesson: Lesson) -> Example {
     drawing: original.drawing,
   }
 
-  shown = @current_sign(taught.good)
-  if shown?.drawing != taught.drawing or shown?.picture != taught.picture {
+  wall_sign = @wall_sign(taught.good)
+  if wall_sign?.drawing != taught.drawing or wall_sign?.picture != taught.picture {
     fail Refusal.just_changed(taught.good)
   }
 
-  lessons.check(clerk, @memory(clerk), taught, @current_signs(), @trader(name).coins)
+  lessons.check(clerk, @memory(clerk), taught, @wall_signs(), @trader(name).coins)
   taught
 }
 
@@ -53,14 +53,14 @@ pub fn State.give_lesson(edit self, name: Name, lesson: Lesson) -> SignId {
       and (old self).signs.row(lesson.source) is some(original)
       and lesson.source <= (old self).signs.size() {
     succeeds
-      == ((old self).current_sign(original.good) is some(shown)
-        and shown.drawing == original.drawing
-        and shown.picture == (original.ancestry()?.picture else lesson.source)
+      == ((old self).wall_sign(original.good) is some(wall_sign)
+        and wall_sign.drawing == original.drawing
+        and wall_sign.picture == (original.ancestry()?.picture else lesson.source)
         and lessons.check(
           lesson.clerk,
           (old self).memory(lesson.clerk),
-          Example { ..shown, sign: (old self).next_id() },
-          (old self).current_signs(),
+          Example { ..wall_sign, sign: (old self).next_id() },
+          (old self).wall_signs(),
           before.coins,
         ) succeeds)
   }
@@ -107,9 +107,9 @@ pub fn State.give_lesson(edit self, name: Name, lesson: Lesson) -> SignId {
   claim if succeeds {
     every good: Good {
       every clerk: Clerk {
-        if (old self).current_sign(good) is some(shown)
-            and (old self).memory(clerk).reading(shown.drawing) == good {
-          @memory(clerk).reading(shown.drawing) == good
+        if (old self).wall_sign(good) is some(wall_sign)
+            and (old self).memory(clerk).reading(wall_sign.drawing) == good {
+          @memory(clerk).reading(wall_sign.drawing) == good
         }
       }
     }
@@ -117,7 +117,7 @@ pub fn State.give_lesson(edit self, name: Name, lesson: Lesson) -> SignId {
 
   claim if succeeds and (old self).is_numbered_in_order() {
     every good: Good {
-      @current_sign(good)?.drawing == (old self).current_sign(good)?.drawing
+      @wall_sign(good)?.drawing == (old self).wall_sign(good)?.drawing
     }
   }
 
@@ -133,15 +133,16 @@ pub fn State.give_lesson(edit self, name: Name, lesson: Lesson) -> SignId {
 
   spec earlier = (old self).memory(clerk)
   proof clerks.newest_is_read_rightly(@memory(clerk), earlier, taught, clerk.span)
-  prove every shown in (old self).current_signs() {
-    if earlier.reading(shown.drawing) == shown.good {
-      @memory(clerk).reading(shown.drawing) == shown.good
+  prove every wall_sign in (old self).wall_signs() {
+    if earlier.reading(wall_sign.drawing) == wall_sign.good {
+      @memory(clerk).reading(wall_sign.drawing) == wall_sign.good
     }
   }
 
   prove every other: Good {
-    if (old self).current_sign(other) is some(shown) and earlier.reading(shown.drawing) == other {
-      @memory(clerk).reading(shown.drawing) == other
+    if (old self).wall_sign(other) is some(wall_sign)
+        and earlier.reading(wall_sign.drawing) == other {
+      @memory(clerk).reading(wall_sign.drawing) == other
     }
   }
 
@@ -151,7 +152,7 @@ pub fn State.give_lesson(edit self, name: Name, lesson: Lesson) -> SignId {
 
   prove if (old self).is_numbered_in_order() {
     every other: Good {
-      @current_sign(other)?.drawing == (old self).current_sign(other)?.drawing
+      @wall_sign(other)?.drawing == (old self).wall_sign(other)?.drawing
     }
   } by {
     wall_keeps_its_drawings(self, old self, clerk, taught)
@@ -169,7 +170,7 @@ proof fn same_examples_give_same_sign(a: State, b: State, good: Good) {
       == b.memory(clerk).examples.filter(it => it.good == good)
   }
 
-  claim a.current_sign(good) == b.current_sign(good)
+  claim a.wall_sign(good) == b.wall_sign(good)
 
   prove a.examples().filter(it => it.good == good) == b.examples().filter(it => it.good == good)
 }
@@ -185,17 +186,17 @@ proof fn wall_keeps_its_drawings(after: State, before: State, pupil: Clerk, taug
     every known in before.memory(clerk).examples { known.sign < taught.sign }
   }
 
-  require before.current_sign(taught.good) is some(shown)
-    and shown.picture == taught.picture
-    and shown.drawing == taught.drawing
+  require before.wall_sign(taught.good) is some(wall_sign)
+    and wall_sign.picture == taught.picture
+    and wall_sign.drawing == taught.drawing
   claim every good: Good {
-    after.current_sign(good)?.drawing == before.current_sign(good)?.drawing
+    after.wall_sign(good)?.drawing == before.wall_sign(good)?.drawing
   }
 
   // Its own good's sign is now the lesson, and every other good's is the one that it was.
-  prove after.current_sign(taught.good) == taught
+  prove after.wall_sign(taught.good) == taught
   prove every good: Good {
-    if good != taught.good { after.current_sign(good) == before.current_sign(good) }
+    if good != taught.good { after.wall_sign(good) == before.wall_sign(good) }
   } by {
     clerks.learning_leaves_other_goods(
       after.memory(pupil),

@@ -16,8 +16,8 @@ pub fn show(state: State, look: Look) -> Text {
   match look {
     :wall => overview(state)
     :descent_of_good(good) => {
-      current = state.current_sign(good) else fail Refusal.not_drawn(good)
-      descent.show(state, current.sign)
+      wall_sign = state.wall_sign(good) else fail Refusal.not_drawn(good)
+      descent.show(state, wall_sign.sign)
     }
     :descent_of_sign(id) => descent.show(state, id)
     :clerk(clerk) => memory_of(state, clerk)
@@ -30,24 +30,24 @@ fn example_card(example: Example) -> Card {
   Card { drawing: example.drawing, captions: [example.good.name, "#{example.sign}"] }
 }
 
-fn then_and_now(state: State, current: Example) -> List<Card> {
-  ancestry = state.sign(current.sign).ancestry()
-  first = current.picture
+fn then_and_now(state: State, wall_sign: Example) -> List<Card> {
+  ancestry = state.sign(wall_sign.sign).ancestry()
+  first = wall_sign.picture
   age: Text = if ancestry is some(known) { "copy {known.copies}" } else { "uncopied" }
   [
     Card {
       drawing: state.sign(first).drawing,
-      captions: [current.good.name, "#{first}"],
+      captions: [wall_sign.good.name, "#{first}"],
       link: "=>",
     },
-    Card { drawing: current.drawing, captions: [age, "#{current.sign}"] },
+    Card { drawing: wall_sign.drawing, captions: [age, "#{wall_sign.sign}"] },
   ]
 }
 
 fn overview(state: State) -> Text {
-  cards = state.current_signs().flat_map(current => then_and_now(state, current))
+  cards = state.wall_signs().flat_map(wall_sign => then_and_now(state, wall_sign))
   var text = "THE WALL: each first picture => the sign in use\n\n{art.gallery(cards)}"
-  undrawn = Good.all.filter(good => state.current_sign(good) is none).map(good => good.name)
+  undrawn = Good.all.filter(good => state.wall_sign(good) is none).map(good => good.name)
   if not undrawn.is_empty() { text.add("\n\nNot yet drawn: {undrawn.join(" ")}") }
   "{text}\n\n{most_confused(state)}"
 }
@@ -67,7 +67,7 @@ fn most_confused(state: State) -> Text {
 
 fn script(state: State) -> Text {
   var cards = List<Card>(), warnings = "", count = 0
-  for sign in state.current_signs() {
+  for sign in state.wall_signs() {
     var card = example_card(sign)
     if letters.is_letter(state, sign) {
       card.captions.push("letter")

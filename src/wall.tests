@@ -15,11 +15,16 @@ fn sights(anns_seal: SealHash, seed: Int) -> List<Text> {
   turns: List<Name> = ["ann", "bo", "ann"]
   for name in turns {
     seen.push(show(town, :news))
-    model = town.current_sign(town.trader(name).errand.good) else panic("it has a sign")
+    wall_sign = town.wall_sign(town.trader(name).errand.good) else panic("it has a sign")
     clerk = town.trader(name).errand.clerk
-    mistake = Misreading.of(town, clerk, model)
-    seen.push(counter.errand(town.trader(name), model, mistake))
-    _ = town.run_errand(name, Order { source: model.sign, drawing: model.drawing }, clerk, edit rng)
+    mistake = Misreading.of(town, clerk, wall_sign)
+    seen.push(counter.errand(town.trader(name), wall_sign, mistake))
+    _ = town.run_errand(
+      name,
+      Order { source: wall_sign.sign, drawing: wall_sign.drawing },
+      clerk,
+      edit rng,
+    )
   }
 
   var looks: List<Look> = [:wall, :news, :script]
@@ -36,8 +41,8 @@ test "nothing that the town shows depends on a seal" (a: SealHash, b: SealHash, 
 test "the wall has each sign beside the picture that it came from, and then three pairs" {
   town = town_after_scribes(each(1, 2, 3))
   var expected = List<Int>()
-  for current in town.current_signs() {
-    expected.append([first_picture_of(town, current.sign), current.sign])
+  for wall_sign in town.wall_signs() {
+    expected.append([first_picture_of(town, wall_sign.sign), wall_sign.sign])
   }
 
   for pair in confusions.ranked(town)[..3] { expected.append([pair.first.sign, pair.second.sign]) }
@@ -100,7 +105,7 @@ test "a sign is a letter only while it has at most three strokes and every clerk
 test "after the scribes' copying, the script agrees with handing each clerk a copy of each sign" {
   town = town_after_scribes(each(0..20))
   var warnings = List<Text>(), count = 0
-  for sign in town.current_signs() {
+  for sign in town.wall_signs() {
     var is_shared = sign.drawing.strokes().size <= 3
     for clerk in Clerk.all {
       var trial = copy town
@@ -118,7 +123,7 @@ test "after the scribes' copying, the script agrees with handing each clerk a co
   }
 
   page = show(town, :script)
-  expect numbers_in(page) == town.current_signs().map(sign => Int(sign.sign))
+  expect numbers_in(page) == town.wall_signs().map(sign => Int(sign.sign))
   expect warnings_in(page) == warnings
   expect page.count("letter") == count and page.ends_with("\nLetters: {count} of 6")
 }

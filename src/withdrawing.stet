@@ -1,8 +1,8 @@
 // How a trader takes back an order or a lesson. The sign stays, and its clerk forgets it.
 part of state
 
-// `clerk` has forgotten the sign, and `shown` is what the wall now has for its good.
-pub data Withdrawal { clerk: Clerk, shown: Example }
+// `clerk` has forgotten the sign, and `wall_sign` is what the wall now has for its good.
+pub data Withdrawal { clerk: Clerk, wall_sign: Example }
 
 // Whether all that has changed since `before` is that this clerk has forgotten this sign.
 spec fn State.has_withdrawn(self, before: State, clerk: Clerk, id: SignId) -> Bool {
@@ -62,10 +62,10 @@ pub fn State.withdraw(edit self, name: Name, id: SignId) -> Withdrawal {
   // Every good keeps a sign on the wall, from the same first picture. The result names the one
   // that's there now.
   claim every good: Good {
-    @current_sign(good)?.picture == (old self).current_sign(good)?.picture
+    @wall_sign(good)?.picture == (old self).wall_sign(good)?.picture
   }
 
-  claim if succeeds { @current_sign(result.shown.good) == result.shown }
+  claim if succeeds { @wall_sign(result.wall_sign.good) == result.wall_sign }
 
   sign = @sign(id)
   if sign.author != :trader(name) { fail Refusal.not_yours }
@@ -80,15 +80,15 @@ pub fn State.withdraw(edit self, name: Name, id: SignId) -> Withdrawal {
 
   memory.forget(example)
   @memories.put(clerk.name, memory)
-  shown = @current_sign(example.good) else panic("another example is remembered")
+  wall_sign = @wall_sign(example.good) else panic("another example is remembered")
 
   prove every good: Good {
-    @current_sign(good)?.picture == (old self).current_sign(good)?.picture
+    @wall_sign(good)?.picture == (old self).wall_sign(good)?.picture
   } by {
     wall_keeps_its_line(self, old self, clerk, example, good)
   }
 
-  Withdrawal { clerk, shown }
+  Withdrawal { clerk, wall_sign }
 }
 
 // Only one clerk ever learns an order or a lesson.
@@ -123,5 +123,5 @@ proof fn wall_keeps_its_line(after: State, before: State, clerk: Clerk, gone: Ex
   }
 
   require before.has_stand_in(gone)
-  claim after.current_sign(good)?.picture == before.current_sign(good)?.picture
+  claim after.wall_sign(good)?.picture == before.wall_sign(good)?.picture
 }

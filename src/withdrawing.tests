@@ -3,14 +3,14 @@ import ./wall
 
 // Withdraws one of Ann's signs, and returns who forgot it and the number that's then on the wall.
 fn State.withdraw_as_ann(edit self, id: SignId) -> (Clerk, Int) {
-  Withdrawal { clerk, shown } = @withdraw("ann", id)
-  (clerk, shown.sign)
+  Withdrawal { clerk, wall_sign } = @withdraw("ann", id)
+  (clerk, wall_sign.sign)
 }
 
 // Ann hands a clerk a faithful copy of the wall's sign.
 fn State.copy_wall(edit self, good: Good, clerk: Clerk) {
-  shown = @current_sign(good) else panic("that good has a sign")
-  order = Order { source: shown.sign, drawing: shown.drawing }
+  wall_sign = @wall_sign(good) else panic("that good has a sign")
+  order = Order { source: wall_sign.sign, drawing: wall_sign.drawing }
   expect @deliver(:trader("ann"), order, clerk).is_right()
 }
 
@@ -108,7 +108,7 @@ test "the last sign that's remembered for a good stays, until a clerk learns ano
   }
 
   expect town.withdraw("ann", last) fails :last_in_line
-  expect town.current_sign(:ox)?.sign == last
+  expect town.wall_sign(:ox)?.sign == last
 
   town.copy_wall(:ox, town.find_example(last)?.0 else panic("it stayed"))
   expect town.withdraw_as_ann(last).1 == 20
@@ -117,13 +117,13 @@ test "the last sign that's remembered for a good stays, until a clerk learns ano
 test "a withdrawal doesn't take the wall back to an older line" {
   var town = town_with_lost_redraw()
   _ = town.hand_in(7, founders_ox)
-  expect town.current_sign(:ox)?.picture == 7
+  expect town.wall_sign(:ox)?.picture == 7
   expect town.withdraw("ann", 8) fails :last_in_line
 }
 
 test "a clerk who has been left with no example at all reads nothing, and can be taught" {
   var town = new_town()
-  for sign in town.current_signs() {
+  for sign in town.wall_signs() {
     for _ in 0..2 { town.copy_wall(sign.good, :abdi) }
   }
 
@@ -178,7 +178,7 @@ fn State.expect_as_modeled(edit self, name: Name, id: SignId) {
 
   expect before.plain_refusal(name, id) is none
   expect Clerk.all.filter(clerk => remembered(before, clerk).has(id)) == [withdrawal.clerk]
-  expect withdrawal.shown == plain_wall(@examples(), before.sign(id).good)
+  expect withdrawal.wall_sign == plain_wall(@examples(), before.sign(id).good)
   for clerk in Clerk.all {
     expect @memory(clerk).examples == before.memory(clerk).examples.filter(it => it.sign != id)
   }
@@ -212,7 +212,7 @@ test "among fickle traders, withdrawals go as the model says, and the latest ox 
         }
       }
 
-      expect town.current_signs().size == 6 and town.current_sign(:ox)?.picture == latest
+      expect town.wall_signs().size == 6 and town.wall_sign(:ox)?.picture == latest
     }
   }
 }
