@@ -78,16 +78,13 @@ pub fn State.deliver(edit self, author: Author, order: Order, clerk: Clerk) -> R
   original = @sign(source)
   original.check_copy(drawing)
 
+  draft = Draft.of(@next_id(), drawing, source, original)
   delivery = Delivery { clerk, good: @memory(clerk).reading(drawing) }
-  id = @next_id()
-  ancestry = Ancestry.of_copy(id, drawing, source, original)
-  origin = signs.Origin.copied(ancestry, delivery)
-  @signs.insert(id, Sign { good: original.good, drawing, author, origin })
-  copied = Example { sign: id, picture: ancestry.picture, good: original.good, drawing }
-  outdated = @why_outdated(copied, clerk)
-  if delivery.good == original.good and outdated is none { @learn(clerk, copied) }
+  @signs.insert(draft.id, draft.as_order(author, delivery))
+  outdated = @why_outdated(draft.example(), clerk)
+  if delivery.good == draft.good and outdated is none { @learn(clerk, draft.example()) }
 
-  Receipt { sign: id, wanted: original.good, delivery, outdated }
+  Receipt { sign: draft.id, wanted: draft.good, delivery, outdated }
 }
 
 // Why this copy would be outdated if the clerk read it now, or none if it wouldn't be.

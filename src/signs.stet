@@ -1,5 +1,5 @@
 // A sign is one drawing that somebody made for a good.
-import ./clerks { Clerk, SignId }
+import ./clerks { Clerk, Example, SignId }
 import ./drawings { Drawing }
 import ./goods { Good }
 import ./refusal { Refusal }
@@ -50,21 +50,41 @@ pub fn Sign.ancestry(self) -> Ancestry? {
 
 pub fn Sign.source(self) -> SignId? { @ancestry()?.source }
 
-// The ancestry of the new sign `id`, which is copied from `original`, whose number is `source`.
-pub fn Ancestry.of_copy(id: SignId, drawing: Drawing, source: SignId, original: Sign) -> Ancestry {
-  inherited = original.ancestry()
-  Ancestry {
-    source,
-    picture: inherited?.picture else source,
-    copies: (inherited?.copies else 0) + 1,
-    form: if drawing == original.drawing { inherited?.form else source } else { id },
-  }
-}
-
 // Fails unless the drawing can count as a copy of this sign, however poor a one.
 pub fn Sign.check_copy(self, drawing: Drawing) {
   claim succeeds == (1 <= drawing.stroke_count() <= 9 and drawings.likeness(drawing, @drawing) > 0)
 
   drawing.check_size()
   if drawings.likeness(drawing, @drawing) == 0 { fail Refusal.not_a_copy }
+}
+
+// ## Making a copy
+
+// A copy that's about to become the sign `id`, as an order or as a lesson.
+pub data Draft { id: SignId, good: Good, drawing: Drawing, ancestry: Ancestry }
+
+// The copy is made from `original`, whose number is `source`.
+pub fn Draft.of(id: SignId, drawing: Drawing, source: SignId, original: Sign) -> Draft {
+  inherited = original.ancestry()
+  ancestry = Ancestry {
+    source,
+    picture: inherited?.picture else source,
+    copies: (inherited?.copies else 0) + 1,
+    form: if drawing == original.drawing { inherited?.form else source } else { id },
+  }
+
+  Draft { id, good: original.good, drawing, ancestry }
+}
+
+// What a clerk would remember of it.
+pub fn Draft.example(self) -> Example {
+  Example { sign: @id, picture: @ancestry.picture, good: @good, drawing: @drawing }
+}
+
+pub fn Draft.as_order(self, author: Author, delivery: Delivery) -> Sign {
+  Sign { good: @good, drawing: @drawing, author, origin: :copied(@ancestry, delivery) }
+}
+
+pub fn Draft.as_lesson(self, author: Author, clerk: Clerk) -> Sign {
+  Sign { good: @good, drawing: @drawing, author, origin: :lesson(@ancestry, clerk) }
 }

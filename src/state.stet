@@ -14,7 +14,7 @@ import ./pictures { Picture }
 import ./refusal { Refusal }
 import ./scribes { Scribe }
 import ./seals
-import ./signs { Ancestry, Author, Delivery, Sign }
+import ./signs { Author, Delivery, Draft, Sign }
 import ./traders { Errand, Name, SealHash, Trader, TraderIndexes }
 
 pub type State {

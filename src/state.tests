@@ -1,4 +1,5 @@
 import ./helpers { drawn, hornless_ox, new_ox, new_town }
+import ./signs { Ancestry }
 
 // ## Towns and steps that the tests of each part share
 

@@ -13,8 +13,8 @@ pub fn State.plan_lesson(self, name: Name, clerk: Clerk, good: Good) -> Lesson {
   lesson
 }
 
-// Fails unless the trader may give this lesson now. Returns what the clerk would learn.
-fn State.check_lesson(self, name: Name, lesson: Lesson) -> Example {
+// Fails unless the trader may give this lesson now. Returns the copy that it would make.
+fn State.check_lesson(self, name: Name, lesson: Lesson) -> Draft {
   // A lesson that the trader is told to try first meets all that `give_lesson` asks, given 5 coins.
   claim if fails Refusal.would_confuse(clerk, _, meant) {
     @wall_sign(meant) is some(wall_sign)
@@ -29,12 +29,8 @@ fn State.check_lesson(self, name: Name, lesson: Lesson) -> Example {
 
   Lesson { clerk, source } = lesson
   original = @sign(source)
-  taught = Example {
-    sign: @next_id(),
-    picture: original.ancestry()?.picture else source,
-    good: original.good,
-    drawing: original.drawing,
-  }
+  draft = Draft.of(@next_id(), original.drawing, source, original)
+  taught = draft.example()
 
   wall_sign = @wall_sign(taught.good)
   if wall_sign?.drawing != taught.drawing or wall_sign?.picture != taught.picture {
@@ -42,7 +38,7 @@ fn State.check_lesson(self, name: Name, lesson: Lesson) -> Example {
   }
 
   lessons.check(clerk, @memory(clerk), taught, @wall_signs(), @trader(name).coins)
-  taught
+  draft
 }
 
 // Records a faithful copy of the lesson's source, which its clerk alone learns.
@@ -121,16 +117,15 @@ pub fn State.give_lesson(edit self, name: Name, lesson: Lesson) -> SignId {
     }
   }
 
-  taught = @check_lesson(name, lesson)
-  Lesson { clerk, source } = lesson
-  Example { sign: id, good, drawing, .. } = taught
-  origin = signs.Origin.lesson(Ancestry.of_copy(id, drawing, source, @sign(source)), clerk)
+  draft = @check_lesson(name, lesson)
+  clerk = lesson.clerk
   var trader = @trader(name)
   trader.coins -= lessons.price
   @traders.put(name, trader)
-  @signs.insert(id, Sign { good, drawing, author: :trader(name), origin })
-  @learn(clerk, taught)
+  @signs.insert(draft.id, draft.as_lesson(:trader(name), clerk))
+  @learn(clerk, draft.example())
 
+  spec taught = draft.example()
   spec earlier = (old self).memory(clerk)
   proof clerks.newest_is_read_rightly(@memory(clerk), earlier, taught, clerk.span)
   prove every wall_sign in (old self).wall_signs() {
@@ -158,7 +153,7 @@ pub fn State.give_lesson(edit self, name: Name, lesson: Lesson) -> SignId {
     wall_keeps_its_drawings(self, old self, clerk, taught)
   }
 
-  id
+  draft.id
 }
 
 // ## Why the wall keeps its drawings
