@@ -68,7 +68,7 @@ test "a clerk who reads a sign rightly but hasn't seen it can be taught, and may
 test "a lesson that would spoil another good's sign is refused until that one has been taught" {
   var town = town_to_teach()
   wear(edit town, :door, worn_door, :batnoam)
-  expect town.teach_as_ann(:hanno, :jar) fails :would_confuse(:hanno, :jar, :door)
+  expect town.teach_as_ann(:hanno, :jar) fails :would_confuse(:hanno, :jar, :door, :teach_first)
   expect town.teach_as_ann(:hanno, :door) == 10 and town.teach_as_ann(:hanno, :jar) == 11
   expect warnings_in(wall.show(town, :script))
     == ["Abdi would bring a jar instead of a door.", "Batnoam would bring a door instead of a jar."]
@@ -84,8 +84,12 @@ test "a lesson that would spoil two signs names the first on the wall" {
   memory.remember(sample(:door, "a1-e1-e5"), 6)
   (ox, door, jar) = (sample(:ox, "a2-a1-e1"), sample(:door, "a1-e1-e2"), sample(:jar, "a1-e1"))
   expect check(:hanno, memory, ox, [ox, door, jar], 5) fails _
-  expect check(:hanno, memory, jar, [ox, door, jar], 5) fails :needs_order(:hanno, :jar, :ox)
-  expect check(:hanno, memory, jar, [door, jar], 5) fails :would_confuse(:hanno, :jar, :door)
+  expect check(:hanno, memory, jar, [ox, door, jar], 5) fails :would_confuse(
+    :hanno, :jar, :ox, :order_first,
+  )
+  expect check(:hanno, memory, jar, [door, jar], 5) fails :would_confuse(
+    :hanno, :jar, :door, :teach_first,
+  )
 }
 
 test "a clerk who remembers a drawing, but takes it for another good, can be taught it again" {
@@ -102,7 +106,7 @@ test "a lesson is refused for the first reason that applies" {
   expect town.teach_as_ann(:hanno, :wheel) fails :not_drawn(:wheel)
   expect town.give_lesson("ann", begun) fails :too_few_coins(5)
   wear(edit town, :door, worn_door, :batnoam)
-  expect town.give_lesson("ann", begun) fails :would_confuse(:hanno, :jar, :door)
+  expect town.give_lesson("ann", begun) fails :would_confuse(:hanno, :jar, :door, :teach_first)
   expect town.teach_as_ann(:abdi, :jar) fails :already_known(:abdi)
   wear(edit town, :jar, "b1-d1 b1-b3", :abdi)
   expect town.give_lesson("ann", Lesson { clerk: each(Clerk.all), source: 8 }) fails :just_changed(
@@ -133,7 +137,7 @@ test "a lesson keeps its source if the wall's sign changes and then changes back
 test "when two goods have one drawing, a clerk can't be taught out of the one that they read" {
   var town = town_to_teach()
   wear(edit town, :door, worn_jar, :hanno)
-  expect town.teach_as_ann(:hanno, :jar) fails :same_sign(:hanno, :jar, :door)
+  expect town.teach_as_ann(:hanno, :jar) fails :would_confuse(:hanno, :jar, :door, :change_one)
   expect town.teach_as_ann(:hanno, :door) fails :already_known(:hanno)
 }
 
@@ -143,8 +147,12 @@ test "a refusal says that two goods have the same sign only if it names that pai
   memory.remember(sample(:door, "a1-e1 c1-c2"), 6)
   (ox, door, jar) = (sample(:ox, "a3-a1-e1"), sample(:door, "a2-a1-e1"), sample(:jar, "a2-a1-e1"))
   expect check(:hanno, memory, ox, [ox, door, jar], 5) fails _
-  expect check(:hanno, memory, jar, [ox, door, jar], 5) fails :needs_order(:hanno, :jar, :ox)
-  expect check(:hanno, memory, jar, [door, jar], 5) fails :same_sign(:hanno, :jar, :door)
+  expect check(:hanno, memory, jar, [ox, door, jar], 5) fails :would_confuse(
+    :hanno, :jar, :ox, :order_first,
+  )
+  expect check(:hanno, memory, jar, [door, jar], 5) fails :would_confuse(
+    :hanno, :jar, :door, :change_one,
+  )
 }
 
 test "a lesson in a drawing that two goods share is given to a clerk who reads it as neither" {
@@ -166,7 +174,7 @@ fn plain_reading(examples: [Example], drawing: Drawing) -> Good? {
   good
 }
 
-// Why nobody may teach this wall sign, whatever their coins. It gives no advice.
+// Why nobody may teach this wall sign, whatever their coins. Its `:teach_first` isn't checked yet.
 fn State.plain_objection(self, clerk: Clerk, wall_sign: Example) -> Refusal? {
   known = copy @memory(clerk).examples
   alike = known.filter(example => example.good == wall_sign.good)
@@ -181,8 +189,11 @@ fn State.plain_objection(self, clerk: Clerk, wall_sign: Example) -> Refusal? {
     if sign.good != wall_sign.good and plain_reading(known, sign.drawing) == sign.good {
       brought = plain_reading(later, sign.drawing) else panic("its example is still remembered")
       if brought == sign.good { continue }
-      if sign.drawing == wall_sign.drawing { return :same_sign(clerk, brought, sign.good) }
-      return :would_confuse(clerk, brought, sign.good)
+      if sign.drawing == wall_sign.drawing {
+        return :would_confuse(clerk, brought, sign.good, :change_one)
+      }
+
+      return :would_confuse(clerk, brought, sign.good, :teach_first)
     }
   }
 
@@ -197,9 +208,11 @@ fn State.plain_refusal(self, clerk: Clerk, begun: Example) -> Refusal? {
   }
 
   objection = @plain_objection(clerk, wall_sign)
-  if objection is some(:would_confuse(_, brought, meant)) {
+  if objection is some(:would_confuse(_, brought, meant, :teach_first)) {
     named = @wall_sign(meant) else panic("it has a sign")
-    if @plain_objection(clerk, named) is not none { return :needs_order(clerk, brought, meant) }
+    if @plain_objection(clerk, named) is not none {
+      return :would_confuse(clerk, brought, meant, :order_first)
+    }
   }
 
   if objection is none and @trader("ann").coins < 5 { :too_few_coins(5) } else { objection }

@@ -30,14 +30,18 @@ pub type Refusal =
   | too_alike(Good)
   | just_changed(Good)
   | already_known(Clerk)
-  | would_confuse(Clerk, brought: Good, meant: Good)
-  | needs_order(Clerk, brought: Good, meant: Good)
-  | same_sign(Clerk, brought: Good, meant: Good)
+  | would_confuse(Clerk, brought: Good, meant: Good, Advice)
   | not_yours
   | first_picture
   | not_remembered
   | last_in_line
   | only_example(Clerk, Good)
+
+// What to do about a lesson that would make its clerk misread the sign for another good.
+pub type Advice =
+  | change_one   // The two goods have the very same sign.
+  | teach_first  // A lesson in the other good would be accepted.
+  | order_first  // That would be refused too.
 
 pub fn Refusal.message(self) -> Text {
   match self {
@@ -67,12 +71,9 @@ pub fn Refusal.message(self) -> Text {
     :too_alike(good) => "That's too like a sign for {good.phrase}."
     :just_changed(good) => "That sign has just changed. Look at it first: wall {good}"
     :already_known(clerk) => "{clerk.title} already knows that sign."
-    :would_confuse(clerk, brought, meant) =>
-      "{mix_up(clerk, brought, meant)} Try first: teach {clerk} {meant}"
-    :needs_order(clerk, brought, meant) => "{mix_up(clerk, brought, meant)} "
-      + "{clerk.title} needs a faithful order for {meant.phrase} first."
-    :same_sign(clerk, brought, meant) =>
-      "{mix_up(clerk, brought, meant)} They have the same sign, so change one first."
+    :would_confuse(clerk, brought, meant, advice) =>
+      "{clerk.title} would then bring {brought.phrase} instead of {meant.phrase}. "
+        + advice.message(clerk, meant)
     :not_yours => "That sign isn't yours."
     :first_picture => "A first picture can't be withdrawn."
     :not_remembered => "No clerk remembers that sign."
@@ -84,6 +85,10 @@ pub fn Refusal.message(self) -> Text {
   }
 }
 
-fn mix_up(clerk: Clerk, brought: Good, meant: Good) -> Text {
-  "{clerk.title} would then bring {brought.phrase} instead of {meant.phrase}."
+fn Advice.message(self, clerk: Clerk, meant: Good) -> Text {
+  match self {
+    :change_one => "They have the same sign, so change one first."
+    :teach_first => "Try first: teach {clerk} {meant}"
+    :order_first => "{clerk.title} needs a faithful order for {meant.phrase} first."
+  }
 }

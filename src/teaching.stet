@@ -16,7 +16,7 @@ pub fn State.plan_lesson(self, name: Name, clerk: Clerk, good: Good) -> Lesson {
 // Fails unless the trader may give this lesson now. Returns the copy that it would make.
 fn State.check_lesson(self, name: Name, lesson: Lesson) -> Draft {
   // A lesson that the trader is told to try first meets all that `give_lesson` asks, given 5 coins.
-  claim if fails Refusal.would_confuse(clerk, _, meant) {
+  claim if fails Refusal.would_confuse(clerk, _, meant, :teach_first) {
     @wall_sign(meant) is some(wall_sign)
       and lessons.check(
         clerk,
