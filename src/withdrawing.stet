@@ -72,12 +72,9 @@ pub fn State.withdraw(edit self, name: Name, id: SignId) -> Withdrawal {
   if sign.origin is :picture { fail Refusal.first_picture }
   (clerk, example) = @find_example(id) else fail Refusal.not_remembered
   if @is_last_in_line(example) { fail Refusal.last_in_line }
+  if @is_only_example(clerk, example) { fail Refusal.only_example(clerk, example.good) }
 
   var memory = @memory(clerk)
-  if not memory.examples.any(other => other.sign != id and other.good == example.good) {
-    fail Refusal.only_example(clerk, example.good)
-  }
-
   memory.forget(example)
   @memories.put(clerk.name, memory)
   wall_sign = @wall_sign(example.good) else panic("another example is remembered")
@@ -107,12 +104,20 @@ fn State.find_example(self, id: SignId) -> (Clerk, Example)? {
 }
 
 // Without such an example, the wall would have no sign for its good, or go back to an older line.
+// This should come up only in a town that an older build saved. In any other, every clerk learned
+// the newest picture, and has kept an example from its line.
 fn State.is_last_in_line(self, example: Example) -> Bool {
   claim result == not @has_stand_in(example)
 
   not @examples().any(other => {
     other.sign != example.sign and other.good == example.good and other.picture >= example.picture
   })
+}
+
+// Without such an example, the clerk could never bring its good.
+fn State.is_only_example(self, clerk: Clerk, example: Example) -> Bool {
+  not @memory(clerk).examples
+    .any(other => other.sign != example.sign and other.good == example.good)
 }
 
 // The wall has the latest line that's remembered, and the stand-in keeps that remembered.
