@@ -58,18 +58,9 @@ pub fn Memory.reading(self, drawing: Drawing) -> Good? {
   // A clerk gives up only if nothing that they remember is at least 50% alike.
   claim (result is none) == every known in @examples { likeness(drawing, known.drawing) < 50 }
 
-  // Otherwise they name the good of one of their own examples. None is closer, and no newer one is
-  // as close.
+  // Otherwise they name the good of the example that they read it by.
   claim if result is some(good) {
-    any at, chosen in @examples {
-      chosen.good == good
-        and (every known in @examples {
-          likeness(drawing, known.drawing) <= likeness(drawing, chosen.drawing)
-        })
-        and every newer in @examples[..at] {
-          likeness(drawing, newer.drawing) < likeness(drawing, chosen.drawing)
-        }
-    }
+    any chosen in @examples { chosen.good == good and @reads_by(drawing, chosen) }
   }
 
   @closest(drawing)?.good
