@@ -21,7 +21,7 @@ import ./protocol { Command }
 import ./refusal { Refusal }
 import ./seals
 import ./state { database, Order, State }
-import ./traders { Name }
+import ./traders { Errand, Name }
 import ./wall
 
 const joins = rate.Rate { name: "joins", n: 200, per: 1h }
@@ -31,11 +31,11 @@ const joins = rate.Rate { name: "joins", n: 200, per: 1h }
 // clerk.
 data Briefing { sign: SignId, clerk: Clerk }
 
-pub type Session {
-  trader: Name? = none,
-  briefing: Briefing? = none,  // the latest on this connection
-  pub readonly has_quit: Bool = false,
-}
+// A trader is shown an errand as they sign in, so they always have a briefing. It's the latest on
+// this connection.
+data SignedIn { name: Name, briefing: Briefing }
+
+pub type Session { trader: SignedIn? = none, pub readonly has_quit: Bool = false }
 
 pub fn Session.new() -> Session { Session {} }
 
@@ -46,50 +46,55 @@ spec fn holds_pen(trader: Name?) -> Bool {
 
 // Returns the reply.
 pub fn Session.run(edit self, edit connection: listener.Connection, command: Command) -> Text {
+  spec trader = old @trader
+
+  // A connection becomes a trader's only once, by joining or by showing the seal for that name.
+  claim @trader?.name == trader?.name
+    or (trader is none and match command {
+      :join(name) => @trader?.name == name and State.join(_, name) returned _
+      :resume(name, seal) => @trader?.name == name and State.is_seal_of(_, name, seal) returned true
+      else => false
+    })
+
   // A trader holds their own pen from before the first stroke until the sign is made.
-  claim before crowd.write(_) { holds_pen(old @trader) }
-  claim before saved_state.Database.change(_) { command is :join(_) or holds_pen(old @trader) }
+  claim before crowd.write(_) { holds_pen(trader?.name) }
+  claim before saved_state.Database.change(_) { command is :join(_) or holds_pen(trader?.name) }
 
-  // Signs are made and paid for only in the name of the trader who is signed in.
-  claim before State.run_errand(_, name) { command is :order(_) and name == old @trader }
-  claim before State.show_picture(_, name, picture) {
-    command == :picture(picture) and name == old @trader
-  }
+  // An order is made and paid for only in the name of the trader who is signed in.
+  claim before State.run_errand(_, name) { command is :order(_) and name == trader?.name }
 
-  // A lesson is for the clerk and the good that the player named, and leaves the errand's sign be.
-  claim before State.give_lesson(_, name, lesson) {
-    name == old @trader
-      and command is :teach(clerk, good)
-      and State.plan_lesson(_, name, clerk, good) returned lesson
-  }
-
-  claim if command is :teach(_, _) { @briefing == old @briefing }
-
-  // A trader withdraws only in their own name, and just the sign that they named. That takes no
-  // time, and leaves the errand's sign be.
-  claim before State.withdraw(_, name, id) { command == :withdraw(id) and name == old @trader }
-  claim if command is :withdraw(_) { @briefing == old @briefing and crowd.write never called }
-
-  // An order's source is the sign that the player named, or else the one that they were last shown.
-  // Its drawing is what their design makes of that same sign.
+  // Its source is the sign that the player named, or else the one that they were last shown. Its
+  // drawing is what their design makes of that same sign.
   claim before State.run_errand(_, _, order) {
     command is :order(design)
-      and order.source == (design.source else (old @briefing)?.sign)
+      and order.source == (design.source else trader?.briefing.sign)
       and any State.sign(_, id) returned original {
         id == order.source and Design.drawing(design, original.drawing) returned order.drawing
       }
   }
 
-  // An order is handed only to the clerk that they were last shown.
-  claim before State.run_errand(_, _, _, clerk) { clerk == (old @briefing)?.clerk }
+  // It's handed only to the clerk that they were last shown.
+  claim before State.run_errand(_, _, _, clerk) { clerk == trader?.briefing.clerk }
 
-  // A connection becomes a trader's only once, by joining or by showing the seal for that name.
-  claim @trader == old @trader
-    or (old @trader is none and match command {
-      :join(name) => @trader == name and State.join(_, name) returned _
-      :resume(name, seal) => @trader == name and State.is_seal_of(_, name, seal) returned true
-      else => false
-    })
+  // A picture is the one that the player sent, and is made and paid for in their own name.
+  claim before State.show_picture(_, name, picture) {
+    command == :picture(picture) and name == trader?.name
+  }
+
+  // A lesson is in their own name, for the clerk and the good that they named. It doesn't change
+  // the sign or the clerk that they were last shown.
+  claim before State.give_lesson(_, name, lesson) {
+    name == trader?.name
+      and command is :teach(clerk, good)
+      and State.plan_lesson(_, name, clerk, good) returned lesson
+  }
+
+  claim if command is :teach(_, _) { @trader == trader }
+
+  // A trader withdraws only in their own name, and just the sign that they named. That takes no
+  // time, and doesn't change the sign or the clerk that they were last shown.
+  claim before State.withdraw(_, name, id) { command == :withdraw(id) and name == trader?.name }
+  claim if command is :withdraw(_) { @trader == trader and crowd.write never called }
 
   // A command saves at most once.
   claim saved_state.Database.change.calls.size <= 1
@@ -102,9 +107,12 @@ pub fn Session.run(edit self, edit connection: listener.Connection, command: Com
     }
     :join(name) => @join(connection, name)
     :resume(name, seal) => @resume(connection, name, seal)
-    :errand => @show_errand()
+    :errand => @show_errand(@signed_in().name)
     :order(design) => @place_order(edit connection, design)
-    :trial(design) => counter.trial(@prepare(design).drawing)
+    :trial(design) => {
+      (order, _) = @prepare(design)
+      counter.trial(order.drawing)
+    }
     :picture(picture) => @show_picture(edit connection, picture)
     :teach(clerk, good) => @give_lesson(edit connection, clerk, good)
     :withdraw(id) => @withdraw(id)
@@ -134,8 +142,7 @@ fn Session.join(edit self, connection: listener.Connection, name: Name) -> Text 
     state.join(name, seals.hash(seal), edit rng)
   })
 
-  @trader = name
-  errand = @show_errand()
+  errand = @show_errand(name)
   "Welcome, {name}. To come back another day, keep this line:\n  resume {name} {seal}\n\n{errand}"
 }
 
@@ -151,46 +158,40 @@ fn Session.resume(edit self, connection: listener.Connection, name: Name, seal: 
   })
 
   match outcome {
-    :valid(known) => @trader = known
+    :valid(known) => "Welcome back, {name}.\n\n{@show_errand(known)}"
     :invalid => fail Refusal.wrong_seal
     :try_later => fail Refusal.too_many_tries
   }
-
-  "Welcome back, {name}.\n\n{@show_errand()}"
 }
 
-fn Session.name(self) -> Name { @trader else fail Refusal.not_joined }
+fn Session.signed_in(self) -> SignedIn { @trader else fail Refusal.not_joined }
 
 // ## Trading
 
-fn Session.show_errand(edit self) -> Text {
+// Shows a trader their errand, and remembers that it did. The first one signs them in.
+fn Session.show_errand(edit self, name: Name) -> Text {
   // The sign and the clerk that are remembered for the next order are those in the reply.
-  claim if succeeds {
-    any counter.errand(told, wall_sign) returned reply {
-      reply == result and @briefing == Briefing { sign: wall_sign.sign, clerk: told.errand.clerk }
-    }
+  claim any counter.errand(told, wall_sign) returned reply {
+    reply == result
+      and @trader?.briefing == Briefing { sign: wall_sign.sign, clerk: told.errand.clerk }
   }
 
   town = database.state()
-  trader = town.trader(@name())
-  wall_sign = town.wall_sign(trader.errand.good) else panic("an errand's good has a sign")
-  @briefing = Briefing { sign: wall_sign.sign, clerk: trader.errand.clerk }
-  counter.errand(trader, wall_sign, Misreading.of(town, trader.errand.clerk, wall_sign))
+  trader = town.trader(name)
+  Errand { good, clerk } = trader.errand
+  wall_sign = town.wall_sign(good) else panic("an errand's good has a sign")
+  @trader = SignedIn { name, briefing: Briefing { sign: wall_sign.sign, clerk } }
+  counter.errand(trader, wall_sign, Misreading.of(town, clerk, wall_sign))
 }
 
-fn Session.last_briefing(self) -> Briefing {
-  @briefing else panic("a trader is wall_sign an errand on signing in")
-}
-
-// Works out the order that a design describes, and fails if it would be refused.
-fn Session.prepare(self, design: Design) -> Order {
-  name = @name()
-  Briefing { sign, clerk } = @last_briefing()
-  source = design.source else sign
+// Works out the order that a design describes, and who it's for. Fails if it would be refused.
+fn Session.prepare(self, design: Design) -> (Order, Clerk) {
+  SignedIn { name, briefing } = @signed_in()
+  source = design.source else briefing.sign
   store.read_state(database.state(), state => {
     order = Order { source, drawing: design.drawing(state.sign(source).drawing) }
-    state.check_order(name, order, clerk)
-    order
+    state.check_order(name, order, briefing.clerk)
+    (order, briefing.clerk)
   })
 }
 
@@ -204,21 +205,20 @@ fn write_with(_pen: Pen, edit connection: listener.Connection, drawing: Drawing)
 }
 
 fn Session.place_order(edit self, edit connection: listener.Connection, design: Design) -> Text {
-  name = @name()
+  name = @signed_in().name
   pen = Market.take_pen(name) else fail Refusal.pen_in_use
-  order = @prepare(design)
-  clerk = @last_briefing().clerk
+  (order, clerk) = @prepare(design)
   write_with(pen, edit connection, order.drawing)
   receipt = database.change(rules.no_caller(), (state, _) => {
     var rng = dice.new_rng()
     state.run_errand(name, order, clerk, edit rng)
   })
 
-  "{counter.outcome(receipt, order.drawing)}\n\n{@show_errand()}"
+  "{counter.outcome(receipt, order.drawing)}\n\n{@show_errand(name)}"
 }
 
 fn Session.show_picture(self, edit connection: listener.Connection, picture: Picture) -> Text {
-  name = @name()
+  name = @signed_in().name
   pen = Market.take_pen(name) else fail Refusal.pen_in_use
   signs_seen = store.read_state(database.state(), state => {
     state.check_picture(name, picture)
@@ -239,7 +239,7 @@ fn Session.give_lesson(
   clerk: Clerk,
   good: Good,
 ) -> Text {
-  name = @name()
+  name = @signed_in().name
   pen = Market.take_pen(name) else fail Refusal.pen_in_use
   (lesson, drawing) = store.read_state(database.state(), state => {
     planned = state.plan_lesson(name, clerk, good)
@@ -253,7 +253,7 @@ fn Session.give_lesson(
 
 // Nothing is written, but the pen has to be free.
 fn Session.withdraw(self, id: SignId) -> Text {
-  name = @name()
+  name = @signed_in().name
   _pen = Market.take_pen(name) else fail Refusal.pen_in_use
   withdrawal = database.change(rules.no_caller(), (state, _) => state.withdraw(name, id))
   counter.withdrawn(id, withdrawal)
