@@ -55,7 +55,7 @@ pub fn outcome(receipt: Receipt, drawing: Drawing) -> Text {
   }
 }
 
-pub fn picture_shown(id: SignId, picture: Picture) -> Text {
+pub fn picture_put_up(id: SignId, picture: Picture) -> Text {
   """
     {art.study(picture.drawing)}
 

@@ -119,7 +119,7 @@ test "a lesson is refused if its good has been redrawn since it began, even as t
   town.give_ann(25)
   wear(edit town, :ox, hornless_ox, :abdi)
   begun = town.plan_lesson("ann", :hanno, :ox)
-  _ = town.show_picture(
+  _ = town.put_up_picture(
     "ann",
     Picture { good: :ox, drawing: drawn(hornless_ox), is_redraw: true },
     7,

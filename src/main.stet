@@ -21,7 +21,7 @@ claim before State.deliver(_, _, order) inside session.Session.run, scriptorium.
   crowd.write(order.drawing) returned true
 }
 
-claim before State.show_picture(_, _, picture) inside session.Session.run {
+claim before State.put_up_picture(_, _, picture) inside session.Session.run {
   crowd.write(picture.drawing) returned true
 }
 
@@ -33,11 +33,11 @@ claim before State.give_lesson(_, _, lesson) inside session.Session.run {
 
 // Nothing goes round those three, apart from the founding. Session.run has the rules about the pen.
 claim never uses State.deliver except [State.run_errand, scriptorium.place_order]
-claim never uses State.add_picture except [State.show_picture, State.found]
+claim never uses State.add_picture except [State.put_up_picture, State.found]
 
 // Only a command acts for a trader, and Session.run says whose it has to be.
 claim never uses State.run_errand except [session.Session.run]
-claim never uses State.show_picture except [session.Session.run]
+claim never uses State.put_up_picture except [session.Session.run]
 claim never uses State.give_lesson except [session.Session.run]
 claim never uses State.withdraw except [session.Session.run]
 

@@ -45,7 +45,7 @@ pub fn State.check_picture(self, name: Name, picture: Picture) {
 }
 
 // `signs_seen` is how many signs there were when the trader began to write the picture.
-pub fn State.show_picture(edit self, name: Name, picture: Picture, signs_seen: Size) -> SignId {
+pub fn State.put_up_picture(edit self, name: Name, picture: Picture, signs_seen: Size) -> SignId {
   // Only a trader who asked to replace a sign pays for a picture.
   claim if succeeds and (old self).traders.row(name) is some(before) {
     @traders.row(name)?.coins == before.coins - (if picture.is_redraw { 20 } else { 0 })

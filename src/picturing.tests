@@ -59,7 +59,7 @@ test "a redraw isn't refused for a copy that went up while it was being written"
   _ = town.traders.update("ann", ann => { ann.coins = 20 })
   _ = town.hand_in(each(1, 7), hornless_ox)
   expect town.wall_sign(:ox)?.sign == 8
-  expect town.show_picture(
+  expect town.put_up_picture(
     "ann",
     Picture { good: :ox, drawing: drawn(wheel), is_redraw: true },
     signs_seen: 7,
@@ -72,6 +72,6 @@ test "a redraw that was overtaken is refused for that, even if it has also becom
   _ = town.picture_as_ann(:wheel, wheel)
   _ = town.traders.update("ann", ann => { ann.coins = 20 })
   late = Picture { good: :ox, drawing: drawn(wheel), is_redraw: true }
-  expect town.show_picture("ann", late, signs_seen: 6) fails :just_redrawn(:ox)
-  expect town.show_picture("ann", late, signs_seen: 7) fails :too_alike(:wheel)
+  expect town.put_up_picture("ann", late, signs_seen: 6) fails :just_redrawn(:ox)
+  expect town.put_up_picture("ann", late, signs_seen: 7) fails :too_alike(:wheel)
 }

@@ -77,7 +77,7 @@ pub fn Session.run(edit self, edit connection: listener.Connection, command: Com
   claim before State.run_errand(_, _, _, clerk) { clerk == trader?.briefing.clerk }
 
   // A picture is the one that the player sent, and is made and paid for in their own name.
-  claim before State.show_picture(_, name, picture) {
+  claim before State.put_up_picture(_, name, picture) {
     command == :picture(picture) and name == trader?.name
   }
 
@@ -113,7 +113,7 @@ pub fn Session.run(edit self, edit connection: listener.Connection, command: Com
       (order, _) = @prepare(design)
       counter.trial(order.drawing)
     }
-    :picture(picture) => @show_picture(edit connection, picture)
+    :picture(picture) => @put_up_picture(edit connection, picture)
     :teach(clerk, good) => @give_lesson(edit connection, clerk, good)
     :withdraw(id) => @withdraw(id)
     :look(look) => store.read_state(database.state(), state => wall.show(state, look))
@@ -195,6 +195,13 @@ fn Session.prepare(self, design: Design) -> (Order, Clerk) {
   })
 }
 
+// Returns the trader's name and their pen, which goes back when it's dropped.
+fn Session.take_pen(self) -> (Name, Pen) {
+  name = @signed_in().name
+  pen = Market.take_pen(name) else fail Refusal.pen_in_use
+  (name, pen)
+}
+
 fn write_with(_pen: Pen, edit connection: listener.Connection, drawing: Drawing) {
   connection.send("You write {drawing.stroke_count().with_noun("stroke", "strokes")}...\n")
   connection.flush()
@@ -205,8 +212,7 @@ fn write_with(_pen: Pen, edit connection: listener.Connection, drawing: Drawing)
 }
 
 fn Session.place_order(edit self, edit connection: listener.Connection, design: Design) -> Text {
-  name = @signed_in().name
-  pen = Market.take_pen(name) else fail Refusal.pen_in_use
+  (name, pen) = @take_pen()
   (order, clerk) = @prepare(design)
   write_with(pen, edit connection, order.drawing)
   receipt = database.change(rules.no_caller(), (state, _) => {
@@ -217,9 +223,8 @@ fn Session.place_order(edit self, edit connection: listener.Connection, design: 
   "{counter.outcome(receipt, order.drawing)}\n\n{@show_errand(name)}"
 }
 
-fn Session.show_picture(self, edit connection: listener.Connection, picture: Picture) -> Text {
-  name = @signed_in().name
-  pen = Market.take_pen(name) else fail Refusal.pen_in_use
+fn Session.put_up_picture(self, edit connection: listener.Connection, picture: Picture) -> Text {
+  (name, pen) = @take_pen()
   signs_seen = store.read_state(database.state(), state => {
     state.check_picture(name, picture)
     state.signs.size()
@@ -228,9 +233,9 @@ fn Session.show_picture(self, edit connection: listener.Connection, picture: Pic
   write_with(pen, edit connection, picture.drawing)
   id = database.change(
     rules.no_caller(),
-    (state, _) => state.show_picture(name, picture, signs_seen),
+    (state, _) => state.put_up_picture(name, picture, signs_seen),
   )
-  counter.picture_shown(id, picture)
+  counter.picture_put_up(id, picture)
 }
 
 fn Session.give_lesson(
@@ -239,8 +244,7 @@ fn Session.give_lesson(
   clerk: Clerk,
   good: Good,
 ) -> Text {
-  name = @signed_in().name
-  pen = Market.take_pen(name) else fail Refusal.pen_in_use
+  (name, pen) = @take_pen()
   (lesson, drawing) = store.read_state(database.state(), state => {
     planned = state.plan_lesson(name, clerk, good)
     (planned, state.sign(planned.source).drawing)
@@ -253,8 +257,7 @@ fn Session.give_lesson(
 
 // Nothing is written, but the pen has to be free.
 fn Session.withdraw(self, id: SignId) -> Text {
-  name = @signed_in().name
-  _pen = Market.take_pen(name) else fail Refusal.pen_in_use
+  (name, _pen) = @take_pen()
   withdrawal = database.change(rules.no_caller(), (state, _) => state.withdraw(name, id))
   counter.withdrawn(id, withdrawal)
 }

@@ -45,7 +45,7 @@ fn State.hand_in(edit self, source: SignId, paths: Str, clerk: Clerk = :abdi) ->
 }
 
 fn State.picture_as_ann(edit self, good: Good, paths: Str, is_redraw: Bool = false) -> SignId {
-  @show_picture("ann", Picture { good, drawing: drawn(paths), is_redraw }, @signs.size())
+  @put_up_picture("ann", Picture { good, drawing: drawn(paths), is_redraw }, @signs.size())
 }
 
 // Ann is given just enough coins for this.
