@@ -3,6 +3,14 @@ import ./helpers { drawn, new_town, order_recklessly, town_after_scribes }
 import ./state { Order }
 import ./wall
 
+// Asks each clerk to read both signs, and counts those who take either for the other.
+fn State.clerks_fooled_by(self, first: Example, second: Example) -> Int {
+  Clerk.all.count(clerk => {
+    @memory(clerk).reading(first.drawing) == second.good
+      or @memory(clerk).reading(second.drawing) == first.good
+  })
+}
+
 test "in a new town, every pair is ranked by likeness, and none is misread" {
   pairs = ranked(new_town())
   expect pairs.size == 15 and pairs.map(pair => -pair.likeness).is_sorted()
@@ -68,14 +76,6 @@ test "a pair that two clerks misread comes before one that a single clerk misrea
     Misreading { clerk: :abdi, meant: :ox, brought: :door },
     Misreading { clerk: :abdi, meant: :door, brought: :ox },
   ]
-}
-
-// Asks each clerk to read both signs, and counts those who take either for the other.
-fn State.clerks_fooled_by(self, first: Example, second: Example) -> Int {
-  Clerk.all.count(clerk => {
-    @memory(clerk).reading(first.drawing) == second.good
-      or @memory(clerk).reading(second.drawing) == first.good
-  })
 }
 
 test "however recklessly traders write, the pairs that fool the most clerks come first" {

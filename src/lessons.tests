@@ -28,6 +28,12 @@ fn State.teach_as_ann(edit self, clerk: Clerk, good: Good) -> SignId {
   @give_lesson("ann", @plan_lesson("ann", clerk, good))
 }
 
+fn sample(good: Good, paths: Str) -> Example {
+  Example { sign: 1, picture: 1, good, drawing: drawn(paths) }
+}
+
+// ## Giving a lesson
+
 test "a lesson is a faithful copy that one clerk learns, and it goes on the wall" {
   before = town_to_teach()
   var town = copy before
@@ -65,33 +71,6 @@ test "a clerk who reads a sign rightly but hasn't seen it can be taught, and may
   expect remembered(town, :abdi) == [12, 8, 6, 5, 3, 2, 1]
 }
 
-test "a lesson that would spoil another good's sign is refused until that one has been taught" {
-  var town = town_to_teach()
-  wear(edit town, :door, worn_door, :batnoam)
-  expect town.teach_as_ann(:hanno, :jar) fails :would_confuse(:hanno, :jar, :door, :teach_first)
-  expect town.teach_as_ann(:hanno, :door) == 10 and town.teach_as_ann(:hanno, :jar) == 11
-  expect warnings_in(wall.show(town, :script))
-    == ["Abdi would bring a jar instead of a door.", "Batnoam would bring a door instead of a jar."]
-}
-
-fn sample(good: Good, paths: Str) -> Example {
-  Example { sign: 1, picture: 1, good, drawing: drawn(paths) }
-}
-
-test "a lesson that would spoil two signs names the first on the wall" {
-  var memory = Memory()
-  memory.remember(sample(:ox, "a5-a1-e1"), 6)
-  memory.remember(sample(:door, "a1-e1-e5"), 6)
-  (ox, door, jar) = (sample(:ox, "a2-a1-e1"), sample(:door, "a1-e1-e2"), sample(:jar, "a1-e1"))
-  expect check(:hanno, memory, ox, [ox, door, jar], 5) fails _
-  expect check(:hanno, memory, jar, [ox, door, jar], 5) fails :would_confuse(
-    :hanno, :jar, :ox, :order_first,
-  )
-  expect check(:hanno, memory, jar, [door, jar], 5) fails :would_confuse(
-    :hanno, :jar, :door, :teach_first,
-  )
-}
-
 test "a clerk who remembers a drawing, but takes it for another good, can be taught it again" {
   var memory = Memory()
   jar = sample(:jar, worn_jar)
@@ -99,6 +78,20 @@ test "a clerk who remembers a drawing, but takes it for another good, can be tau
   memory.remember(sample(:door, worn_jar), 6)
   expect check(:hanno, memory, jar, [jar], 5) succeeds
 }
+
+test "a lesson in a drawing that two goods share is given to a clerk who reads it as neither" {
+  (door, jar) = (sample(:door, worn_jar), sample(:jar, worn_jar))
+  expect check(:hanno, Memory(), jar, [door, jar], 5) succeeds
+}
+
+test "a lesson keeps its source if the wall's sign changes and then changes back" {
+  var town = town_to_teach()
+  begun = town.plan_lesson("ann", :hanno, :jar)
+  for paths in ["b1-d1 b1-b3", worn_jar] { wear(edit town, :jar, paths, :abdi) }
+  expect town.give_lesson("ann", begun) == 11 and town.sign(11).source() == 8
+}
+
+// ## Refusals and their advice
 
 test "a lesson is refused for the first reason that applies" {
   var town = town_to_teach(coins: 4)
@@ -127,11 +120,27 @@ test "a lesson is refused if its good has been redrawn since it began, even as t
   expect town.give_lesson("ann", begun) fails :just_changed(:ox)
 }
 
-test "a lesson keeps its source if the wall's sign changes and then changes back" {
+test "a lesson that would spoil another good's sign is refused until that one has been taught" {
   var town = town_to_teach()
-  begun = town.plan_lesson("ann", :hanno, :jar)
-  for paths in ["b1-d1 b1-b3", worn_jar] { wear(edit town, :jar, paths, :abdi) }
-  expect town.give_lesson("ann", begun) == 11 and town.sign(11).source() == 8
+  wear(edit town, :door, worn_door, :batnoam)
+  expect town.teach_as_ann(:hanno, :jar) fails :would_confuse(:hanno, :jar, :door, :teach_first)
+  expect town.teach_as_ann(:hanno, :door) == 10 and town.teach_as_ann(:hanno, :jar) == 11
+  expect warnings_in(wall.show(town, :script))
+    == ["Abdi would bring a jar instead of a door.", "Batnoam would bring a door instead of a jar."]
+}
+
+test "a lesson that would spoil two signs names the first on the wall" {
+  var memory = Memory()
+  memory.remember(sample(:ox, "a5-a1-e1"), 6)
+  memory.remember(sample(:door, "a1-e1-e5"), 6)
+  (ox, door, jar) = (sample(:ox, "a2-a1-e1"), sample(:door, "a1-e1-e2"), sample(:jar, "a1-e1"))
+  expect check(:hanno, memory, ox, [ox, door, jar], 5) fails _
+  expect check(:hanno, memory, jar, [ox, door, jar], 5) fails :would_confuse(
+    :hanno, :jar, :ox, :order_first,
+  )
+  expect check(:hanno, memory, jar, [door, jar], 5) fails :would_confuse(
+    :hanno, :jar, :door, :teach_first,
+  )
 }
 
 test "when two goods have one drawing, a clerk can't be taught out of the one that they read" {
@@ -153,11 +162,6 @@ test "a refusal says that two goods have the same sign only if it names that pai
   expect check(:hanno, memory, jar, [door, jar], 5) fails :would_confuse(
     :hanno, :jar, :door, :change_one,
   )
-}
-
-test "a lesson in a drawing that two goods share is given to a clerk who reads it as neither" {
-  (door, jar) = (sample(:door, worn_jar), sample(:jar, worn_jar))
-  expect check(:hanno, Memory(), jar, [door, jar], 5) succeeds
 }
 
 // ## A plain model of the rules, which is kept apart from the code that it checks
@@ -263,6 +267,8 @@ test "among reckless traders, each lesson is refused just as the model says, or 
     town = rng.choice(outcomes) else panic("there are clerks and signs")
   }
 }
+
+// ## Following the advice
 
 // What Ann is told if she asks for this lesson, or none if it's given. The town stays as it is.
 fn State.refusal_of(self, clerk: Clerk, good: Good) -> Text? {

@@ -14,6 +14,10 @@ fn State.copy_wall(edit self, good: Good, clerk: Clerk) {
   expect @deliver(:trader("ann"), order, clerk).is_right()
 }
 
+fn State.redraw_ox(edit self) -> SignId { @add_picture(:trader("ann"), :ox, drawn(new_ox)) }
+
+// ## What a withdrawal changes
+
 test "a withdrawal takes one example out, keeps the rest in order, and brings none back" {
   before = town_with_worn_jar()
   var town = copy before
@@ -38,7 +42,7 @@ test "a clerk fills the place of a withdrawn example before forgetting another" 
   expect remembered(town, :abdi) == [9, 7, 6, 5, 3, 2, 1]
 }
 
-fn State.redraw_ox(edit self) -> SignId { @add_picture(:trader("ann"), :ox, drawn(new_ox)) }
+// ## What may be withdrawn
 
 test "a withdrawal is refused for the first reason that applies" {
   var town = town_with_worn_jar()
@@ -94,6 +98,8 @@ test "each clerk keeps their last example of a good, whichever it is" {
   expect town.withdraw("bob", last) fails :not_yours
   expect town.withdraw("ann", last) fails :only_example(clerk, :door)
 }
+
+// ## In a town that an older build saved
 
 test "the last sign that's remembered for a good stays, until a clerk learns another" {
   var town = new_town()
