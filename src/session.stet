@@ -46,55 +46,55 @@ spec fn holds_pen(trader: Name?) -> Bool {
 
 // Returns the reply.
 pub fn Session.run(edit self, edit connection: listener.Connection, command: Command) -> Text {
-  spec trader = old @trader
+  spec old_trader = old @trader
 
   // A connection becomes a trader's only once, by joining or by showing the seal for that name.
-  claim @trader?.name == trader?.name
-    or (trader is none and match command {
+  claim @trader?.name == old_trader?.name
+    or (old_trader is none and match command {
       :join(name) => @trader?.name == name and State.join(_, name) returned _
       :resume(name, seal) => @trader?.name == name and State.is_seal_of(_, name, seal) returned true
       else => false
     })
 
   // A trader holds their own pen from before the first stroke until the sign is made.
-  claim before crowd.write(_) { holds_pen(trader?.name) }
-  claim before saved_state.Database.change(_) { command is :join(_) or holds_pen(trader?.name) }
+  claim before crowd.write(_) { holds_pen(old_trader?.name) }
+  claim before saved_state.Database.change(_) { command is :join(_) or holds_pen(old_trader?.name) }
 
   // An order is made and paid for only in the name of the trader who is signed in.
-  claim before State.run_errand(_, name) { command is :order(_) and name == trader?.name }
+  claim before State.run_errand(_, name) { command is :order(_) and name == old_trader?.name }
 
   // Its source is the sign that the player named, or else the one that they were last shown. Its
   // drawing is what their design makes of that same sign.
   claim before State.run_errand(_, _, order) {
     command is :order(design)
-      and order.source == (design.source else trader?.briefing.sign)
+      and order.source == (design.source else old_trader?.briefing.sign)
       and any State.sign(_, id) returned original {
         id == order.source and Design.drawing(design, original.drawing) returned order.drawing
       }
   }
 
   // It's handed only to the clerk that they were last shown.
-  claim before State.run_errand(_, _, _, clerk) { clerk == trader?.briefing.clerk }
+  claim before State.run_errand(_, _, _, clerk) { clerk == old_trader?.briefing.clerk }
 
   // A picture is the one that the player sent, and is made and paid for in their own name.
   claim before State.put_up_picture(_, name, picture) {
-    command == :picture(picture) and name == trader?.name
+    command == :picture(picture) and name == old_trader?.name
   }
 
   // A lesson is in their own name, for the clerk and the good that they named. It doesn't change
   // the sign or the clerk that they were last shown.
   claim before State.give_lesson(_, name, lesson) {
-    name == trader?.name
+    name == old_trader?.name
       and command is :teach(clerk, good)
       and State.plan_lesson(_, name, clerk, good) returned lesson
   }
 
-  claim if command is :teach(_, _) { @trader == trader }
+  claim if command is :teach(_, _) { @trader == old_trader }
 
   // A trader withdraws only in their own name, and just the sign that they named. That takes no
   // time, and doesn't change the sign or the clerk that they were last shown.
-  claim before State.withdraw(_, name, id) { command == :withdraw(id) and name == trader?.name }
-  claim if command is :withdraw(_) { @trader == trader and crowd.write never called }
+  claim before State.withdraw(_, name, id) { command == :withdraw(id) and name == old_trader?.name }
+  claim if command is :withdraw(_) { @trader == old_trader and crowd.write never called }
 
   // A command saves at most once.
   claim saved_state.Database.change.calls.size <= 1
